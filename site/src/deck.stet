@@ -1,0 +1,44 @@
+// The one deck that both candidates draw from. It's shuffled once, and then never changes.
+import random
+import ./sides { Side }
+
+// `share` is how many of the stunt each candidate draws in a whole campaign.
+pub table Stunt | title: Str    | noun: Str     | plural: Str    | force: Int | share: Int {
+  handshake     | "Shake hands" | "handshake"   | "handshakes"   | 4          | 8
+  pie           | "Pie contest" | "pie contest" | "pie contests" | 8          | 6
+  baby          | "Kiss a baby" | "baby kiss"   | "baby kisses"  | 12         | 3
+}
+
+pub const deck_size = 34
+
+// A card's number is its place in the deck, counting from the top.
+pub type CardNumber = Int where 0 <= it < deck_size
+pub data Card { key number: CardNumber, stunt: Stunt }
+
+// The candidates draw in turn.
+pub fn drawer(number: CardNumber) -> Side {
+  if number % 2 == 0 { :you } else { :rival }
+}
+
+pub type Deck { stunts: List<Stunt> }
+  claim @stunts.size == deck_size
+
+// The deck is stacked so that both candidates draw the same mix, each in an order of their own.
+// Otherwise a lucky run of babies would settle most elections.
+pub fn Deck.shuffled(edit rng: random.Rng) -> Deck {
+  yours = shuffled_share(edit rng)
+  theirs = shuffled_share(edit rng)
+  Deck {
+    stunts: List.filled_by(deck_size, n => if n % 2 == 0 { yours[n / 2] } else { theirs[n / 2] }),
+  }
+}
+
+fn shuffled_share(edit rng: random.Rng) -> List<Stunt> {
+  claim result.size == deck_size / 2
+
+  var stunts = Stunt.all.flat_map(stunt => List.filled(stunt.share, stunt))
+  rng.shuffle(edit stunts)
+  stunts
+}
+
+pub fn Deck.card(self, number: CardNumber) -> Card { Card { number, stunt: @stunts[number] } }

@@ -1,0 +1,16 @@
+// The two candidates. The player is the challenger, and the rival is the sitting mayor.
+
+pub type Side = you | rival
+
+pub fn Side.other(self) -> Side {
+  claim result != self
+
+  if self == :you { :rival } else { :you }
+}
+
+// One value for each candidate.
+pub data Both<T> { you: T, rival: T }
+
+pub fn Both.of(self, side: Side) -> read T {
+  if side == :you { @you } else { @rival }
+}

@@ -1,0 +1,91 @@
+// How much a stunt is worth where it's played, and how it goes stale when it's repeated nearby.
+import random
+import ./deck { Card, Stunt }
+import ./island { District, borders, district_count }
+
+pub const cards_per_week = 3
+pub const soft_spot_bonus = 4
+
+// Each district has a soft spot for one stunt, which changes from one campaign to the next.
+pub type SoftSpots { stunts: List<Stunt> }
+  claim @stunts.size == district_count
+
+pub fn SoftSpots.new(take stunts: List<Stunt>) -> SoftSpots {
+  require stunts.size == district_count
+
+  SoftSpots { stunts }
+}
+
+pub fn SoftSpots.shuffled(edit rng: random.Rng) -> SoftSpots {
+  var stunts: List<Stunt> = [:handshake, :handshake, :pie, :pie, :pie, :baby, :baby]
+  rng.shuffle(edit stunts)
+  SoftSpots { stunts }
+}
+
+pub fn SoftSpots.of(self, district: District) -> Stunt { @stunts[Int(district)] }
+
+// A card that's been sent to a district.
+pub data Move { card: Card, district: District }
+
+// The force of a move by a candidate who has done nothing like it nearby.
+pub fn fresh_force(move: Move, soft_spots: SoftSpots) -> Int {
+  is_loved = soft_spots.of(move.district) == move.card.stunt
+  move.card.stunt.force + (if is_loved { soft_spot_bonus } else { 0 })
+}
+
+fn Move.repeats_here(self, earlier: Move) -> Bool {
+  @card.stunt == earlier.card.stunt and @district == earlier.district
+}
+
+fn Move.repeats_next_door(self, earlier: Move) -> Bool {
+  @card.stunt == earlier.card.stunt and borders(@district, earlier.district)
+}
+
+// How many quarters of its force a move keeps, after the same candidate's earlier moves. A repeat
+// in the same district costs two, and one next door costs one. The last quarter is never lost.
+pub fn freshness(move: Move, earlier: [Move]) -> Int {
+  claim 1 <= result <= 4
+
+  here = earlier.count(other => move.repeats_here(other))
+  next_door = earlier.count(other => move.repeats_next_door(other))
+  max(4 - 2 * here - next_door, 1)
+}
+
+pub fn force(move: Move, earlier: [Move], soft_spots: SoftSpots) -> Int {
+  // A card always counts for something, and nothing is lost to rounding.
+  claim 1 <= result <= fresh_force(move, soft_spots) <= 16
+  claim result * 4 == fresh_force(move, soft_spots) * freshness(move, earlier)
+
+  // It loses force exactly when the stunt has been done in the district, or in one beside it.
+  claim (result < fresh_force(move, soft_spots)) == any other in earlier {
+    other.card.stunt == move.card.stunt
+      and (other.district == move.district or borders(move.district, other.district))
+  }
+
+  fresh_force(move, soft_spots) / 4 * freshness(move, earlier)
+}
+
+// A move, with when it was made and what it was worth.
+pub data Play { card: Card, district: District, week: Int, force: Int }
+
+// Scores one candidate's moves, which are in the order that they were made.
+pub fn score(moves: [Move], soft_spots: SoftSpots) -> List<Play> {
+  claim result.size == moves.size
+  claim every i, play in result {
+    play.card == moves[i].card
+      and play.district == moves[i].district
+      and play.force == force(moves[i], moves[..i], soft_spots)
+  }
+
+  List.filled_by(moves.size, i => Play {
+    card: moves[i].card,
+    district: moves[i].district,
+    week: i / cards_per_week + 1,
+    force: force(moves[i], moves[..i], soft_spots),
+  })
+}
+
+// What one candidate's plays add up to in a district.
+pub fn support(plays: [Play], district: District) -> Int {
+  plays.filter(play => play.district == district).sum(play => play.force)
+}

@@ -1,0 +1,40 @@
+import ./helpers { all_love, move }
+
+fn forces(moves: [Move], loved: Stunt = :handshake) -> List<Int> {
+  score(moves, all_love(loved)).map(play => play.force)
+}
+
+test "a fresh stunt is worth 4, 8 or 12, and 4 more in a district that loves it" {
+  moves = [move(:handshake, :smug), move(:pie, :smug), move(:baby, :smug)]
+  expect forces(moves, loved: :handshake) == [8, 8, 12]
+  expect forces(moves, loved: :pie) == [4, 12, 12]
+  expect forces(moves, loved: :baby) == [4, 8, 16]
+}
+
+test "a repeat in the same district loses half, and then all but a quarter" {
+  expect forces(List.filled(4, move(:pie, :smug))) == [8, 4, 2, 2]
+  expect forces(List.filled(3, move(:baby, :smug)), loved: :baby) == [16, 8, 4]
+}
+
+test "each repeat next door costs a quarter, and one further off costs nothing" {
+  moves = [move(:pie, :gull), move(:pie, :nubbin), move(:pie, :grumble), move(:pie, :smug)]
+  expect forces(moves) == [8, 8, 6, 4]
+}
+
+test "repeats here and next door add up" {
+  expect forces([move(:baby, :nubbin), move(:baby, :crumpet), move(:baby, :nubbin)]) == [12, 9, 3]
+}
+
+test "three moves make a week" {
+  plays = score(List.filled(7, move(:pie, :smug)), all_love(:pie))
+  expect plays.map(play => play.week) == [1, 1, 1, 2, 2, 2, 3]
+}
+
+test "a later move never changes what an earlier one was worth" (moves: List<Move>, last: Move) {
+  expect forces(moves + [last])[..moves.size] == forces(moves)
+}
+
+test "support counts only the district's own plays" {
+  plays = score([move(:pie, :gull), move(:baby, :smug), move(:baby, :gull)], all_love(:handshake))
+  expect District.all.map(district => support(plays, district)) == [0, 0, 17, 12, 0, 0, 0]
+}

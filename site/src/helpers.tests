@@ -1,6 +1,6 @@
 // Short ways to write cards and moves in tests.
 import ./deck { Card, Stunt }
-import ./force { Move, Play, SoftSpots }
+import ./force { Move, SoftSpots }
 import ./island { District }
 
 pub fn all_love(stunt: Stunt) -> SoftSpots { SoftSpots(List.filled(7, stunt)) }
@@ -8,9 +8,4 @@ pub fn all_love(stunt: Stunt) -> SoftSpots { SoftSpots(List.filled(7, stunt)) }
 // A move whose card's number doesn't matter.
 pub fn move(stunt: Stunt, district: District) -> Move {
   Move { card: Card { number: 0, stunt }, district }
-}
-
-// A play whose stunt doesn't matter.
-pub fn play(district: District, force: Int, week: Int = 1) -> Play {
-  Play { card: Card { number: 0, stunt: :pie }, district, week, force }
 }

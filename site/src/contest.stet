@@ -1,0 +1,128 @@
+// Who wins a district, and which of the cards that were played there made no difference.
+import ./force { Play }
+import ./island { District, majority, total_seats }
+import ./sides { Both, Side }
+
+// The cards that the two candidates played in one district, in the order that they were played.
+pub data Contest { key district: District, plays: Both<List<Play>> }
+
+pub fn Contest.new(district: District, everywhere: Both<List<Play>>) -> Contest {
+  claim result.district == district
+  claim result.plays.you == everywhere.you.filter(play => play.district == district)
+  claim result.plays.rival == everywhere.rival.filter(play => play.district == district)
+
+  Contest {
+    district,
+    plays: Both {
+      you: everywhere.you.filter(play => play.district == district),
+      rival: everywhere.rival.filter(play => play.district == district),
+    },
+  }
+}
+
+pub fn total(plays: [Play]) -> Int { plays.sum(play => play.force) }
+
+pub fn Contest.total(self, side: Side) -> Int { total(@plays.of(side)) }
+
+// The week of a candidate's first visit, if there was one.
+pub fn Contest.arrival(self, side: Side) -> Int? { @plays.of(side).map(play => play.week).min() }
+
+pub type Reason = more_force | came_first | sitting_mayor
+pub data Verdict { winner: Side, reason: Reason }
+
+// The larger total wins. A tie goes to whoever came in an earlier week, or else to the mayor.
+pub fn Contest.verdict(self) -> Verdict {
+  spec yours = @plays.you.sum(play => play.force)
+  spec theirs = @plays.rival.sum(play => play.force)
+  spec you_came_first = any early in @plays.you {
+    every other in @plays.rival { early.week < other.week }
+  }
+
+  claim (result.winner == :you) == (yours > theirs or (yours == theirs and you_came_first))
+  claim (result.reason == :more_force) == (yours != theirs)
+
+  lead = @total(:you) - @total(:rival)
+  if lead != 0 {
+    return Verdict { winner: if lead > 0 { :you } else { :rival }, reason: :more_force }
+  }
+
+  if @came_first(:you) { return Verdict { winner: :you, reason: :came_first } }
+  Verdict { winner: :rival, reason: if @came_first(:rival) { :came_first } else { :sitting_mayor } }
+}
+
+fn Contest.came_first(self, side: Side) -> Bool {
+  week = @arrival(side) else return false
+  @plays.of(side.other()).all(play => week < play.week)
+}
+
+pub fn Contest.winner(self) -> Side { @verdict().winner }
+
+// The winner's cards that it took to win. The others are left out from the weakest up, for as long
+// as the rest would still have won.
+pub fn Contest.needed(self) -> List<Play> {
+  claim @with_plays(@winner(), result).winner() == @winner()
+
+  side = @winner()
+  var kept = copy @plays.of(side)
+  for spare in @plays.of(side).sorted_by(play => (play.force, -play.week)) {
+    invariant @with_plays(side, kept).winner() == side
+
+    rest = kept.filter(play => play != spare)
+    if @with_plays(side, rest).winner() == side { kept = rest }
+  }
+
+  kept
+}
+
+fn Contest.with_plays(self, side: Side, plays: List<Play>) -> Contest {
+  Contest {
+    district: @district,
+    plays: if side == :you {
+      Both { you: plays, rival: @plays.rival }
+    } else {
+      Both { you: @plays.you, rival: plays }
+    },
+  }
+}
+
+// A card is wasted if it went to a lost cause, or if the district would have been won without it.
+pub type Fate = needed | overkill | lost_cause
+
+pub fn Contest.fate(self, side: Side, play: Play) -> Fate {
+  claim (result == :lost_cause) == (side != @winner())
+
+  if side != @winner() { return :lost_cause }
+  if @needed().has(play) { :needed } else { :overkill }
+}
+
+pub fn Contest.wasted(self, side: Side) -> List<Play> {
+  @plays.of(side).filter(play => @fate(side, play) != :needed)
+}
+
+// Every district's contest, in the order that they're counted.
+pub fn contests(plays: Both<List<Play>>) -> List<Contest> {
+  claim result.map(contest => contest.district) == District.all
+  claim result.sum(contest => contest.district.seats) == total_seats
+
+  District.all.map(district => Contest(district, plays))
+}
+
+pub fn seats(contests: [Contest], side: Side) -> Int {
+  contests.sum(contest => if contest.winner() == side { contest.district.seats } else { 0 })
+}
+
+// Every seat goes to one candidate or the other, and there's never a hung council.
+pub proof fn someone_wins(plays: Both<List<Play>>) {
+  spec yours = seats(contests(plays), :you)
+  spec theirs = seats(contests(plays), :rival)
+  claim yours + theirs == total_seats
+  claim (yours >= majority) != (theirs >= majority)
+
+  seats_are_shared(contests(plays))
+}
+
+proof fn seats_are_shared(all: [Contest]) {
+  claim seats(all, :you) + seats(all, :rival) == all.sum(contest => contest.district.seats)
+
+  if all.size > 0 { seats_are_shared(all[1..]) }
+}

@@ -1,0 +1,167 @@
+// A campaign from the shuffle to the last week. Its deck and its moves are private, so the only
+// ways to learn of them are a candidate's own briefing, and the count once it's over.
+import random
+import ./briefing { Briefing, campaign_weeks }
+import ./contest { Contest, contests }
+import ./deck { Card, CardNumber, Deck, deck_size, drawer }
+import ./force { Move, Play, SoftSpots, cards_per_week, score, support }
+import ./island { District }
+import ./poll { Poll, is_fair }
+import ./sides { Both, Side }
+
+pub const hand_size = 5
+
+pub type Campaign {
+  deck: Deck,
+  soft_spots: SoftSpots,
+  moves: Both<List<Move>>,
+  pub readonly polls: List<Poll>,
+}
+  claim @polls.size <= campaign_weeks
+  claim @moves.you.size == @polls.size * cards_per_week
+  claim @moves.rival.size == @polls.size * cards_per_week
+  claim every move in @moves.you { is_drawn(move.card, :you, @deck, @polls.size) }
+  claim every move in @moves.rival { is_drawn(move.card, :rival, @deck, @polls.size) }
+  claim are_different(@moves.you) and are_different(@moves.rival)
+
+// How many cards have left the deck after some weeks. Both hands are topped up every week.
+pub fn cards_drawn(weeks_done: Size) -> Int {
+  min(2 * (hand_size + weeks_done * cards_per_week), deck_size)
+}
+
+// The deck lasts until the final week, and not a card longer.
+claim 2 * (hand_size + (campaign_weeks - 1) * cards_per_week) == deck_size
+
+fn is_drawn(card: Card, side: Side, deck: Deck, weeks_done: Size) -> Bool {
+  card == deck.card(card.number)
+    and drawer(card.number) == side
+    and card.number < cards_drawn(weeks_done)
+}
+
+// Whether no two of the moves use the same card.
+pub fn are_different(moves: [Move]) -> Bool {
+  for later in 0..moves.size {
+    for earlier in 0..later {
+      if moves[earlier].card.number == moves[later].card.number { return false }
+    }
+  }
+
+  true
+}
+
+pub fn Campaign.new(edit rng: random.Rng) -> Campaign {
+  Campaign {
+    deck: Deck.shuffled(edit rng),
+    soft_spots: SoftSpots.shuffled(edit rng),
+    moves: Both { you: [], rival: [] },
+    polls: [],
+  }
+}
+
+pub fn Campaign.is_over(self) -> Bool { @polls.size == campaign_weeks }
+
+// The cards that a candidate has drawn and hasn't played.
+fn Campaign.hand(self, side: Side) -> List<Card> {
+  claim every card in result {
+    is_drawn(card, side, @deck, @polls.size)
+      and every move in @moves.of(side) { move.card.number != card.number }
+  }
+
+  unplayed(side, @moves.of(side), @polls.size).map(number => @deck.card(number))
+}
+
+fn unplayed(side: Side, moves: [Move], weeks_done: Size) -> List<CardNumber> {
+  claim every number in result {
+    drawer(number) == side
+      and number < cards_drawn(weeks_done)
+      and every move in moves { move.card.number != number }
+  }
+
+  var numbers = List<CardNumber>()
+  for number in 0..cards_drawn(weeks_done) {
+    is_played = moves.any(move => move.card.number == number)
+    if drawer(number) == side and not is_played { numbers.push(number) }
+  }
+
+  numbers
+}
+
+pub fn Campaign.briefing(self, side: Side) -> Briefing {
+  Briefing { soft_spots: @soft_spots, hand: @hand(side), moves: @moves.of(side), polls: @polls }
+}
+
+// Whether these are three different cards from the candidate's hand.
+fn Campaign.is_full_week(self, side: Side, plan: [Move]) -> Bool {
+  hand = @hand(side)
+  plan.size == cards_per_week and are_different(plan) and plan.all(move => hand.has(move.card))
+}
+
+// Plays both candidates' cards for the week, and takes a poll. Returns false, and changes nothing,
+// if the campaign is over or either plan breaks the rules.
+pub fn Campaign.play_week(edit self, plans: Both<List<Move>>, edit rng: random.Rng) -> Bool {
+  claim result
+    == (not old @is_over()
+      and old @is_full_week(:you, plans.you)
+      and old @is_full_week(:rival, plans.rival))
+  claim if not result { identical(self, old self) }
+  claim identical(@deck, old @deck) and identical(@soft_spots, old @soft_spots)
+  claim if result {
+    @moves.you == old @moves.you + plans.you and @moves.rival == old @moves.rival + plans.rival
+  }
+
+  claim if result {
+    @polls.size == old @polls.size + 1 and @polls[..old @polls.size] == old @polls
+  }
+
+  claim if result {
+    every side: Side {
+      every district: District {
+        is_fair(
+          @polls[old @polls.size].figure(side, district),
+          support(@plays().of(side), district),
+        )
+      }
+    }
+  }
+
+  if @is_over() { return false }
+  if not @is_full_week(:you, plans.you) or not @is_full_week(:rival, plans.rival) { return false }
+  moves = Both { you: @moves.you + plans.you, rival: @moves.rival + plans.rival }
+  @polls.push(Poll.take(score_both(moves, @soft_spots), edit rng))
+  @moves = moves
+  true
+}
+
+fn score_both(moves: Both<List<Move>>, soft_spots: SoftSpots) -> Both<List<Play>> {
+  Both { you: score(moves.you, soft_spots), rival: score(moves.rival, soft_spots) }
+}
+
+fn Campaign.plays(self) -> Both<List<Play>> { score_both(@moves, @soft_spots) }
+
+// Turns over every card, which can't be done until the last week has been played.
+pub fn Campaign.count(self) -> List<Contest>? {
+  claim (result is none) == (@polls.size < campaign_weeks)
+
+  if not @is_over() { return none }
+  contests(@plays())
+}
+
+// No card is played twice, whether by one candidate or by both.
+pub proof fn cards_are_played_once(campaign: Campaign) {
+  spec all = campaign.moves.you + campaign.moves.rival
+  claim every i, a in all {
+    every j, b in all { i == j or a.card.number != b.card.number }
+  }
+}
+
+// The rival's briefing stays the same whatever you hold, wherever you've been, and whatever is left
+// in the deck, so long as the polls do.
+pub proof fn rival_cannot_peek(a: Campaign, b: Campaign) {
+  require identical(a.polls, b.polls) and identical(a.soft_spots, b.soft_spots)
+  require identical(a.moves.rival, b.moves.rival)
+  require every number in 0..cards_drawn(a.polls.size) {
+    drawer(number) == :you or a.deck.card(number) == b.deck.card(number)
+  }
+
+  claim identical(a.briefing(:rival), b.briefing(:rival))
+}

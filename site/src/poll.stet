@@ -1,0 +1,40 @@
+// The weekly poll, which is all that either candidate learns about the other.
+import random
+import ./force { Play, support }
+import ./island { District, district_count }
+import ./sides { Both, Side }
+
+pub const margin_of_error = 5
+
+pub type Poll { figures: Both<List<Int>> }
+  claim @figures.you.size == district_count and @figures.rival.size == district_count
+
+pub fn Poll.figure(self, side: Side, district: District) -> Int { @figures.of(side)[Int(district)] }
+
+pub fn Poll.take(plays: Both<List<Play>>, edit rng: random.Rng) -> Poll {
+  claim every side: Side {
+    every district: District {
+      is_fair(result.figure(side, district), support(plays.of(side), district))
+    }
+  }
+
+  Poll { figures: Both { you: survey(plays.you, edit rng), rival: survey(plays.rival, edit rng) } }
+}
+
+// Support is never below zero, so neither is a figure.
+pub spec fn is_fair(figure: Int, truth: Int) -> Bool {
+  figure >= 0 and truth - margin_of_error <= figure <= max(truth, 0) + margin_of_error
+}
+
+fn survey(plays: [Play], edit rng: random.Rng) -> List<Int> {
+  claim result.size == district_count
+  claim every i, figure in result { is_fair(figure, support(plays, District.all[i])) }
+
+  var figures = List<Int>()
+  for district in District.all {
+    error = rng.between(-margin_of_error, margin_of_error)
+    figures.push(max(support(plays, district) + error, 0))
+  }
+
+  figures
+}

@@ -38,3 +38,9 @@ fn survey(plays: [Play], edit rng: random.Rng) -> List<Int> {
 
   figures
 }
+
+pub fn Poll.new(take figures: Both<List<Int>>) -> Poll {
+  require figures.you.size == district_count and figures.rival.size == district_count
+
+  Poll { figures }
+}

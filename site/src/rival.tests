@@ -1,0 +1,129 @@
+import ./campaign { Campaign }
+import ./contest
+import ./deck { Stunt }
+import ./helpers { all_love }
+import ./sides { Both }
+
+// Ways for a challenger to play.
+type Style = aimless | big_three | like(Mayor)
+
+fn Style.plan(self, briefing: Briefing, edit rng: random.Rng) -> List<Move> {
+  match self {
+    :aimless =>
+      rng.sample(briefing.hand, 3).map(card => Move { card, district: District.all[rng.below(7)] })
+    :big_three => spread_over([:smug, :wallow, :crumpet, :grumble], briefing)
+    :like(mayor) => mayor.plan(mirrored(briefing), edit rng)
+  }
+}
+
+// Sends the best card to the weakest of the targets, and pays no attention to the polls.
+fn spread_over(targets: [District], briefing: Briefing) -> List<Move> {
+  var plan = List<Move>()
+  for _ in 0..3 {
+    earlier = briefing.moves + plan
+    plays = score(earlier, briefing.soft_spots)
+    district = targets.min_by(it => support(plays, it)) else panic("there are targets")
+    options = briefing.hand
+      .filter(card => plan.all(move => move.card != card))
+      .map(card => Move { card, district })
+    plan.push(
+      options.max_by(move => force(move, earlier, briefing.soft_spots)) else panic("no cards")
+    )
+  }
+
+  plan
+}
+
+// Swaps the sides in the polls, so that a mayor can play as the challenger.
+fn mirrored(briefing: Briefing) -> Briefing {
+  polls = briefing.polls.map(poll => Poll(Both {
+    you: District.all.map(district => poll.figure(:rival, district)),
+    rival: District.all.map(district => poll.figure(:you, district)),
+  }))
+
+  Briefing { ..briefing, polls }
+}
+
+fn mayor_wins(mayor: Mayor, style: Style, seed: Int) -> Bool {
+  var rng = random.new(seed)
+  var campaign = Campaign(edit rng)
+  for _ in 0..5 {
+    yours = style.plan(campaign.briefing(:you), edit rng)
+    theirs = mayor.plan(campaign.briefing(:rival), edit rng)
+    if not campaign.play_week(Both { you: yours, rival: theirs }, edit rng) {
+      panic("a plan was refused")
+    }
+  }
+
+  contest.seats(campaign.count() else panic("the campaign is over"), :rival) >= 18
+}
+
+fn wins_in(games: Int, mayor: Mayor, style: Style) -> Int {
+  var wins = 0
+  for seed in 0..games {
+    if mayor_wins(mayor, style, seed) { wins += 1 }
+  }
+
+  wins
+}
+
+test "every mayor's plan is accepted in every week" (mayor: Mayor, style: Style, seed: Int) {
+  expect mayor_wins(mayor, style, seed) returns _
+}
+
+test "every mayor usually beats a challenger who ignores the polls" {
+  for mayor in Mayor.all {
+    expect wins_in(100, mayor, :aimless) >= 90
+    expect wins_in(100, mayor, :big_three) >= 80
+  }
+}
+
+test "the mayors get harder, and each can be beaten" {
+  wins = Mayor.all.map(mayor => wins_in(200, mayor, :like(:vane)))
+  expect wins[0] + 20 < wins[1] and wins[1] + 20 < wins[2] and wins[2] < 140
+}
+
+fn cards(stunts: [Stunt]) -> List<Card> {
+  List.filled_by(stunts.size, i => Card { number: 2 * i + 1, stunt: stunts[i] })
+}
+
+// It's the last week. The mayor is far ahead in each of the `safe` districts and nothing elsewhere,
+// and the polls give the challenger these figures.
+fn last_week(safe: [District], figures: List<Int>) -> Briefing {
+  won = cards([:handshake, :handshake, :pie, :pie, :baby, :baby])
+  Briefing {
+    soft_spots: all_love(:pie),
+    hand: cards([:handshake, :handshake, :pie, :handshake, :handshake]),
+    moves: safe.flat_map(district => won.map(card => Move { card, district })),
+    polls: List.filled(4, Poll(Both { you: figures, rival: List.filled(7, 0) })),
+  }
+}
+
+fn first_stop(mayor: Mayor, briefing: Briefing, seed: Int) -> District {
+  var rng = random.new(seed)
+  mayor.plan(briefing, edit rng)[0].district
+}
+
+test "the mayor goes to the district that would swing the majority, large or small" (seed: Int) {
+  // The mayor is sure of 17 seats and the challenger of 16, so the Nubbin's 2 decide it.
+  expect first_stop(:vane, last_week([:soggy, :wallow, :grumble], [6, 0, 60, 60, 0, 60, 0]), seed)
+    == :nubbin
+
+  // The mayor is sure of 13. Gull's End is as close as Mount Smug, but is a seat too small.
+  expect first_stop(:vane, last_week([:wallow, :crumpet], [60, 60, 6, 6, 0, 0, 60]), seed) == :smug
+}
+
+test "even the most whimsical mayor favors the swing district" {
+  briefing = last_week([:soggy, :wallow, :grumble], [6, 0, 60, 60, 0, 60, 0])
+  stops = List.filled_by(100, seed => first_stop(:plumb, briefing, seed))
+  expect stops.count(district => district == :nubbin) >= 85
+}
+
+test "only the hoarder keeps babies back in the first week" {
+  hand = cards([:baby, :baby, :handshake, :pie, :handshake])
+  briefing = Briefing { soft_spots: all_love(:baby), hand, moves: [], polls: [] }
+  var rng = random.new(1)
+  kissed =
+    Mayor.all.map(mayor => mayor.plan(briefing, edit rng).count(move => move.card.stunt == :baby))
+  expect kissed == [2, 2, 0]
+}

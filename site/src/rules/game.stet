@@ -1,0 +1,101 @@
+// One game as the player goes through it: laying out each week's cards, and then watching the
+// count.
+import random
+import ./briefing { Briefing }
+import ./campaign { Campaign, are_different }
+import ./contest { Contest }
+import ./force { Move, cards_per_week }
+import ./island { district_count }
+import ./rival { Mayor }
+import ./sides { Both }
+
+// A deal's number settles the shuffle, the soft spots, the polls' errors and the mayor's whims.
+pub const last_deal = 99_999
+pub type Deal = Int where 1 <= it <= last_deal
+
+pub type Game {
+  pub readonly deal: Deal,
+  pub readonly mayor: Mayor,
+  campaign: Campaign,
+  // The cards that you've laid out this week, which you can still take back.
+  pub readonly plan: List<Move> = [],
+  pub readonly boxes_opened: Int = 0,
+  is_finished: Bool = false,
+}
+  claim @plan.size <= cards_per_week
+  claim 0 <= @boxes_opened <= district_count
+
+pub fn Game.new(deal: Deal, mayor: Mayor) -> Game {
+  var rng = random.stream(deal, 0)
+  Game { deal, mayor, campaign: Campaign(edit rng) }
+}
+
+pub type Stage = campaigning | election_night | morning_after
+
+pub fn Game.stage(self) -> Stage {
+  if not @campaign.is_over() { return :campaigning }
+  if @is_finished { :morning_after } else { :election_night }
+}
+
+pub fn Game.briefing(self) -> Briefing { @campaign.briefing(:you) }
+
+// Returns false if the card isn't yours to play, or if the week is full.
+pub fn Game.lay(edit self, move: Move) -> Bool {
+  claim identical(self, Game { ..old self, plan: @plan })
+  claim @plan == (if result { old @plan + [move] } else { old @plan })
+
+  if @campaign.is_over() or @plan.size == cards_per_week { return false }
+  plan = @plan + [move]
+  if not are_different(plan) or not @briefing().hand.has(move.card) { return false }
+  @plan = plan
+  true
+}
+
+pub fn Game.take_back(edit self, card_number: Int) {
+  @plan = @plan.filter(move => move.card.number != card_number)
+}
+
+// Each week has its own dice for the mayor and for the pollster, so that nothing that the player
+// does can change what's rolled.
+fn rival_plan(mayor: Mayor, briefing: Briefing, deal: Deal) -> List<Move> {
+  var dice = random.stream(deal, 2 * briefing.week())
+  mayor.plan(briefing, edit dice)
+}
+
+// Returns false, and changes nothing, unless three cards have been laid out.
+pub fn Game.end_week(edit self) -> Bool {
+  claim if not result { identical(self, old self) }
+
+  // The mayor's cards follow from the mayor's own briefing, and not from what you've laid out.
+  spec before = old @campaign.briefing(:rival)
+  claim if result {
+    @campaign.briefing(:rival).moves == before.moves + rival_plan(@mayor, before, @deal)
+  }
+
+  briefing = @campaign.briefing(:rival)
+  plans = Both { you: @plan, rival: rival_plan(@mayor, briefing, @deal) }
+  var pollster = random.stream(@deal, 2 * briefing.week() + 1)
+  if not @campaign.play_week(plans, edit pollster) { return false }
+  @plan = []
+  true
+}
+
+// The districts whose cards have been turned over so far.
+pub fn Game.opened(self) -> List<Contest> {
+  claim if @stage() == :campaigning { result.is_empty() }
+
+  count = @campaign.count() else return []
+  count[..@boxes_opened]
+}
+
+pub fn Game.open_box(edit self) {
+  if @stage() == :election_night and @boxes_opened < district_count { @boxes_opened += 1 }
+}
+
+// Opens any boxes that are left, and ends the night. Returns false if it isn't election night.
+pub fn Game.finish(edit self) -> Bool {
+  if @stage() != :election_night { return false }
+  @boxes_opened = district_count
+  @is_finished = true
+  true
+}

@@ -12,7 +12,42 @@
   --shallows: #a9dbd6;
   --you: #c8401b;
   --rival: #5a44a8;
+  --handshake: #cfe6ee;
+  --pie: #fde7a6;
+  --baby: #fbcfd6;
+  --masthead: 3rem;
   --font-heading: Rockwell, "Roboto Slab", Georgia, "Liberation Serif", serif;
 }
 
-body { background: var(--sea); color: var(--ink) }
+.page { min-height: 100dvh; background: var(--sea); color: var(--ink) }
+
+.masthead {
+  display: flex;
+  align-items: center;
+  gap: 1.25rem;
+  height: var(--masthead);
+  padding-inline: 1.25rem;
+  background: var(--ink);
+  color: var(--paper);
+}
+
+.masthead h1 { margin: 0 auto 0 0; font-size: 1.25rem; color: var(--gold); white-space: nowrap }
+
+/* The one button that moves the game on. */
+button.big {
+  height: auto;
+  padding: 0.65rem 1.3rem;
+  border: 2px solid var(--ink);
+  border-radius: 0.6rem;
+  background: var(--gold);
+  color: var(--ink);
+  font: 700 1.1rem / 1.2 var(--font-heading);
+  cursor: pointer;
+}
+
+button.big:hover { background: #ffd76a }
+button.big:disabled { background: #484e68; color: #b9bccb; opacity: 1; cursor: not-allowed }
+
+@media (prefers-reduced-motion: reduce) {
+  *, ::before, ::after { animation: none !important; transition: none !important }
+}

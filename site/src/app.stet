@@ -1,9 +1,11 @@
-import ./views/map { IslandMap, Nameplate }
+import ./views/campaign_screen { CampaignScreen, WeekCounter }
 
 view Page() {
-  <main class="light">
-    <IslandMap>
-      view marker(district) { <Nameplate district={district}/> }
-    </IslandMap>
-  </main>
+  <div class="page light">
+    <header class="masthead">
+      <h1>"Running Out of Babies"</h1>
+      <WeekCounter/>
+    </header>
+    <CampaignScreen/>
+  </div>
 }

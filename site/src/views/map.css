@@ -34,7 +34,10 @@
   justify-items: center;
   font-size: 1.6cqw;
   line-height: 1.15;
+  pointer-events: none;
 }
+
+.marker :global(button) { pointer-events: auto }
 
 .nameplate { display: flex; align-items: center; gap: 0.4em; white-space: nowrap }
 .name { font: 700 1.08em / 1 var(--font-heading) }

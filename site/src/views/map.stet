@@ -3,14 +3,18 @@ import ../rules/island { District }
 import ./geography
 import ./landmarks { Landmark }
 
-pub view IslandMap(marker: view(District)) {
+pub view IslandMap(marker: view(District), on.choose: District) {
   <div class="map">
     <svg class="chart" viewBox="0 0 1000 600" aria-hidden="true">
       <Sea/>
       for district in District.all { <path class="shallows" d={geography.outline(district)}/> }
       for district in District.all { <path class="beach" d={geography.outline(district)}/> }
       for district in District.all {
-        <path class="land land-{district.name}" d={geography.outline(district)}/>
+        <path
+          class="land land-{district.name}"
+          d={geography.outline(district)}
+          on.click={on.choose(district)}
+        />
       }
     </svg>
     for district in District.all {

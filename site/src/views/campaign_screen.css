@@ -1,0 +1,21 @@
+.campaign {
+  display: grid;
+  grid-template: "board" minmax(0, 1fr) "tray" auto / minmax(0, 1fr);
+  column-gap: 1.25rem;
+  height: max(100dvh - var(--masthead), 520px);
+  max-width: 1900px;
+  margin-inline: auto;
+  padding-inline: 1.25rem;
+}
+
+/* The map is as large as fits, both across and down. */
+.board { grid-area: board; container-type: size; display: grid; place-items: center; margin: 0.75rem 0 1.75rem }
+.board > :global(.map) { width: min(100cqw, 100cqh * 5 / 3) }
+
+.week { margin: 0; font: 700 1.1rem var(--font-heading); white-space: nowrap }
+
+@media (max-width: 900px) {
+  .campaign { display: flex; flex-direction: column; height: auto; padding: 0; overflow-x: clip }
+  .board { container-type: normal; margin: 1rem 0.25rem 2rem }
+  .board > :global(.map) { width: 100% }
+}

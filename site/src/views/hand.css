@@ -1,0 +1,69 @@
+.tray {
+  display: flex;
+  align-items: center;
+  justify-content: center;
+  gap: 1.5rem;
+  padding: 0.75rem 1.25rem;
+  border-radius: 1rem 1rem 0 0;
+  background: var(--ink);
+  color: var(--paper);
+}
+
+.hand {
+  display: flex;
+  gap: 0.55em;
+  margin: -2em 0 0;
+  padding: 0;
+  list-style: none;
+  outline: none;
+  font-size: clamp(11px, min(1.25vw, 2.1vh), 20px);
+}
+
+.hand li { margin: 0; animation: deal 0.45s calc(var(--place) * 70ms) backwards ease-out }
+@keyframes deal { from { translate: 4em 3em; rotate: 12deg; opacity: 0 } }
+
+.hand-card {
+  position: relative;
+  display: block;
+  padding: 0;
+  border-radius: 0.6em;
+  font: inherit;
+  cursor: pointer;
+  user-select: none;
+  box-shadow: 0 0.15em 0.5em #0005;
+  transition: translate 0.15s, rotate 0.15s;
+}
+
+@media (hover: hover) { .hand-card:hover { translate: 0 -0.3em } }
+.hand-card[aria-pressed="true"] { translate: 0 -0.9em; rotate: -2deg; box-shadow: 0 0 0 0.3em var(--gold), 0 0.5em 1em #0006 }
+.hand-card.laid { translate: 0 0.4em; animation: turn 0.25s ease-out }
+@keyframes turn { from { scale: 0 1 } }
+
+.address {
+  position: absolute;
+  inset: 50% 0.4em auto;
+  translate: 0 -50%;
+  display: grid;
+  gap: 0.3em;
+  padding: 0.7em 0.2em;
+  border-radius: 0.3em;
+  background: var(--paper);
+  color: var(--ink);
+  line-height: 1.05;
+  text-align: center;
+  white-space: normal;
+}
+
+.address b { font-family: var(--font-heading) }
+.address small { font-size: 0.8em; color: var(--faint-ink) }
+
+.controls { display: grid; gap: 0.5rem; flex: 0 1 14rem }
+.prompt { min-height: 2.6em; margin: 0; font-size: 0.95rem; line-height: 1.3 }
+.nudge { color: var(--gold); font-weight: 600 }
+
+@media (max-width: 900px) {
+  .tray { position: sticky; bottom: 0; z-index: 2; flex-direction: column; gap: 0.6rem; padding: 0.5rem 0.75rem }
+  .hand { gap: 0.35em; font-size: min(2.7vw, 14px) }
+  .controls { flex: none; grid-template-columns: 1fr auto; align-items: center; width: min(100%, 32rem) }
+  .prompt { display: grid; align-content: center; font-size: 0.85rem }
+}

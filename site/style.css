@@ -12,12 +12,13 @@
   --shallows: #a9dbd6;
   --you: #c8401b;
   --rival: #5a44a8;
-  --handshake: #cfe6ee;
-  --pie: #fde7a6;
-  --baby: #fbcfd6;
   --masthead: 3rem;
   --font-heading: Rockwell, "Roboto Slab", Georgia, "Liberation Serif", serif;
 }
+
+.tint-handshake { --tint: #cfe6ee }
+.tint-pie { --tint: #fde7a6 }
+.tint-baby { --tint: #fbcfd6 }
 
 .page { min-height: 100dvh; background: var(--sea); color: var(--ink) }
 

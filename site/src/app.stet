@@ -1,3 +1,4 @@
+import widgets/tooltips
 import ./views/campaign_screen { CampaignScreen, WeekCounter }
 
 view Page() {
@@ -7,5 +8,6 @@ view Page() {
       <WeekCounter/>
     </header>
     <CampaignScreen/>
+    <tooltips.Tooltips/>
   </div>
 }

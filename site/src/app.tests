@@ -1,10 +1,10 @@
-import test_tabs { css, open_tab }
-import ./playing { lay, pick, prompt }
+import test_tabs { css }
+import ./playing { lay, pick, prompt, start_first_deal }
 
 with test_tabs
 
 test "the map names every district, with its seats" {
-  tab = open_tab("/")
+  tab = start_first_deal()
   expect tab.texts(css(".nameplate .seats")) == ["2", "3", "4", "5", "6", "7", "8"]
   expect tab.texts(css(".nameplate .name")) == [
     "The Nubbin", "Soggy Bottom", "Gull's End", "Mount Smug", "Nether Wallow", "Old Crumpet",
@@ -13,7 +13,7 @@ test "the map names every district, with its seats" {
 }
 
 test "a week can end only when three cards are down" {
-  tab = open_tab("/")
+  tab = start_first_deal()
   lay(tab, 1, "Port Grumble")
   expect prompt(tab) == "Pick two more cards."
   lay(tab, 2, "Port Grumble")
@@ -26,7 +26,7 @@ test "a week can end only when three cards are down" {
 }
 
 test "a fourth card is refused until one is taken back" {
-  tab = open_tab("/")
+  tab = start_first_deal()
   for place in 1..=4 { lay(tab, place, "Mount Smug") }
   expect prompt(tab) == "Three stunts fill a week. Take one back to make room."
   expect tab.count(css(".hand .laid")) == 3
@@ -36,9 +36,40 @@ test "a fourth card is refused until one is taken back" {
 }
 
 test "a card that's been put down again isn't played" {
-  tab = open_tab("/")
+  tab = start_first_deal()
   pick(tab, 1)
   pick(tab, 1)
   tab.click("Mount Smug")
   expect prompt(tab) == "Pick a card from your hand first." and tab.count(css(".hand .laid")) == 0
+}
+
+test "a held card shows what it would add in each district, and then adds just that" {
+  tab = start_first_deal()
+  pick(tab, 1)
+  expect tab.texts(css(".offer")) == ["+8", "+8", "+12 loved", "+8", "+12 loved", "+8", "+12 loved"]
+  tab.click("Port Grumble")
+  expect tab.count(css(".offer")) == 0
+  pick(tab, 2)
+  expect tab.texts(css(".offer"))
+    == ["+8", "+8", "+9 stale", "+6 stale", "+9 stale", "+8", "+6 stale"]
+  tab.click("Gull's End")
+  lay(tab, 3, "Port Grumble")
+  expect tab.texts(css(".your-total")) == ["0", "0", "9", "0", "0", "0", "24"]
+  expect tab.texts(css("#pile-grumble li")) == ["12", "12"]
+  expect tab.attribute(css("#tag-grumble .yours"), "style") == "width: 75%;"
+}
+
+test "taking a card back from the map freshens the one that came after it" {
+  tab = start_first_deal()
+  lay(tab, 1, "Port Grumble")
+  lay(tab, 2, "Gull's End")
+  tab.click("Take back the pie contest worth 12")
+  expect tab.texts(css(".your-total")) == ["0", "0", "12", "0", "0", "0", "0"]
+}
+
+test "each district wears its soft spot" {
+  tab = start_first_deal()
+  for i, stunt in ["baby", "handshake", "pie", "handshake", "pie", "baby", "pie"] {
+    expect tab.count(css(".marker:nth-of-type({i + 1}) .soft-spot.tint-{stunt}")) == 1
+  }
 }

@@ -1,5 +1,9 @@
 // Steps that the page tests share.
-import test_tabs { BrowserTab, css }
+import test_tabs { BrowserTab, css, open_tab }
+
+// In the first deal, your hand is a pie, a pie, a baby, a handshake and a baby. From the smallest
+// district up, the soft spots are for babies, handshakes, pies, handshakes, pies, babies and pies.
+pub fn start_first_deal() -> BrowserTab { open_tab("/?deal=1") }
 
 // Cards are counted from the left, starting at 1.
 pub fn pick(tab: BrowserTab, place: Int) { tab.click(css(".hand li:nth-child({place}) button")) }

@@ -1,19 +1,24 @@
 // The game that's being played, and the card that's been picked up.
+import router
 import ./rules/deck { Card }
 import ./rules/force { Move, cards_per_week }
-import ./rules/game { Game, last_deal }
+import ./rules/game { Deal, Game, last_deal }
 import ./rules/island { District }
+import ./rules/outlook
 
 const no_room = "Three stunts fill a week. Take one back to make room."
 
-pub var game = Game(1 + Random.below(last_deal), :plumb)
+pub var game = Game(linked_deal() else (1 + Random.below(last_deal)), :plumb)
 pub live briefing = @game.briefing()
+pub live outlooks = outlook.outlooks(@briefing, @game.plan)
 pub live is_week_full = @game.plan.size == cards_per_week
 
 pub var held: Card? = none
 
 // What to tell someone whose last press did nothing.
 pub var nudge: Text? = none
+
+fn linked_deal() -> Deal? { Deal.of(try router.query("deal")?.to_int()) }
 
 pub fn destination(card: Card) -> District? {
   @game.plan.first_where(move => move.card == card)?.district

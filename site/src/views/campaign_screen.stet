@@ -1,19 +1,15 @@
 // The screen on which the five weeks are played.
 import ../rules/briefing { campaign_weeks }
-import ../rules/island { District }
 import ../state
+import ./district_tag { DistrictTag }
 import ./hand { Tray }
-import ./map { IslandMap, Nameplate }
+import ./map { IslandMap }
 
 pub view CampaignScreen() {
   <main class="campaign">
     <div class="board">
       <IslandMap on.choose={state.lay_in(value)}>
-        view marker(district) {
-          <button aria-label={district.title} on.click={state.lay_in(district)}>
-            <Nameplate district={district}/>
-          </button>
-        }
+        view marker(district) { <DistrictTag outlook={state.outlooks[Int(district)]}/> }
       </IslandMap>
     </div>
     <Tray/>

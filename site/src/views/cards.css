@@ -18,10 +18,6 @@
   background: linear-gradient(var(--tint) 70%, #fffaf0 0);
 }
 
-.face-handshake { --tint: var(--handshake) }
-.face-pie { --tint: var(--pie) }
-.face-baby { --tint: var(--baby) }
-
 .strength { position: absolute; top: 0.15em; left: 0.3em; font: 700 1.3em / 1 var(--font-heading) }
 .picture { width: 4.5em; margin-bottom: 0.6em }
 .title { font: 700 0.92em / 1.1 var(--font-heading) }

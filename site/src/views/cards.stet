@@ -4,7 +4,7 @@ import ../rules/sides { Side }
 import ./art { StuntArt }
 
 pub view CardFace(card: Card) {
-  <span class="playing-card face face-{card.stunt.name}">
+  <span class="playing-card face tint-{card.stunt.name}">
     <b class="strength">{card.stunt.force}</b>
     <span class="picture"><StuntArt stunt={card.stunt}/></span>
     <span class="title">{card.stunt.title}</span>

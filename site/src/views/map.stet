@@ -13,6 +13,7 @@ pub view IslandMap(marker: view(District), on.choose: District) {
         <path
           class="land land-{district.name}"
           d={geography.outline(district)}
+          role="presentation"
           on.click={on.choose(district)}
         />
       }

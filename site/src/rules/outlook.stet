@@ -1,0 +1,52 @@
+// How the race looks to the player: their own exact totals, against the mayor's latest poll.
+import ./briefing { Briefing }
+import ./deck { Stunt }
+import ./force { Move, Play, score, support }
+import ./island { District }
+import ./poll { is_fair, margin_of_error }
+
+pub data Outlook {
+  key district: District,
+  soft_spot: Stunt,
+  // These include the cards that have been laid out this week.
+  plays: List<Play>,
+  yours: Int,
+  // This is none until the first poll.
+  polled: Int?,
+}
+
+pub fn outlooks(briefing: Briefing, plan: [Move]) -> List<Outlook> {
+  plays = score(briefing.moves + plan, briefing.soft_spots)
+  District.all.map(district => Outlook {
+    district,
+    soft_spot: briefing.soft_spots.of(district),
+    plays: plays.filter(play => play.district == district),
+    yours: support(plays, district),
+    polled: briefing.polls.last()?.figure(:rival, district),
+  })
+}
+
+// The least and the most that the mayor could have had when the poll was taken.
+pub fn Outlook.mayor_range(self) -> (Int, Int) {
+  figure = @polled else return (0, 0)
+  (max(figure - margin_of_error, 0), figure + margin_of_error)
+}
+
+pub type Lean = ahead | unsure | behind
+
+// A lead counts only if it's too large for the poll's error to explain.
+pub fn Outlook.lean(self) -> Lean {
+  (least, most) = @mayor_range()
+  if @yours > most { :ahead } else if @yours < least { :behind } else { :unsure }
+}
+
+pub fn seats_leaning(outlooks: [Outlook], lean: Lean) -> Int {
+  outlooks.filter(outlook => outlook.lean() == lean).sum(outlook => outlook.district.seats)
+}
+
+// A fair poll never misleads you into thinking that you were ahead, or behind.
+pub proof fn leans_are_true(outlook: Outlook, figure: Int, truth: Int) {
+  require outlook.polled == figure and truth >= 0 and is_fair(figure, truth)
+  claim if outlook.lean() == :ahead { outlook.yours > truth }
+  claim if outlook.lean() == :behind { outlook.yours < truth }
+}

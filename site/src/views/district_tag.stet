@@ -1,0 +1,105 @@
+// The marker on a district during the campaign. It's also the button that plays a card there.
+import ../rules/deck { Card, Stunt }
+import ../rules/force { Move, Play, force, fresh_force }
+import ../rules/outlook { Outlook }
+import ../state
+import ./art { StuntArt }
+import ./map { Nameplate }
+
+// The bars have room for this much support, until someone has more.
+const least_scale = 32
+
+pub view DistrictTag(outlook: Outlook) {
+  live district = outlook.district
+  live largest = state.outlooks.flat_map(it => [it.yours, it.mayor_range().1]).max() else 0
+
+  <button
+    class="plain tag"
+    id="tag-{@district.name}"
+    class.open={state.held is not none}
+    aria-label={@district.title}
+    aria-describedby="about-{@district.name}"
+    on.click={state.lay_in(@district)}
+  >
+    <Nameplate district={@district}/>
+    <Bars outlook={outlook} scale={max(@largest, least_scale)}/>
+    <SoftSpot stunt={outlook.soft_spot}/>
+    if state.held is some(card) { <Offer move={Move { card, district: @district }}/> }
+  </button>
+  <span id="about-{@district.name}" hidden>{describe(outlook, state.held)}</span>
+  <ul class="pile" id="pile-{@district.name}" aria-label="Your cards in {@district.title}">
+    for play in outlook.plays key play.card.number { <li><SmallCard play={play}/></li> }
+  </ul>
+}
+
+view Bars(outlook: Outlook, scale: Int) {
+  fn percent(amount: Int) -> Int { amount * 100 / scale }
+
+  <span class="bars">
+    <span>"You"</span>
+    <span class="track"><i class="yours" style.width="{percent(outlook.yours)}%"></i></span>
+    <b class="your-total">{outlook.yours}</b>
+    <span>"Mayor"</span>
+    <span class="track">
+      (least, most) = outlook.mayor_range()
+      <i class="possible" style.width="{percent(most)}%"></i>
+      <i class="certain" style.width="{percent(least)}%"></i>
+    </span>
+    <b class="polled">
+      if outlook.polled is some(figure) { "≈{figure}" } else { "?" }
+    </b>
+  </span>
+}
+
+view SoftSpot(stunt: Stunt) {
+  <span class="soft-spot tint-{stunt.name}" data-tip="Has a soft spot for {stunt.plural}">
+    <StuntArt stunt={stunt}/>
+    <span class="heart">"♥"</span>
+  </span>
+}
+
+fn offer(move: Move) -> Int {
+  force(move, state.briefing.moves + state.game.plan, state.briefing.soft_spots)
+}
+
+// What the card that's being held would be worth here.
+view Offer(move: Move) {
+  live is_stale = offer(move) < fresh_force(move, state.briefing.soft_spots)
+  live is_loved = state.briefing.soft_spots.of(move.district) == move.card.stunt
+
+  <span class="offer" class.stale={@is_stale} class.loved={@is_loved and not @is_stale}>
+    <b>"+{offer(move)}"</b>
+    if @is_stale { <small>" stale"</small> } else if @is_loved { <small>" loved"</small> }
+  </span>
+}
+
+// Your own cards are face down too, but each has a note of what it was worth.
+view SmallCard(play: Play) {
+  if play.week == state.briefing.week() {
+    <button
+      class="plain small-card new tint-{play.card.stunt.name}"
+      aria-label="Take back the {play.card.stunt.noun} worth {play.force}"
+      on.click={state.take_back(play.card)}
+    >
+      <StuntArt stunt={play.card.stunt}/>
+      {play.force}
+    </button>
+  } else {
+    <span class="small-card" role="img" aria-label="A {play.card.stunt.noun} worth {play.force}">
+      <StuntArt stunt={play.card.stunt}/>
+      {play.force}
+    </span>
+  }
+}
+
+// The marker in words, for a screen reader.
+fn describe(outlook: Outlook, held: Card?) -> Text {
+  var words =
+    "{outlook.district.seats} seats. Loves {outlook.soft_spot.plural}. You have {outlook.yours}."
+  if outlook.polled is some(figure) { words += " The mayor polls about {figure}." }
+  if held is some(card) {
+    words += " Your card would add {offer(Move { card, district: outlook.district })}."
+  }
+
+  words
+}

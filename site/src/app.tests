@@ -1,5 +1,5 @@
 import test_tabs { css }
-import ./playing { lay, pick, prompt, start_first_deal }
+import ./playing { lay, pick, play_week, prompt, start_first_deal }
 
 with test_tabs
 
@@ -72,4 +72,29 @@ test "each district wears its soft spot" {
   for i, stunt in ["baby", "handshake", "pie", "handshake", "pie", "baby", "pie"] {
     expect tab.count(css(".marker:nth-of-type({i + 1}) .soft-spot.tint-{stunt}")) == 1
   }
+}
+
+test "the map and the newspaper both give the latest poll" {
+  tab = start_first_deal()
+  expect tab.texts(css(".polled")) == List.filled(7, "?")
+  play_week(tab, ["Port Grumble", "Gull's End", "Old Crumpet"])
+  play_week(tab, ["Mount Smug", "Mount Smug", "Mount Smug"])
+  expect tab.texts(css(".polled")) == ["≈0", "≈0", "≈3", "≈0", "≈12", "≈21", "≈18"]
+  expect tab.texts(css(".poll td:nth-child(3)")) == ["18", "21", "12", "0", "3", "0", "0"]
+  expect tab.texts(css(".poll td:nth-child(4)")) == ["+10", "+11", "0", "-1", "+3", "0", "-3"]
+  expect tab.is_visible("Bunting shortage hits Old Crumpet")
+  expect tab.has_text(css(".story"), "busy in Mount Smug")
+
+  // The paper is up to five out about you too, while the map has your exact totals.
+  expect tab.texts(css(".poll td:nth-child(2)")) == ["9", "11", "0", "19", "5", "0", "5"]
+  expect tab.texts(css(".your-total")) == ["0", "0", "9", "21", "0", "16", "12"]
+
+  // Old Crumpet's 21 could be anything from 16 to 26, on a scale of 32.
+  expect tab.attribute(css("#tag-crumpet .certain"), "style") == "width: 50%;"
+  expect tab.attribute(css("#tag-crumpet .possible"), "style") == "width: 81%;"
+
+  // One handshake brings Port Grumble's eight seats within the margin of error.
+  expect tab.texts(css(".forecast-key li")) == ["Yours 9", "Too close 12", "Mayor's 14"]
+  lay(tab, 1, "Port Grumble")
+  expect tab.texts(css(".forecast-key li")) == ["Yours 9", "Too close 20", "Mayor's 6"]
 }

@@ -14,3 +14,9 @@ pub fn lay(tab: BrowserTab, place: Int, district: Str) {
 }
 
 pub fn prompt(tab: BrowserTab) -> Text { tab.texts(css(".prompt")).join("") }
+
+// Sends the first three cards of the hand to these districts.
+pub fn play_week(tab: BrowserTab, districts: [Str]) {
+  for i, district in districts { lay(tab, i + 1, district) }
+  tab.click(css(".controls button"))
+}

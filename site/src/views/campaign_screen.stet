@@ -2,6 +2,7 @@
 import ../rules/briefing { campaign_weeks }
 import ../state
 import ./district_tag { DistrictTag }
+import ./gazette { Gazette }
 import ./hand { Tray }
 import ./map { IslandMap }
 
@@ -13,6 +14,7 @@ pub view CampaignScreen() {
       </IslandMap>
     </div>
     <Tray/>
+    <Gazette key={state.briefing.week()}/>
   </main>
 }
 

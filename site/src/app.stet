@@ -1,11 +1,11 @@
 import widgets/tooltips
-import ./views/campaign_screen { CampaignScreen, WeekCounter }
+import ./views/campaign_screen { CampaignScreen, CampaignStatus }
 
 view Page() {
   <div class="page light">
     <header class="masthead">
       <h1>"Running Out of Babies"</h1>
-      <WeekCounter/>
+      <CampaignStatus/>
     </header>
     <CampaignScreen/>
     <tooltips.Tooltips/>

@@ -1,6 +1,6 @@
 .campaign {
   display: grid;
-  grid-template: "board paper" minmax(0, 1fr) "tray paper" auto / minmax(0, 1fr) clamp(17rem, 24vw, 22rem);
+  grid-template: "board paper" minmax(0, 1fr) "tray deck" auto / minmax(0, 1fr) clamp(17rem, 24vw, 22rem);
   column-gap: 1.25rem;
   height: max(100dvh - var(--masthead), 520px);
   max-width: 1900px;

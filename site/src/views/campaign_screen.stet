@@ -5,6 +5,7 @@ import ./district_tag { DistrictTag }
 import ./gazette { Gazette }
 import ./hand { Tray }
 import ./map { IslandMap }
+import ./supplies { BabyCounter, DeckPanel }
 
 pub view CampaignScreen() {
   <main class="campaign">
@@ -15,9 +16,11 @@ pub view CampaignScreen() {
     </div>
     <Tray/>
     <Gazette key={state.briefing.week()}/>
+    <DeckPanel/>
   </main>
 }
 
-pub view WeekCounter() {
+pub view CampaignStatus() {
+  <BabyCounter/>
   <p class="week">"Week {state.briefing.week()} of {campaign_weeks}"</p>
 }

@@ -24,6 +24,7 @@
 .caption { font-size: 0.72em; font-style: italic; color: var(--faint-ink) }
 
 .back {
+  --color: #3c5a78;
   place-content: center;
   background: repeating-linear-gradient(45deg, #fff2 0 0.35em, #fff0 0 0.7em), var(--color);
   box-shadow: inset 0 0 0 0.3em var(--paper);

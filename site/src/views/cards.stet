@@ -12,8 +12,11 @@ pub view CardFace(card: Card) {
   </span>
 }
 
-pub view CardBack(side: Side) {
-  <span class="playing-card back back-{side.name}"><span class="rosette">"★"</span></span>
+// A card that's still in the deck belongs to neither side.
+pub view CardBack(side: Side?) {
+  <span class="playing-card back" class.back-you={side == :you} class.back-rival={side == :rival}>
+    <span class="rosette">"★"</span>
+  </span>
 }
 
 // There are as many captions as a candidate has cards, so nobody kisses the same baby twice.

@@ -1,7 +1,7 @@
 .gazette {
   grid-area: paper;
   align-self: start;
-  max-height: calc(100% - 1.75rem);
+  max-height: calc(100% - 1rem);
   margin-top: 1rem;
   padding: 0.8rem 1.1rem 1rem;
   overflow-y: auto;

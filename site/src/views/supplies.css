@@ -1,0 +1,33 @@
+.deck { grid-area: deck; display: flex; align-items: center; gap: 1rem; padding: 0.5rem 0 0.9rem }
+h2 { margin: 0; font-size: 1.1rem; font-weight: 700 }
+p { margin: 0; font-size: 0.9rem }
+
+.heap {
+  display: grid;
+  flex: none;
+  width: 6.6em;
+  height: 8.8em;
+  margin-right: 0.8em;
+  border: 2px dashed #22283f66;
+  border-radius: 0.6em;
+  font-size: 9px;
+}
+
+.heap > span { grid-area: 1 / 1; translate: calc(var(--layer) * 3px - 2px) calc(var(--layer) * -3px - 2px) }
+
+ul { display: flex; gap: 0.8rem; margin: 0.2rem 0 0; padding: 0; list-style: none }
+li { display: grid; grid-template-columns: auto 1.9rem; align-items: center; gap: 0.25rem; margin: 0; font-weight: 700 }
+.spent { opacity: 0.3; filter: grayscale(1) }
+
+.babies { display: flex; align-items: center; gap: 0.2rem; white-space: nowrap }
+.words { margin-right: 0.3rem }
+.baby { width: 1.8rem; transition: opacity 0.4s, filter 0.4s }
+
+@media (max-width: 900px) {
+  .deck { order: 2; align-self: center }
+}
+
+@media (max-width: 640px) {
+  .words { position: absolute; clip-path: inset(50%) }
+  .baby { width: 1.5rem }
+}

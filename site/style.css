@@ -16,6 +16,8 @@
   --font-heading: Rockwell, "Roboto Slab", Georgia, "Liberation Serif", serif;
 }
 
+h1, h2, h3 { font-family: var(--font-heading); font-weight: 700 }
+
 .tint-handshake { --tint: #cfe6ee }
 .tint-pie { --tint: #fde7a6 }
 .tint-baby { --tint: #fbcfd6 }

@@ -20,3 +20,12 @@ pub fn play_week(tab: BrowserTab, districts: [Str]) {
   for i, district in districts { lay(tab, i + 1, district) }
   tab.click(css(".controls button"))
 }
+
+// Plays the first deal as far as election night.
+pub fn play_campaign(tab: BrowserTab) {
+  play_week(tab, ["Port Grumble", "Gull's End", "Old Crumpet"])
+  play_week(tab, ["Mount Smug", "Mount Smug", "Mount Smug"])
+  play_week(tab, ["Soggy Bottom", "The Nubbin", "Port Grumble"])
+  play_week(tab, ["Gull's End", "Nether Wallow", "Old Crumpet"])
+  play_week(tab, ["Old Crumpet", "Port Grumble", "Old Crumpet"])
+}

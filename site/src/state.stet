@@ -55,3 +55,7 @@ pub fn end_week() {
   @nudge = none
   _ = @game.end_week()
 }
+
+pub fn open_box() { @game.open_box() }
+
+pub fn finish() { _ = @game.finish() }

@@ -20,12 +20,19 @@ pub fn Contest.new(district: District, everywhere: Both<List<Play>>) -> Contest 
   }
 }
 
-pub fn total(plays: [Play]) -> Int { plays.sum(play => play.force) }
+pub fn total_force(plays: [Play]) -> Int { plays.sum(play => play.force) }
 
-pub fn Contest.total(self, side: Side) -> Int { total(@plays.of(side)) }
+pub fn Contest.total(self, side: Side) -> Int { total_force(@plays.of(side)) }
 
 // The week of a candidate's first visit, if there was one.
 pub fn Contest.arrival(self, side: Side) -> Int? { @plays.of(side).map(play => play.week).min() }
+
+// Both candidates' cards, week by week.
+pub fn Contest.in_order(self) -> List<Play> {
+  claim is_permutation(result, @plays.rival + @plays.you)
+
+  (@plays.rival + @plays.you).sorted_by(play => play.week)
+}
 
 pub type Reason = more_force | came_first | sitting_mayor
 pub data Verdict { winner: Side, reason: Reason }

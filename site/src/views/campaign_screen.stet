@@ -10,7 +10,7 @@ import ./supplies { BabyCounter, DeckPanel }
 pub view CampaignScreen() {
   <main class="campaign">
     <div class="board">
-      <IslandMap on.choose={state.lay_in(value)}>
+      <IslandMap is_upright_on_phones on.choose={state.lay_in(value)}>
         view marker(district) { <DistrictTag outlook={state.outlooks[Int(district)]}/> }
       </IslandMap>
     </div>

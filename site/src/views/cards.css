@@ -30,8 +30,8 @@
   box-shadow: inset 0 0 0 0.3em var(--paper);
 }
 
-.back-you { --color: var(--you) }
-.back-rival { --color: var(--rival) }
+.back-you { --color: #c8401b }
+.back-rival { --color: #5a44a8 }
 
 .rosette {
   display: grid;

@@ -3,9 +3,10 @@ import ../rules/deck { Card }
 import ../rules/sides { Side }
 import ./art { StuntArt }
 
-pub view CardFace(card: Card) {
+// Once a card has been played, `force` is what it turned out to be worth.
+pub view CardFace(card: Card, force: Int? = none) {
   <span class="playing-card face tint-{card.stunt.name}">
-    <b class="strength">{card.stunt.force}</b>
+    <b class="strength">{force else card.stunt.force}</b>
     <span class="picture"><StuntArt stunt={card.stunt}/></span>
     <span class="title">{card.stunt.title}</span>
     <span class="caption">{caption(card)}</span>

@@ -18,18 +18,17 @@ pub view Tray() {
       <p class="prompt" class.nudge={state.nudge is not none} role="status">
         {state.nudge else prompt()}
       </p>
-      <button
-        class="big"
-        disabled={not state.is_week_full}
-        on.click={
-          state.end_week()
-          Window.focus("hand")
-        }
-      >
+      <button class="big" disabled={not state.is_week_full} on.click={end_week()}>
         if @is_last_week { "Go to the count" } else { "End the week" }
       </button>
     </div>
   </section>
+}
+
+// The button is about to be disabled, so the focus moves on to the new hand.
+pub fn end_week() {
+  state.end_week()
+  if state.game.stage() == :campaigning { Window.focus("hand") }
 }
 
 fn prompt() -> Text {

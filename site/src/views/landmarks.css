@@ -1,6 +1,6 @@
 .landmark {
   display: block;
-  width: 8.6em;
+  width: var(--landmark-width, 8.6em);
   overflow: visible;
   fill: none;
   stroke: var(--ink);

@@ -17,6 +17,8 @@
 .land-wallow { fill: #cfdb97 }
 .land-crumpet { fill: #ead99b }
 .land-grumble { fill: #e6cfa3 }
+.won-you { fill: #ff9d73 }
+.won-rival { fill: #b5a4f5 }
 
 .sea-life { stroke: var(--ink); stroke-width: 2; stroke-linecap: round }
 .ripples { fill: none; stroke: #fff; stroke-width: 3; opacity: 0.8 }
@@ -32,7 +34,7 @@
   translate: -50% -50%;
   display: grid;
   justify-items: center;
-  font-size: 1.6cqw;
+  font-size: var(--marker-size, 1.6cqw);
   line-height: 1.15;
   pointer-events: none;
 }
@@ -55,8 +57,8 @@
 
 /* On a phone, the island stands on its end. Swapping x and y keeps every border as it was. */
 @media (max-width: 640px) {
-  .map { aspect-ratio: 3 / 5 }
-  .chart { width: calc(100% * 5 / 3); max-width: none; transform: matrix(0, 1, 1, 0, 0, 0); transform-origin: 0 0 }
-  .sea-life { display: none }
-  .marker { left: var(--y); top: var(--x); font-size: 3cqw }
+  .upright { aspect-ratio: 3 / 5 }
+  .upright .chart { width: calc(100% * 5 / 3); max-width: none; transform: matrix(0, 1, 1, 0, 0, 0); transform-origin: 0 0 }
+  .upright .sea-life { display: none }
+  .upright .marker { left: var(--y); top: var(--x); font-size: 3cqw }
 }

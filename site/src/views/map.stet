@@ -1,10 +1,16 @@
 // The map of the island. Each screen says what to stand on each district.
 import ../rules/island { District }
+import ../rules/sides { Side }
 import ./geography
 import ./landmarks { Landmark }
 
-pub view IslandMap(marker: view(District), on.choose: District) {
-  <div class="map">
+pub view IslandMap(
+  marker: view(District),
+  winners: Map<District, Side> = Map(),
+  is_upright_on_phones: Bool = false,
+  on.choose: District,
+) {
+  <div class="map" class.upright={is_upright_on_phones}>
     <svg class="chart" viewBox="0 0 1000 600" aria-hidden="true">
       <Sea/>
       for district in District.all { <path class="shallows" d={geography.outline(district)}/> }
@@ -12,6 +18,8 @@ pub view IslandMap(marker: view(District), on.choose: District) {
       for district in District.all {
         <path
           class="land land-{district.name}"
+          class.won-you={winners.get(district) == Side.you}
+          class.won-rival={winners.get(district) == Side.rival}
           d={geography.outline(district)}
           role="presentation"
           on.click={on.choose(district)}

@@ -1,0 +1,61 @@
+header { display: flex; align-items: end; gap: 1rem }
+header > :global(.landmark) { flex: none; padding: 0.6em 0.3em 0; border-radius: 4em 4em 0.4em 0.4em; background: #f6e7bd; font-size: 0.85rem }
+h2 { margin: 0; font-size: clamp(1.6rem, 3.2vw, 2.6rem); font-weight: 700; line-height: 1 }
+h2 small { margin-left: 0.3em; color: var(--gold); font-size: 0.55em; white-space: nowrap }
+
+.tally {
+  display: flex;
+  align-items: center;
+  gap: 1em;
+  min-height: 12.2em;
+  padding: 0.9em 1em 0.5em;
+  border: 2px solid transparent;
+  border-radius: 1em;
+  background: #ffffff0d;
+  font-size: clamp(11px, min(1.4vw, 2.05vh), 21px);
+  transition: border-color 0.4s, background 0.4s;
+}
+
+.tally-you { --side: var(--you) }
+.tally-rival { --side: var(--rival) }
+.won { border-color: var(--side); background: color-mix(in srgb, var(--side) 18%, transparent) }
+
+.score { display: grid; flex: none; width: 5.5em; margin: 0; color: var(--side); font-family: var(--font-heading); font-weight: 700; text-align: center }
+.score span { font-size: 1.3em }
+.score b { font-size: 3.6em; line-height: 1 }
+.absent { margin: 0; color: #b9bccb; font: italic 1.3em var(--font-heading); white-space: nowrap }
+
+ul { display: flex; flex-wrap: wrap; gap: 0.55em; margin: 0; padding: 0; list-style: none }
+li { margin: 0; perspective: 30em }
+.when { display: block; margin-top: 0.2em; color: #b9bccb; font-size: 0.9em; text-align: center }
+
+.turned { position: relative; display: block; animation: flip 0.35s ease-out }
+@keyframes flip { from { transform: rotateY(90deg) scale(1.15) } }
+.wasted > :global(.face) { filter: grayscale(0.85) brightness(0.8); transition: filter 0.5s }
+
+.note { position: absolute; top: 0.45em; right: 0.4em; padding: 0 0.45em; border-radius: 1em; background: var(--faint-ink); color: #fff; font-size: 0.78em }
+.loved { background: var(--gold); color: var(--ink) }
+
+.stamp {
+  position: absolute;
+  inset: 2.6em 0.15em auto;
+  display: grid;
+  padding: 0.2em 0;
+  border: 0.18em solid;
+  border-radius: 0.25em;
+  background: #fffaf0e6;
+  color: #b3122f;
+  line-height: 1.05;
+  text-align: center;
+  rotate: -12deg;
+  animation: stamp 0.3s 0.25s backwards ease-in;
+}
+
+.stamp b { font-size: 1.1em; text-transform: uppercase }
+.stamp small { color: inherit; font-size: 0.85em }
+@keyframes stamp { from { scale: 2.4; opacity: 0 } }
+
+@media (max-width: 640px) {
+  .tally { gap: 0.5em; padding-inline: 0.5em; font-size: 10.5px }
+  header > :global(.landmark) { font-size: 0.6rem }
+}

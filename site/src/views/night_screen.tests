@@ -1,0 +1,75 @@
+import test_tabs { BrowserTab, css, wait }
+import ../playing { play_campaign, start_first_deal }
+
+with test_tabs
+
+fn election_night() -> BrowserTab {
+  tab = start_first_deal()
+  play_campaign(tab)
+  tab
+}
+
+fn count(tab: BrowserTab, districts: [Str]) {
+  for district in districts {
+    tab.click("Count {district}")
+    wait(10s)
+  }
+}
+
+fn seat_totals(tab: BrowserTab) -> List<Text> { tab.texts(css(".council figcaption b")) }
+
+fn said(tab: BrowserTab) -> Text { tab.texts(css(".stage footer p")).join("") }
+
+test "the night opens with the exit poll, and with no cards or seats showing" {
+  tab = election_night()
+  expect tab.is_visible(
+    "The exit poll gives you 8 seats and the mayor 14, with 13 too close to call."
+  )
+  expect seat_totals(tab) == ["0", "0"] and tab.count(css(".face")) == 0
+  expect tab.is_focused("Count The Nubbin")
+}
+
+test "cards turn one at a time, and nothing gives the result away before the last" {
+  tab = election_night()
+  count(tab, ["The Nubbin", "Soggy Bottom"])
+  tab.click("Count Gull's End")
+  wait(100ms)
+  for scores in ["0 0", "0 9", "12 9", "12 11", "14 11"] {
+    expect tab.texts(css(".score b")).join(" ") == scores
+    expect seat_totals(tab) == ["5", "0"] and said(tab) == ""
+    expect tab.count(css(".stamp, .tally.won, .won-rival")) == 0
+    wait(750ms)
+  }
+
+  expect said(tab) == "The mayor holds Gull's End, 14 to 11."
+  expect seat_totals(tab) == ["5", "4"] and tab.count(css(".land-gull.won-rival")) == 1
+  expect tab.texts(css(".tally-rival .stamp small")) == ["not needed"]
+  expect tab.texts(css(".tally-you .stamp small")) == ["lost cause", "lost cause"]
+}
+
+test "pressing again turns the rest over, and doesn't skip a district" {
+  tab = election_night()
+  tab.click("Count The Nubbin")
+  tab.click("Turn them all over")
+  expect said(tab) == "You take The Nubbin, 4 to 0."
+  wait(10s)
+  expect said(tab) == "You take The Nubbin, 4 to 0." and tab.is_visible("Count Soggy Bottom")
+}
+
+test "the night shows all thirty cards, and calls the majority once" {
+  tab = election_night()
+  var cards = 0, calls = List<Text>()
+  for district in District.all {
+    count(tab, [district.title])
+    cards += tab.count(css(".stage .face"))
+    if said(tab).contains("majority") { calls.push(said(tab)) }
+  }
+
+  expect cards == 30
+  expect calls == ["The mayor holds Port Grumble, 25 to 16. That's a majority for the mayor!"]
+  expect tab.texts(css(".tally-rival .strength")) == ["12", "6", "4", "2", "1"]
+  expect tab.texts(css(".tally-you .note")) == ["♥ loved", "stale", "stale"]
+  expect tab.texts(css(".tally-you .when")) == ["Week 1", "Week 3", "Week 5"]
+  expect seat_totals(tab) == ["10", "25"]
+  expect (tab.count(css(".seat.yours")), tab.count(css(".seat.theirs"))) == (10, 25)
+}

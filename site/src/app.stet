@@ -1,15 +1,24 @@
 import widgets/tooltips
 import ./state
-import ./views/night_screen { NightScreen }
 import ./views/campaign_screen { CampaignScreen, CampaignStatus }
+import ./views/night_screen { NightScreen }
+import ./views/title_screen { TitleScreen }
 
 view Page() {
   <div class="page light">
-    <header class="masthead">
-      <h1>"Running Out of Babies"</h1>
-      if state.game.stage() == :campaigning { <CampaignStatus/> }
-    </header>
-    if state.game.stage() == :campaigning { <CampaignScreen/> } else { <NightScreen/> }
+    if state.is_playing {
+      <Masthead/>
+      if state.game.stage() == :campaigning { <CampaignScreen/> } else { <NightScreen/> }
+    } else {
+      <TitleScreen/>
+    }
     <tooltips.Tooltips/>
   </div>
+}
+
+view Masthead() {
+  <header class="masthead">
+    <h1>"Running Out of Babies"</h1>
+    if state.game.stage() == :campaigning { <CampaignStatus/> }
+  </header>
 }

@@ -3,7 +3,11 @@ import test_tabs { BrowserTab, css, open_tab }
 
 // In the first deal, your hand is a pie, a pie, a baby, a handshake and a baby. From the smallest
 // district up, the soft spots are for babies, handshakes, pies, handshakes, pies, babies and pies.
-pub fn start_first_deal() -> BrowserTab { open_tab("/?deal=1") }
+pub fn start_first_deal() -> BrowserTab {
+  tab = open_tab("/?deal=1")
+  tab.click("Start the campaign")
+  tab
+}
 
 // Cards are counted from the left, starting at 1.
 pub fn pick(tab: BrowserTab, place: Int) { tab.click(css(".hand li:nth-child({place}) button")) }

@@ -5,10 +5,12 @@ import ./rules/force { Move, cards_per_week }
 import ./rules/game { Deal, Game, last_deal }
 import ./rules/island { District }
 import ./rules/outlook
+import ./rules/rival { Mayor }
 
 const no_room = "Three stunts fill a week. Take one back to make room."
 
-pub var game = Game(linked_deal() else (1 + Random.below(last_deal)), :plumb)
+pub var is_playing = false
+pub var game = Game(1, :plumb)
 pub live briefing = @game.briefing()
 pub live outlooks = outlook.outlooks(@briefing, @game.plan)
 pub live is_week_full = @game.plan.size == cards_per_week
@@ -19,6 +21,11 @@ pub var held: Card? = none
 pub var nudge: Text? = none
 
 fn linked_deal() -> Deal? { Deal.of(try router.query("deal")?.to_int()) }
+
+pub fn start(mayor: Mayor) {
+  @game = Game(linked_deal() else (1 + Random.below(last_deal)), mayor)
+  @is_playing = true
+}
 
 pub fn destination(card: Card) -> District? {
   @game.plan.first_where(move => move.card == card)?.district

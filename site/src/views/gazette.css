@@ -26,6 +26,7 @@
 
 h2 { margin: 0.6rem 0 0.35rem; font-size: 1.6rem; font-weight: 700; line-height: 1.05; text-wrap: balance }
 p { margin: 0 }
+.photo { float: right; width: 4.2rem; margin: 0.6rem 0 0 0.4rem }
 
 h3 {
   display: flex;

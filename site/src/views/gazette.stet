@@ -7,6 +7,7 @@ import ../rules/news { Trend }
 import ../rules/outlook { Lean, seats_leaning }
 import ../rules/poll { Poll, margin_of_error }
 import ../state
+import ./mayors { Portrait }
 
 pub view Gazette() {
   live polls = state.briefing.polls
@@ -24,7 +25,8 @@ pub view Gazette() {
 }
 
 view FirstEdition() {
-  <h2>"Newcomer to challenge mayor"</h2>
+  <div class="photo"><Portrait mayor={state.game.mayor}/></div>
+  <h2>"Newcomer takes on {mayors.full_name(state.game.mayor)}"</h2>
   <p>
     "You have {campaign_weeks} weeks to win {majority} seats. The number on a district is its seats, and the larger total there takes them all."
   </p>

@@ -1,0 +1,58 @@
+// The first screen, where you choose whom to run against.
+import ../rules/deck { Card }
+import ../rules/rival { Mayor }
+import ../state
+import ./cards { CardFace }
+import ./mayors { Portrait }
+
+const shown_cards = [
+  Card { number: 0, stunt: :handshake },
+  Card { number: 2, stunt: :pie },
+  Card { number: 4, stunt: :baby },
+]
+
+pub view TitleScreen() {
+  var rival = state.game.mayor
+
+  <main class="title-screen">
+    <header>
+      <div>
+        <h1>"Running Out " <span>"of Babies"</span></h1>
+        <p>
+          "Five weeks, seven districts and one deck of stunts. Play your cards face down, "
+          "trust the polls as little as you dare, and become mayor of St. Dither."
+        </p>
+      </div>
+      <div class="fan" aria-hidden="true">
+        for card in shown_cards { <span><CardFace card={card}/></span> }
+      </div>
+    </header>
+    <form on.submit={state.start(@rival)}>
+      <fieldset>
+        <legend>"Which mayor will you run against?"</legend>
+        for mayor in Mayor.all {
+          <Choice mayor={mayor} is_chosen={mayor == @rival} on.choose={@rival = mayor}/>
+        }
+      </fieldset>
+      <div class="buttons"><button class="big">"Start the campaign"</button></div>
+    </form>
+  </main>
+}
+
+view Choice(mayor: Mayor, is_chosen: Bool, on.choose) {
+  <label class="choice">
+    <input
+      type="radio"
+      name="mayor"
+      id="mayor-{mayor.name}"
+      checked={is_chosen}
+      on.change={on.choose()}
+    />
+    <span class="picture"><Portrait mayor={mayor}/></span>
+    <span class="about">
+      <b>{mayors.full_name(mayor)}</b>
+      <span class="level">{mayors.difficulty(mayor)}</span>
+      <span>{mayors.reputation(mayor)}</span>
+    </span>
+  </label>
+}

@@ -5,6 +5,7 @@ import ./briefing { Briefing, campaign_weeks }
 import ./contest { Contest, contests }
 import ./deck { Card, CardNumber, Deck, deck_size, drawer }
 import ./force { Move, Play, SoftSpots, cards_per_week, score, support }
+import ./hindsight { NearMiss }
 import ./island { District }
 import ./poll { Poll, is_fair }
 import ./sides { Both, Side }
@@ -144,6 +145,10 @@ pub fn Campaign.count(self) -> List<Contest>? {
 
   if not @is_over() { return none }
   contests(@plays())
+}
+
+pub fn Campaign.near_miss(self, loser: Side) -> NearMiss? {
+  if @is_over() { hindsight.near_miss(@moves, @soft_spots, loser) } else { none }
 }
 
 // No card is played twice, whether by one candidate or by both.

@@ -3,11 +3,12 @@
 import random
 import ./briefing { Briefing }
 import ./campaign { Campaign, are_different }
-import ./contest { Contest }
+import ./contest { Contest, seats }
 import ./force { Move, cards_per_week }
-import ./island { district_count }
+import ./hindsight { NearMiss }
+import ./island { district_count, majority }
 import ./rival { Mayor }
-import ./sides { Both }
+import ./sides { Both, Side }
 
 // A deal's number settles the shuffle, the soft spots, the polls' errors and the mayor's whims.
 pub const last_deal = 99_999
@@ -87,6 +88,14 @@ pub fn Game.opened(self) -> List<Contest> {
   count = @campaign.count() else return []
   count[..@boxes_opened]
 }
+
+// This is none until the boxes that have been opened give one side a majority.
+pub fn Game.winner(self) -> Side? {
+  opened = @opened()
+  Side.all.first_where(side => seats(opened, side) >= majority)
+}
+
+pub fn Game.near_miss(self) -> NearMiss? { @campaign.near_miss((try @winner()).other()) }
 
 pub fn Game.open_box(edit self) {
   if @stage() == :election_night and @boxes_opened < district_count { @boxes_opened += 1 }

@@ -1,0 +1,29 @@
+import ./helpers { all_love, move }
+
+// You hold 15 seats. The mayor has a pie, worth 8, in each of the districts given.
+fn miss_against(theirs: [District], last: Move) -> NearMiss? {
+  yours: List<Move> = [move(:pie, :grumble), move(:pie, :crumpet), move(:handshake, :grumble), last]
+  moves = Both { you: yours, rival: theirs.map(district => move(:pie, district)) }
+  near_miss(moves, all_love(:baby), :you)
+}
+
+test "the latest card that could have won is found, with the seats that it would have made" {
+  spare = move(:pie, :grumble)
+  miss = miss_against([:soggy], spare) else panic("Gull's End was empty")
+  expect miss == NearMiss { position: 3, move: spare, better: :gull, seats: 19 }
+  expect miss.week() == 2
+}
+
+test "a card is no near miss if its own district would be lost without it" {
+  moves: Both<List<Move>> = Both { you: [move(:pie, :grumble), move(:pie, :crumpet)], rival: [] }
+  expect near_miss(moves, all_love(:baby), :you) is none
+}
+
+test "the mayor can have a near miss too" {
+  yours: List<Move> = [move(:handshake, :grumble), move(:pie, :crumpet), move(:baby, :soggy)]
+  lost = move(:pie, :nubbin)
+  miss = near_miss(Both { you: yours, rival: [lost] }, all_love(:baby), :rival)
+
+  // The pie would have tied Old Crumpet in the same week, and a tie like that is the mayor's.
+  expect miss == NearMiss { position: 0, move: lost, better: :crumpet, seats: 24 }
+}

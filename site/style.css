@@ -22,7 +22,7 @@ h1, h2, h3 { font-family: var(--font-heading); font-weight: 700 }
 .tint-pie { --tint: #fde7a6 }
 .tint-baby { --tint: #fbcfd6 }
 
-.page { min-height: 100dvh; background: var(--sea); color: var(--ink) }
+.page { display: flow-root; min-height: 100dvh; background: var(--sea); color: var(--ink) }
 
 .masthead {
   display: flex;

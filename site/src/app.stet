@@ -2,13 +2,18 @@ import widgets/tooltips
 import ./state
 import ./views/campaign_screen { CampaignScreen, CampaignStatus }
 import ./views/night_screen { NightScreen }
+import ./views/report_screen { ReportScreen }
 import ./views/title_screen { TitleScreen }
 
 view Page() {
   <div class="page light">
     if state.is_playing {
       <Masthead/>
-      if state.game.stage() == :campaigning { <CampaignScreen/> } else { <NightScreen/> }
+      match state.game.stage() {
+        :campaigning => <CampaignScreen/>
+        :election_night => <NightScreen/>
+        :morning_after => <ReportScreen/>
+      }
     } else {
       <TitleScreen/>
     }

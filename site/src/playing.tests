@@ -25,11 +25,24 @@ pub fn play_week(tab: BrowserTab, districts: [Str]) {
   tab.click(css(".controls button"))
 }
 
-// Plays the first deal as far as election night.
-pub fn play_campaign(tab: BrowserTab) {
+pub fn play_four_weeks(tab: BrowserTab) {
   play_week(tab, ["Port Grumble", "Gull's End", "Old Crumpet"])
   play_week(tab, ["Mount Smug", "Mount Smug", "Mount Smug"])
   play_week(tab, ["Soggy Bottom", "The Nubbin", "Port Grumble"])
   play_week(tab, ["Gull's End", "Nether Wallow", "Old Crumpet"])
+}
+
+// Plays the first deal as far as election night, which Barnaby Plumb will win by 25 seats to 10.
+pub fn play_campaign(tab: BrowserTab) {
+  play_four_weeks(tab)
   play_week(tab, ["Old Crumpet", "Port Grumble", "Old Crumpet"])
+}
+
+// The same, but with a last week that wins by 22 seats to 13.
+pub fn win_campaign(tab: BrowserTab) {
+  play_four_weeks(tab)
+  lay(tab, 1, "Gull's End")
+  lay(tab, 3, "Port Grumble")
+  lay(tab, 4, "Port Grumble")
+  tab.click("Go to the count")
 }

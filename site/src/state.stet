@@ -27,6 +27,10 @@ pub fn start(mayor: Mayor) {
   @is_playing = true
 }
 
+pub fn replay() { @game = Game(@game.deal, @game.mayor) }
+
+pub fn leave() { @is_playing = false }
+
 pub fn destination(card: Card) -> District? {
   @game.plan.first_where(move => move.card == card)?.district
 }

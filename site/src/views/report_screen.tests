@@ -1,0 +1,64 @@
+import test_tabs { BrowserTab, css }
+import ../playing { play_campaign, start_first_deal, win_campaign }
+
+with test_tabs
+
+fn column(tab: BrowserTab, place: Int, part: Str) -> Text {
+  tab.texts(css(".results td:nth-child({place}) {part}")).join(" ")
+}
+
+test "a defeat is reported with every total and every wasted card" {
+  tab = start_first_deal()
+  play_campaign(tab)
+  tab.click("Skip to the result")
+  expect tab.is_visible("Four more years for Barnaby Plumb")
+  expect tab.texts(css(".council figcaption b")) == ["10", "25"]
+  expect column(tab, 3, ".sum") == "16 27 1 21 11 8 4"
+  expect column(tab, 4, ".sum") == "25 29 17 0 14 0 0"
+  expect column(tab, 5, "b") == "Mayor Mayor Mayor You Mayor You You"
+  expect column(tab, 3, ".token:not(.wasted)") == "9 8 4"
+  expect column(tab, 4, ".token.wasted") == "4 2 1 2 3 2 2"
+  expect tab.texts(css("#waste"))
+    == ["You wasted 12 cards, and the mayor wasted 7. Between you, 2 babies were kissed in vain."]
+
+  // That baby would have taken Gull's End, and left your last one fresh enough for Old Crumpet.
+  expect tab.has_text(
+    css("#hindsight"),
+    "your week 2 baby kiss gone to Gull's End instead of Mount Smug",
+  )
+  expect tab.has_text(css("#hindsight"), "you would have won 21 seats")
+}
+
+test "a victory is reported, with the district that was won on the tiebreak" {
+  tab = start_first_deal()
+  win_campaign(tab)
+  tab.click("Skip to the result")
+  expect tab.is_visible("You topple Barnaby Plumb!")
+    and tab.has_text(css(".quote"), "May I keep the hat?")
+  expect tab.texts(css(".council figcaption b")) == ["22", "13"]
+  expect column(tab, 3, ".sum") == "27 17 1 21 14 8 4"
+  expect column(tab, 5, "b") == "You Mayor Mayor You You, on a tie You You"
+  expect tab.has_text(css("#hindsight"), "Had the mayor's week")
+}
+
+test "skipping while cards are turning still counts every district" {
+  tab = start_first_deal()
+  play_campaign(tab)
+  tab.click("Count The Nubbin")
+  tab.click("Skip to the result")
+  expect tab.texts(css(".council figcaption b")) == ["10", "25"]
+}
+
+test "a replay deals the same hand again" {
+  tab = start_first_deal()
+  hand = tab.texts(css(".hand li"))
+  play_campaign(tab)
+  tab.click("Skip to the result")
+  tab.click("Replay this deal")
+  expect tab.is_visible("Week 1 of 5") and tab.texts(css(".hand li")) == hand
+}
+
+test "the headline changes sides at eighteen seats" {
+  expect headline(17, "Vane") == "Vane clings on by a whisker"
+  expect headline(18, "Vane") == "You are mayor, by a whisker!"
+}

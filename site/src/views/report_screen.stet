@@ -4,6 +4,7 @@ import ../rules/sides { Side }
 import ../state
 import ./council { Council, ResultMap }
 import ./mayors { Portrait }
+import ./race_charts { RaceCharts }
 import ./results_table { ResultsTable }
 
 pub view ReportScreen() {
@@ -35,6 +36,8 @@ pub view ReportScreen() {
     </div>
     <h3>"Every card " <small>"Those that were wasted are struck out"</small></h3>
     <ResultsTable count={@count}/>
+    <h3>"What the polls missed " <small>"Each race as it really went"</small></h3>
+    <RaceCharts count={@count} polls={state.briefing.polls}/>
   </main>
 }
 

@@ -41,6 +41,22 @@ test "a victory is reported, with the district that was won on the tiebreak" {
   expect tab.has_text(css("#hindsight"), "Had the mayor's week")
 }
 
+test "a chart draws both true totals, and the mayor's polls" {
+  tab = start_first_deal()
+  play_campaign(tab)
+  tab.click("Skip to the result")
+
+  // The scale ends at 40, so each point of force is 2 units up from 80.
+  expect tab.texts(css("#race-crumpet .level")) == ["0", "20", "40"]
+  expect tab.attribute(css("#race-crumpet .side-you"), "points")
+    == "0,80 20,48 40,48 60,48 80,46 100,26"
+  expect tab.attribute(css("#race-crumpet .side-rival"), "points")
+    == "0,80 20,64 40,32 60,28 80,28 100,22"
+
+  // The second poll gave the mayor 21, when the truth was 24.
+  expect tab.attribute(css("#race-crumpet circle:nth-of-type(2)"), "cy") == "38"
+}
+
 test "skipping while cards are turning still counts every district" {
   tab = start_first_deal()
   play_campaign(tab)

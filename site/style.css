@@ -36,6 +36,16 @@ h1, h2, h3 { font-family: var(--font-heading); font-weight: 700 }
 
 .masthead h1 { margin: 0 auto 0 0; font-size: 1.25rem; color: var(--gold); white-space: nowrap }
 
+.masthead nav { display: flex; gap: 0.15rem; margin-right: -0.5rem }
+.masthead button { display: grid; place-content: center; width: 2.4rem; height: 2.4rem; border-radius: 0.5rem; color: inherit; font-size: 1.2rem }
+.masthead button:hover { background: #fff2 }
+
+@media (max-width: 640px) {
+  .masthead { gap: 0.7rem; padding-inline: 0.75rem }
+  .masthead h1 { width: 6.2rem; font-size: 0.95rem; line-height: 1; white-space: normal }
+  .masthead button { width: 2.1rem }
+}
+
 /* The one button that moves the game on. */
 button.big {
   height: auto;

@@ -1,3 +1,5 @@
+import icons { Icon }
+import widgets/dialog
 import widgets/tooltips
 import ./state
 import ./views/campaign_screen { CampaignScreen, CampaignStatus }
@@ -17,6 +19,7 @@ view Page() {
     } else {
       <TitleScreen/>
     }
+    <dialog.ConfirmDialog/>
     <tooltips.Tooltips/>
   </div>
 }
@@ -25,5 +28,15 @@ view Masthead() {
   <header class="masthead">
     <h1>"Running Out of Babies"</h1>
     if state.game.stage() == :campaigning { <CampaignStatus/> }
+    <nav>
+      <button
+        class="plain"
+        aria-label="Title screen"
+        data-tip="Title screen"
+        on.click={state.leave()}
+      >
+        <Icon name={icons.house}/>
+      </button>
+    </nav>
   </header>
 }

@@ -1,5 +1,7 @@
-// The game that's being played, and the card that's been picked up.
+// The game that's being played, which is saved at every change, and the card that's been picked up.
 import router
+import storage
+import ./rules/career { Career }
 import ./rules/deck { Card }
 import ./rules/force { Move, cards_per_week }
 import ./rules/game { Deal, Game, last_deal }
@@ -9,11 +11,18 @@ import ./rules/rival { Mayor }
 
 const no_room = "Three stunts fill a week. Take one back to make room."
 
-pub var is_playing = false
-pub var game = Game(1, :plumb)
+live saved = storage.slot("career", Career {}, on.outside_change: put_down())
+pub live career = @saved.value
+
+// Only the title screen is drawn until there's a game, so this stand-in is never seen.
+pub live game = @career.game else Game(1, :plumb)
 pub live briefing = @game.briefing()
 pub live outlooks = outlook.outlooks(@briefing, @game.plan)
 pub live is_week_full = @game.plan.size == cards_per_week
+
+var wants_title = false
+pub live is_playing = @career.game is not none and not @wants_title
+pub live can_resume = @career.game is not none and @game.stage() != :morning_after
 
 pub var held: Card? = none
 
@@ -23,13 +32,27 @@ pub var nudge: Text? = none
 fn linked_deal() -> Deal? { Deal.of(try router.query("deal")?.to_int()) }
 
 pub fn start(mayor: Mayor) {
-  @game = Game(linked_deal() else (1 + Random.below(last_deal)), mayor)
-  @is_playing = true
+  begin(Game(linked_deal() else (1 + Random.below(last_deal)), mayor))
 }
 
-pub fn replay() { @game = Game(@game.deal, @game.mayor) }
+pub fn replay() { begin(Game(@game.deal, @game.mayor)) }
 
-pub fn leave() { @is_playing = false }
+fn begin(fresh: Game) {
+  @saved.change(it => it.game = copy fresh)
+  resume()
+}
+
+pub fn resume() { @wants_title = false }
+
+pub fn leave() {
+  put_down()
+  @wants_title = true
+}
+
+fn change_game(change: pure fn(edit Game)) {
+  put_down()
+  @saved.change(it => if edit it.game is some(current) { change(edit current) })
+}
 
 pub fn destination(card: Card) -> District? {
   @game.plan.first_where(move => move.card == card)?.district
@@ -37,20 +60,18 @@ pub fn destination(card: Card) -> District? {
 
 // Picks a card up, puts it down again, or takes it back if it's been laid.
 pub fn press_card(card: Card) {
-  @nudge = none
   if destination(card) is not none { return take_back(card) }
-  if @is_week_full {
-    @nudge = no_room
-    return
-  }
-
-  @held = if @held == card { none } else { card }
+  if @held == card { return put_down() }
+  @held = if @is_week_full { none } else { card }
+  @nudge = if @is_week_full { no_room } else { none }
 }
 
-pub fn take_back(card: Card) {
+pub fn put_down() {
+  @held = none
   @nudge = none
-  @game.take_back(card.number)
 }
+
+pub fn take_back(card: Card) { change_game(it => it.take_back(card.number)) }
 
 pub fn lay_in(district: District) {
   card = @held else {
@@ -58,15 +79,11 @@ pub fn lay_in(district: District) {
     return
   }
 
-  _ = @game.lay(Move { card, district })
-  @held = none
+  change_game(it => _ = it.lay(Move { card, district }))
 }
 
-pub fn end_week() {
-  @nudge = none
-  _ = @game.end_week()
-}
+pub fn end_week() { change_game(it => _ = it.end_week()) }
 
-pub fn open_box() { @game.open_box() }
+pub fn open_box() { change_game(it => it.open_box()) }
 
-pub fn finish() { _ = @game.finish() }
+pub fn finish() { @saved.change(it => it.finish()) }

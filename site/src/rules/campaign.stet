@@ -1,5 +1,6 @@
 // A campaign from the shuffle to the last week. Its deck and its moves are private, so the only
 // ways to learn of them are a candidate's own briefing, and the count once it's over.
+import json { Json }
 import random
 import ./briefing { Briefing, campaign_weeks }
 import ./contest { Contest, contests }
@@ -24,6 +25,8 @@ pub type Campaign {
   claim every move in @moves.you { is_drawn(move.card, :you, @deck, @polls.size) }
   claim every move in @moves.rival { is_drawn(move.card, :rival, @deck, @polls.size) }
   claim are_different(@moves.you) and are_different(@moves.rival)
+
+pub Campaign is Json
 
 // How many cards have left the deck after some weeks. Both hands are topped up every week.
 pub fn cards_drawn(weeks_done: Size) -> Int {

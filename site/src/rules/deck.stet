@@ -1,4 +1,5 @@
 // The one deck that both candidates draw from. It's shuffled once, and then never changes.
+import json { Json }
 import random
 import ./sides { Side }
 
@@ -22,6 +23,8 @@ pub fn drawer(number: CardNumber) -> Side {
 
 pub type Deck { stunts: List<Stunt> }
   claim @stunts.size == deck_size
+
+pub Deck is Json
 
 // The deck is stacked so that both candidates draw the same mix, each in an order of their own.
 // Otherwise a lucky run of babies would settle most elections.

@@ -1,4 +1,5 @@
 // How much a stunt is worth where it's played, and how it goes stale when it's repeated nearby.
+import json { Json }
 import random
 import ./deck { Card, Stunt }
 import ./island { District, borders, district_count }
@@ -9,6 +10,8 @@ pub const soft_spot_bonus = 4
 // Each district has a soft spot for one stunt, which changes from one campaign to the next.
 pub type SoftSpots { stunts: List<Stunt> }
   claim @stunts.size == district_count
+
+pub SoftSpots is Json
 
 pub fn SoftSpots.new(take stunts: List<Stunt>) -> SoftSpots {
   require stunts.size == district_count

@@ -1,5 +1,6 @@
 // One game as the player goes through it: laying out each week's cards, and then watching the
 // count.
+import json { Json }
 import random
 import ./briefing { Briefing }
 import ./campaign { Campaign, are_different }
@@ -25,6 +26,9 @@ pub type Game {
 }
   claim @plan.size <= cards_per_week
   claim 0 <= @boxes_opened <= district_count
+  claim if @is_finished { @boxes_opened == district_count }
+
+pub Game is Json
 
 pub fn Game.new(deal: Deal, mayor: Mayor) -> Game {
   var rng = random.stream(deal, 0)

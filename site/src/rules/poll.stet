@@ -1,4 +1,5 @@
 // The weekly poll, which is all that either candidate learns about the other.
+import json { Json }
 import random
 import ./force { Play, support }
 import ./island { District, district_count }
@@ -8,6 +9,8 @@ pub const margin_of_error = 5
 
 pub type Poll { figures: Both<List<Int>> }
   claim @figures.you.size == district_count and @figures.rival.size == district_count
+
+pub Poll is Json
 
 pub fn Poll.figure(self, side: Side, district: District) -> Int { @figures.of(side)[Int(district)] }
 

@@ -14,6 +14,10 @@
 
 .week { margin: 0; font: 700 1.1rem var(--font-heading); white-space: nowrap }
 
+@media (max-width: 640px) {
+  .week { font-size: 0.95rem }
+}
+
 @media (max-width: 900px) {
   .campaign { display: flex; flex-direction: column; height: auto; padding: 0; overflow-x: clip }
   .board { container-type: normal; margin: 1rem 0.25rem 2rem }

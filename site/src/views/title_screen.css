@@ -49,6 +49,8 @@ legend { margin-bottom: 0.75rem; padding: 0; color: inherit; font: 700 1.35rem v
 .about b { font: 700 1.2rem var(--font-heading) }
 .level { color: var(--rival); font-weight: 700 }
 
+.level small { font-weight: 400; color: var(--ink) }
+
 .buttons { display: flex; flex-wrap: wrap; justify-content: center; align-items: center; gap: 0.75rem 1rem }
 .buttons .big { padding: 0.8rem 2rem; font-size: 1.3rem }
 

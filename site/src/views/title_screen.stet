@@ -1,4 +1,5 @@
 // The first screen, where you choose whom to run against.
+import widgets/dialog
 import ../rules/deck { Card }
 import ../rules/rival { Mayor }
 import ../state
@@ -27,16 +28,44 @@ pub view TitleScreen() {
         for card in shown_cards { <span><CardFace card={card}/></span> }
       </div>
     </header>
-    <form on.submit={state.start(@rival)}>
+    <form on.submit={await start(@rival)}>
       <fieldset>
         <legend>"Which mayor will you run against?"</legend>
         for mayor in Mayor.all {
           <Choice mayor={mayor} is_chosen={mayor == @rival} on.choose={@rival = mayor}/>
         }
       </fieldset>
-      <div class="buttons"><button class="big">"Start the campaign"</button></div>
+      <div class="buttons">
+        if state.can_resume {
+          <button type="button" class="big" on.click={state.resume()}>
+            "Carry on against {mayors.full_name(state.game.mayor)}"
+          </button>
+          <button>"Start a new campaign"</button>
+        } else {
+          <button class="big">"Start the campaign"</button>
+        }
+      </div>
     </form>
   </main>
+}
+
+fn start(mayor: Mayor) {
+  if state.can_resume {
+    is_sure = await dialog.confirm(
+      "Give up the campaign that you've started?",
+      accept: "Give it up",
+      decline: "Keep it",
+      is_destructive: true,
+    )
+    if not is_sure { return }
+  }
+
+  state.start(mayor)
+}
+
+fn record(mayor: Mayor) -> Text {
+  (won, lost) = (state.career.wins(mayor, :you), state.career.wins(mayor, :rival))
+  if won + lost == 0 { "" } else { " · You've won {won} of {won + lost}" }
 }
 
 view Choice(mayor: Mayor, is_chosen: Bool, on.choose) {
@@ -51,7 +80,7 @@ view Choice(mayor: Mayor, is_chosen: Bool, on.choose) {
     <span class="picture"><Portrait mayor={mayor}/></span>
     <span class="about">
       <b>{mayors.full_name(mayor)}</b>
-      <span class="level">{mayors.difficulty(mayor)}</span>
+      <span class="level">{mayors.difficulty(mayor)} <small>{record(mayor)}</small></span>
       <span>{mayors.reputation(mayor)}</span>
     </span>
   </label>

@@ -1,0 +1,76 @@
+import test_tabs { css, open_tab, wait }
+import ./playing { lay, pick, play_campaign, play_week, prompt, start_first_deal, win_campaign }
+
+with test_tabs
+
+test "a reload keeps the week, the polls and the cards that are laid out" {
+  tab = start_first_deal()
+  play_week(tab, ["Port Grumble", "Gull's End", "Old Crumpet"])
+  lay(tab, 2, "Mount Smug")
+  before = tab.screen()
+  tab.reload()
+  expect tab.screen() == before and tab.is_visible("Week 2 of 5")
+}
+
+test "a reload on election night comes back to the district that was being counted" {
+  tab = start_first_deal()
+  play_campaign(tab)
+  tab.click("Count The Nubbin")
+  tab.reload()
+  expect tab.is_visible("You take The Nubbin, 4 to 0.") and tab.is_visible("Count Soggy Bottom")
+}
+
+test "a card that's held in one tab can't be played again after another tab has played it" {
+  tab = start_first_deal()
+  other = open_tab("/")
+  pick(other, 1)
+  play_week(tab, ["Port Grumble", "Gull's End", "Old Crumpet"])
+  wait(1s)
+  other.click("The Nubbin")
+  expect prompt(other) == "Pick a card from your hand first."
+  expect other.texts(css(".your-total")) == ["0", "0", "9", "0", "0", "16", "12"]
+}
+
+test "a save in which a card was played twice is refused" {
+  tab = start_first_deal()
+  play_week(tab, ["Port Grumble", "Gull's End", "Old Crumpet"])
+  text = tab.stored(:local, "career") else panic("nothing was saved")
+  expect text.contains(`"number":2,`)
+  tab.store(:local, "career", text.replace(`"number":2,`, `"number":0,`))
+  tab.reload()
+  expect tab.is_visible("Start the campaign")
+}
+
+test "a campaign is given up only after asking" {
+  tab = start_first_deal()
+  play_week(tab, ["Port Grumble", "Gull's End", "Old Crumpet"])
+  tab.click("Title screen")
+  tab.click("Start a new campaign")
+  tab.click("Keep it")
+  tab.click("Carry on against Barnaby Plumb")
+  expect tab.is_visible("Week 2 of 5")
+  tab.click("Title screen")
+  tab.click("Start a new campaign")
+  tab.click("Give it up")
+  expect tab.is_visible("Week 1 of 5")
+}
+
+test "a result goes on the record against that mayor, but a replay doesn't" {
+  tab = start_first_deal()
+  win_campaign(tab)
+  tab.click("Skip to the result")
+  tab.click("Replay this deal")
+  play_campaign(tab)
+  tab.click("Skip to the result")
+  tab.reload()
+  tab.click("Choose another mayor")
+  expect tab.texts(css(".level")) == ["Easy · You've won 1 of 1", "Medium", "Hard"]
+}
+
+test "the game can be played when nothing can be saved" {
+  tab = open_tab("/")
+  tab.set_storage_full(true)
+  tab.click("Start the campaign")
+  play_week(tab, ["Port Grumble", "Gull's End", "Old Crumpet"])
+  expect tab.is_visible("Week 2 of 5")
+}

@@ -1,5 +1,6 @@
 import icons { Icon }
 import widgets/dialog
+import widgets/toasts
 import widgets/tooltips
 import ./state
 import ./views/campaign_screen { CampaignScreen, CampaignStatus }
@@ -20,6 +21,7 @@ view Page() {
       <TitleScreen/>
     }
     <dialog.ConfirmDialog/>
+    <toasts.ToastList/>
     <tooltips.Tooltips/>
   </div>
 }

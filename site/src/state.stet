@@ -21,7 +21,7 @@ pub live outlooks = outlook.outlooks(@briefing, @game.plan)
 pub live is_week_full = @game.plan.size == cards_per_week
 
 var wants_title = false
-pub live is_playing = @career.game is not none and not @wants_title
+pub live is_playing = @career.game is not none and not @wants_title and @linked_deal is none
 pub live can_resume = @career.game is not none and @game.stage() != :morning_after
 
 pub var held: Card? = none
@@ -29,10 +29,12 @@ pub var held: Card? = none
 // What to tell someone whose last press did nothing.
 pub var nudge: Text? = none
 
-fn linked_deal() -> Deal? { Deal.of(try router.query("deal")?.to_int()) }
+// A link can name a deal and a mayor, so that a friend can try the same election.
+pub live linked_deal: Deal? = Deal.of(router.query("deal")?.to_int() else 0)
+pub live linked_mayor = Mayor.from_name(router.query("mayor") else "")
 
 pub fn start(mayor: Mayor) {
-  begin(Game(linked_deal() else (1 + Random.below(last_deal)), mayor))
+  begin(Game(@linked_deal else (1 + Random.below(last_deal)), mayor))
 }
 
 pub fn replay() { begin(Game(@game.deal, @game.mayor)) }
@@ -42,7 +44,11 @@ fn begin(fresh: Game) {
   resume()
 }
 
-pub fn resume() { @wants_title = false }
+// The link has done its job by now, and a reload should come back to the game.
+pub fn resume() {
+  @wants_title = false
+  if @linked_deal is not none { router.replace("/") }
+}
 
 pub fn leave() {
   put_down()

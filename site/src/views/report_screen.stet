@@ -1,4 +1,6 @@
 // The morning paper, which has the result and the story of how it came about.
+import browser
+import widgets/toasts
 import ../rules/contest { Contest, seats }
 import ../rules/sides { Side }
 import ../state
@@ -13,7 +15,9 @@ pub view ReportScreen() {
   live mayor = state.game.mayor
 
   <main class="report">
-    <p class="paper-name">"The Daily Dither " <small>"Election special"</small></p>
+    <p class="paper-name">
+      "The Daily Dither " <small>"Election special, deal {state.game.deal}"</small>
+    </p>
     <h2 class="headline" class.victory={@has_won} tabindex="-1" autofocus>
       {headline(seats(@count, :you), mayors.full_name(@mayor))}
     </h2>
@@ -33,12 +37,22 @@ pub view ReportScreen() {
       <button class="big" on.click={state.start(@mayor)}>"Run again"</button>
       <button on.click={state.replay()}>"Replay this deal"</button>
       <button on.click={state.leave()}>"Choose another mayor"</button>
+      <button on.click={await copy_link()}>"Challenge a friend"</button>
     </div>
     <h3>"Every card " <small>"Those that were wasted are struck out"</small></h3>
     <ResultsTable count={@count}/>
     <h3>"What the polls missed " <small>"Each race as it really went"</small></h3>
     <RaceCharts count={@count} polls={state.briefing.polls}/>
   </main>
+}
+
+fn copy_link() {
+  link = "{window.location.origin}/?deal={state.game.deal}&mayor={state.game.mayor.name}"
+  if await Clipboard.write(link) {
+    toasts.show("Copied a link to this deal.", kind: :success)
+  } else {
+    toasts.show("Send them this link: {link}", duration: 0s)
+  }
 }
 
 table headline(your_seats: Int, mayor: Str) -> Text {

@@ -22,6 +22,7 @@ header p { max-width: 30rem; margin: 1.2rem 0 0; font-size: 1.2rem; line-height:
 
 form { display: grid; gap: 1.5rem; max-width: none }
 fieldset { display: grid; grid-template-columns: repeat(3, 1fr); gap: 1rem; margin: 0; padding: 0; border: 0 }
+.invitation { justify-self: center; margin: 0; padding: 0.5rem 1rem; border-radius: 0.6rem; background: var(--ink); color: var(--paper) }
 legend { margin-bottom: 0.75rem; padding: 0; color: inherit; font: 700 1.35rem var(--font-heading) }
 
 .choice {

@@ -13,7 +13,7 @@ const shown_cards = [
 ]
 
 pub view TitleScreen() {
-  var rival = state.game.mayor
+  var rival = state.linked_mayor else state.game.mayor
 
   <main class="title-screen">
     <header>
@@ -29,6 +29,11 @@ pub view TitleScreen() {
       </div>
     </header>
     <form on.submit={await start(@rival)}>
+      if state.linked_deal is some(deal) {
+        <p class="invitation">
+          "You've been challenged to deal {deal}. You'll draw the same cards that your friend did."
+        </p>
+      }
       <fieldset>
         <legend>"Which mayor will you run against?"</legend>
         for mayor in Mayor.all {

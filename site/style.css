@@ -61,6 +61,10 @@ button.big {
 button.big:hover { background: #ffd76a }
 button.big:disabled { background: #484e68; color: #b9bccb; opacity: 1; cursor: not-allowed }
 
+/* The lesser buttons that stand beside it. */
+.big ~ button { border: 2px solid var(--ink); background: var(--paper); color: var(--ink) }
+.big ~ button:hover { background: #fff }
+
 @media (prefers-reduced-motion: reduce) {
   *, ::before, ::after { animation: none !important; transition: none !important }
 }

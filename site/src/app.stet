@@ -6,7 +6,10 @@ import ./state
 import ./views/campaign_screen { CampaignScreen, CampaignStatus }
 import ./views/night_screen { NightScreen }
 import ./views/report_screen { ReportScreen }
+import ./views/rules_dialog { RulesDialog }
 import ./views/title_screen { TitleScreen }
+
+var shows_rules = false
 
 view Page() {
   <div class="page light">
@@ -18,8 +21,9 @@ view Page() {
         :morning_after => <ReportScreen/>
       }
     } else {
-      <TitleScreen/>
+      <TitleScreen on.ask_for_rules={@shows_rules = true}/>
     }
+    if @shows_rules { <RulesDialog on.close={@shows_rules = false}/> }
     <dialog.ConfirmDialog/>
     <toasts.ToastList/>
     <tooltips.Tooltips/>
@@ -31,6 +35,14 @@ view Masthead() {
     <h1>"Running Out of Babies"</h1>
     if state.game.stage() == :campaigning { <CampaignStatus/> }
     <nav>
+      <button
+        class="plain"
+        aria-label="How to play"
+        data-tip="How to play"
+        on.click={@shows_rules = true}
+      >
+        <Icon name={icons.circle_question_mark}/>
+      </button>
       <button
         class="plain"
         aria-label="Title screen"

@@ -120,3 +120,12 @@ test "the deck and the babies run out" {
 
   expect tab.is_visible("Out of babies")
 }
+
+test "the rules state the tiebreak, and reading them doesn't disturb the week" {
+  tab = start_first_deal()
+  lay(tab, 1, "Port Grumble")
+  tab.click("How to play")
+  expect tab.has_text(css("dialog"), "A tie goes to whoever first played there in an earlier week.")
+  tab.click("Got it")
+  expect tab.count(css("dialog")) == 0 and prompt(tab) == "Pick two more cards."
+}

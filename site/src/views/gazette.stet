@@ -28,7 +28,7 @@ view FirstEdition() {
   <div class="photo"><Portrait mayor={state.game.mayor}/></div>
   <h2>"Newcomer takes on {mayors.full_name(state.game.mayor)}"</h2>
   <p>
-    "You have {campaign_weeks} weeks to win {majority} seats. The number on a district is its seats, and the larger total there takes them all."
+    "You have {campaign_weeks} weeks to win {majority} seats. The number on a district is its seats, and the larger total there takes them all. A tie goes to whoever came first, or else to the mayor."
   </p>
   <h3>"Advice from our old hand"</h3>
   <ul class="advice">

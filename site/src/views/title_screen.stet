@@ -12,7 +12,7 @@ const shown_cards = [
   Card { number: 4, stunt: :baby },
 ]
 
-pub view TitleScreen() {
+pub view TitleScreen(on.ask_for_rules) {
   var rival = state.linked_mayor else state.game.mayor
 
   <main class="title-screen">
@@ -49,6 +49,7 @@ pub view TitleScreen() {
         } else {
           <button class="big">"Start the campaign"</button>
         }
+        <button type="button" on.click={on.ask_for_rules()}>"How to play"</button>
       </div>
     </form>
   </main>

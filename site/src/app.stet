@@ -4,6 +4,7 @@ import widgets/toasts
 import widgets/tooltips
 import ./state
 import ./views/campaign_screen { CampaignScreen, CampaignStatus }
+import ./views/keys
 import ./views/night_screen { NightScreen }
 import ./views/report_screen { ReportScreen }
 import ./views/rules_dialog { RulesDialog }
@@ -12,7 +13,7 @@ import ./views/title_screen { TitleScreen }
 var shows_rules = false
 
 view Page() {
-  <div class="page light">
+  <div class="page light" on.keydown={keys.press(event)}>
     if state.is_playing {
       <Masthead/>
       match state.game.stage() {

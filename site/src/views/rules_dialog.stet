@@ -7,6 +7,7 @@ import ../rules/force { cards_per_week, soft_spot_bonus }
 import ../rules/island { majority, total_seats }
 import ../rules/poll { margin_of_error }
 import ./art { StuntArt }
+import ./keys { KeyHelp }
 
 pub view RulesDialog(on.close) {
   <dialog.Dialog aria-label="How to play" class="rules" on.close={on.close()}>
@@ -46,6 +47,8 @@ pub view RulesDialog(on.close) {
       <dd>
         "A tie goes to whoever first played there in an earlier week. If that was the same week, or nobody came, the mayor keeps the district."
       </dd>
+      <dt>"Keys"</dt>
+      <dd><KeyHelp/></dd>
     </dl>
     <button class="big" on.click={on.close()}>"Got it"</button>
   </dialog.Dialog>

@@ -1,0 +1,48 @@
+// The keyboard's way to play. No two districts have the same number of seats, so that's their key.
+import widgets/shortcuts
+import ../rules/island { District }
+import ../state
+import ./hand
+
+type Command = pick(place: Int) | send(District) | undo | put_down | end_week
+
+const card_keys: List<Text> = ["a", "s", "d", "f", "g"]
+
+fn command(id: Command, label: Str, keys: Str) -> shortcuts.Command<Command> {
+  shortcuts.Command { id, label, keys: shortcuts.Keys.of(keys) else panic("that isn't a key") }
+}
+
+fn commands() -> List<shortcuts.Command<Command>> {
+  List.filled_by(card_keys.size, i => command(:pick(i), "Pick card {i + 1}", card_keys[i]))
+    + District.all.map(it => command(:send(it), "Play it in {it.title}", "{it.seats}"))
+    + [
+      command(:undo, "Take back the last card", "z"),
+      command(:put_down, "Put the card down", "escape"),
+      command(:end_week, "End the week", "e"),
+    ]
+}
+
+var listener = shortcuts.Listener()
+
+pub fn press(event: KeyEvent) {
+  if not state.is_playing or state.game.stage() != :campaigning { return }
+  pressed = @listener.press(event, commands()) else return
+  match pressed {
+    :pick(place) => state.press_card(state.briefing.hand[place])
+    :send(district) => state.lay_in(district)
+    :undo => if state.game.plan.last() is some(move) { state.take_back(move.card) }
+    :put_down => state.put_down()
+    :end_week => if state.is_week_full { hand.end_week() }
+  }
+}
+
+pub view KeyHelp() {
+  "Pick a card with "
+  <Key name="a"/>
+  " to "
+  <Key name="g"/>
+  " along the home row, and play it by typing the district's seats. "
+  <Key name="z"/> " takes one back, and " <Key name="e"/> " ends the week."
+}
+
+view Key(name: shortcuts.Keys) { <shortcuts.KeyCaps keys={name}/> }

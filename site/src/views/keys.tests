@@ -1,0 +1,31 @@
+import test_tabs { BrowserTab, css }
+import ../playing { play_campaign, prompt, start_first_deal }
+
+with test_tabs
+
+fn press_all(tab: BrowserTab, keys: Str) {
+  for key in keys.split(' ') { tab.press(key) }
+}
+
+test "a week can be played from the keyboard, mistakes and all" {
+  tab = start_first_deal()
+  press_all(tab, "z e a 8 s escape 4")
+  expect prompt(tab) == "Pick a card from your hand first."
+  press_all(tab, "d 2 z g 7 f 3")
+  expect tab.texts(css(".your-total")) == ["0", "8", "0", "0", "0", "16", "12"]
+  press_all(tab, "e e")
+  expect tab.is_visible("Week 2 of 5") and tab.is_focused(css("#hand"))
+}
+
+test "the keys do nothing behind the rules, on the title screen or on election night" {
+  tab = start_first_deal()
+  tab.click("How to play")
+  press_all(tab, "a 8 escape")
+  tab.click("Title screen")
+  press_all(tab, "a 8")
+  tab.click("Carry on against Barnaby Plumb")
+  expect tab.count(css(".hand .laid")) == 0
+  play_campaign(tab)
+  press_all(tab, "g 8 e")
+  expect tab.is_visible("The polls have closed")
+}

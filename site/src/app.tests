@@ -1,5 +1,5 @@
-import test_tabs { css }
-import ./playing { lay, pick, play_week, prompt, start_first_deal }
+import test_tabs { css, open_tab, wait }
+import ./playing { lay, pick, play_campaign, play_week, prompt, start_first_deal }
 
 with test_tabs
 
@@ -128,4 +128,28 @@ test "the rules state the tiebreak, and reading them doesn't disturb the week" {
   expect tab.has_text(css("dialog"), "A tie goes to whoever first played there in an earlier week.")
   tab.click("Got it")
   expect tab.count(css("dialog")) == 0 and prompt(tab) == "Pick two more cards."
+}
+
+test "every screen fits a phone" {
+  set_time_limit(120s)
+  tab = open_tab("/?deal=1")
+  tab.resize(360, 740)
+  expect not tab.overflows_horizontally(css("html"))
+  tab.click("Start the campaign")
+  wait(1s)
+  expect not tab.overflows_horizontally(css("html"))
+  play_campaign(tab)
+  for _ in 0..15 {
+    expect not tab.overflows_horizontally(css("html"))
+    tab.click(css(".stage .big"))
+  }
+
+  expect tab.is_visible("Run again") and not tab.overflows_horizontally(css("html"))
+}
+
+test "pressing things at random breaks nothing, in the campaign or after it" {
+  set_time_limit(120s)
+  tab = start_first_deal()
+  if each(false, true) { play_campaign(tab) }
+  expect tab.run_random_steps(80) returns _
 }

@@ -19,9 +19,16 @@ pub fn lay(tab: BrowserTab, place: Int, district: Str) {
 
 pub fn prompt(tab: BrowserTab) -> Text { tab.texts(css(".prompt")).join("") }
 
+// A click on a card might be the start of a drag, which needs a real browser. Enter doesn't, so the
+// long tests use it, and run much faster.
+fn lay_by_key(tab: BrowserTab, place: Int, district: Str) {
+  tab.press_in(css(".hand li:nth-child({place}) button"), "enter")
+  tab.click(district)
+}
+
 // Sends the first three cards of the hand to these districts.
 pub fn play_week(tab: BrowserTab, districts: [Str]) {
-  for i, district in districts { lay(tab, i + 1, district) }
+  for i, district in districts { lay_by_key(tab, i + 1, district) }
   tab.click(css(".controls button"))
 }
 
@@ -41,8 +48,8 @@ pub fn play_campaign(tab: BrowserTab) {
 // The same, but with a last week that wins by 22 seats to 13.
 pub fn win_campaign(tab: BrowserTab) {
   play_four_weeks(tab)
-  lay(tab, 1, "Gull's End")
-  lay(tab, 3, "Port Grumble")
-  lay(tab, 4, "Port Grumble")
+  lay_by_key(tab, 1, "Gull's End")
+  lay_by_key(tab, 3, "Port Grumble")
+  lay_by_key(tab, 4, "Port Grumble")
   tab.click("Go to the count")
 }

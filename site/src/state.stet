@@ -26,6 +26,9 @@ pub live can_resume = @career.game is not none and @game.stage() != :morning_aft
 
 pub var held: Card? = none
 
+// The district that the held card is being dragged over.
+pub var aimed_at: District? = none
+
 // What to tell someone whose last press did nothing.
 pub var nudge: Text? = none
 
@@ -67,15 +70,21 @@ pub fn destination(card: Card) -> District? {
 // Picks a card up, puts it down again, or takes it back if it's been laid.
 pub fn press_card(card: Card) {
   if destination(card) is not none { return take_back(card) }
-  if @held == card { return put_down() }
+  if @held == card { put_down() } else { pick_up(card) }
+}
+
+pub fn pick_up(card: Card) {
   @held = if @is_week_full { none } else { card }
   @nudge = if @is_week_full { no_room } else { none }
 }
 
 pub fn put_down() {
   @held = none
+  @aimed_at = none
   @nudge = none
 }
+
+pub fn aim_at(district: District?) { @aimed_at = district }
 
 pub fn take_back(card: Card) { change_game(it => it.take_back(card.number)) }
 

@@ -17,7 +17,7 @@
 }
 
 .tag.open { box-shadow: 0 0 0 0.25em #fff9 }
-.tag.open:hover, .tag.open:focus-visible { scale: 1.04; box-shadow: 0 0 0 0.3em var(--gold) }
+.tag.open:is(:hover, :focus-visible, .aimed) { scale: 1.04; box-shadow: 0 0 0 0.3em var(--gold) }
 
 .bars { display: grid; grid-template-columns: auto 1fr 2em; align-items: center; gap: 0.1em 0.35em }
 .bars > span { font-size: 0.85em; color: var(--faint-ink) }

@@ -17,6 +17,7 @@ pub view DistrictTag(outlook: Outlook) {
     class="plain tag"
     id="tag-{@district.name}"
     class.open={state.held is not none}
+    class.aimed={state.aimed_at == @district}
     aria-label={@district.title}
     aria-describedby="about-{@district.name}"
     on.click={state.lay_in(@district)}

@@ -39,6 +39,11 @@
 .hand-card.laid { translate: 0 0.4em; animation: turn 0.25s ease-out }
 @keyframes turn { from { scale: 0 1 } }
 
+.lifted { opacity: 0.35 }
+
+/* The card hangs below the pointer, so that it doesn't hide what it would be worth. */
+.in-flight { position: fixed; z-index: 3; translate: -20% 0.4em; rotate: 8deg; font-size: 11px; filter: drop-shadow(0 0.4em 0.5em #0006); pointer-events: none }
+
 .address {
   position: absolute;
   inset: 50% 0.4em auto;

@@ -1,17 +1,49 @@
 // The tray along the bottom, with your hand and the button that ends the week.
+import browser
+import extra/sortable/dragging { Point }
 import ../rules/briefing { campaign_weeks }
 import ../rules/deck { Card }
 import ../rules/force { cards_per_week }
+import ../rules/island { District }
 import ../state
 import ./cards { CardBack, CardFace }
 
 pub view Tray() {
   live is_last_week = state.briefing.week() == campaign_weeks
+  live drag = dragging.drag<Card>(
+    on.lift: state.pick_up(value),
+    on.follow: aim(),
+    on.drop: drop(),
+    on.cancel: state.put_down(),
+  )
+
+  fn aim() { state.aim_at(district_under(@drag.pointer)) }
+
+  fn drop() {
+    if district_under(@drag.pointer) is some(district) {
+      state.lay_in(district)
+    } else {
+      state.put_down()
+    }
+  }
+
+  fn can_drag(card: Card) -> Bool { not state.is_week_full and state.destination(card) is none }
 
   <section class="tray" aria-label="Your hand">
-    <ul class="hand" id="hand" tabindex="-1">
+    <ul
+      class="hand"
+      id="hand"
+      tabindex="-1"
+      on.touchmove={if @drag.is_lifted { event.prevent_default() }}
+    >
       for i, card in state.briefing.hand {
-        <li style.--place="{i}"><HandCard card={card}/></li>
+        <li
+          style.--place="{i}"
+          class.lifted={@drag.is_lifted and state.held == card}
+          on.pointerdown={if can_drag(card) { @drag.begin(card, event.handle) }}
+        >
+          <HandCard card={card}/>
+        </li>
       }
     </ul>
     <div class="controls">
@@ -23,6 +55,22 @@ pub view Tray() {
       </button>
     </div>
   </section>
+  if @drag.is_lifted and state.held is some(card) {
+    <div
+      class="in-flight"
+      style.left="{@drag.pointer.x}px"
+      style.top="{@drag.pointer.y}px"
+      aria-hidden="true"
+    >
+      <CardFace card={card}/>
+    </div>
+  }
+}
+
+fn district_under(point: Point) -> District? {
+  element = try document.element_from_point(point.x, point.y)
+  place = try element.closest("[data-district]")
+  District.from_name(try place.get_attribute("data-district"))
 }
 
 // The button is about to be disabled, so the focus moves on to the new hand.

@@ -21,6 +21,7 @@ pub view IslandMap(
           class.won-you={winners.get(district) == Side.you}
           class.won-rival={winners.get(district) == Side.rival}
           d={geography.outline(district)}
+          data-district={district.name}
           role="presentation"
           on.click={on.choose(district)}
         />
@@ -28,7 +29,12 @@ pub view IslandMap(
     </svg>
     for district in District.all {
       (x, y) = geography.center(district)
-      <div class="marker" style.--x="{F64(x) / 10.0}%" style.--y="{F64(y) / 6.0}%">
+      <div
+        class="marker"
+        data-district={district.name}
+        style.--x="{F64(x) / 10.0}%"
+        style.--y="{F64(y) / 6.0}%"
+      >
         <Landmark district={district}/>
         marker(district)
       </div>

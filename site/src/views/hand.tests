@@ -1,0 +1,39 @@
+import test_tabs { BrowserTab, css }
+import ../playing { lay, start_first_deal }
+
+with test_tabs
+
+fn totals(tab: BrowserTab) -> Text { tab.texts(css(".your-total")).join(" ") }
+
+fn lift_first_card(tab: BrowserTab) {
+  tab.point_at(css(".hand li:nth-child(1)"), 40.0, 60.0)
+  tab.pointer_down()
+  tab.point_at(css("#tag-smug"), 30.0, 30.0)
+  tab.point_at(css("#tag-grumble"), 30.0, 30.0)
+}
+
+test "a card can be dragged to a district" {
+  tab = start_first_deal()
+  lift_first_card(tab)
+  expect tab.count(css("#tag-grumble.aimed")) == 1 and tab.count(css(".offer")) == 7
+  tab.pointer_up()
+  expect totals(tab) == "0 0 0 0 0 0 12" and playing.prompt(tab) == "Pick two more cards."
+  expect tab.count(css(".aimed, .in-flight, .offer")) == 0
+}
+
+test "a card that's dropped off the island, or let go with Escape, goes back to the hand" {
+  tab = start_first_deal()
+  tab.drag(css(".hand li:nth-child(1)"), css(".paper-name"))
+  expect totals(tab) == "0 0 0 0 0 0 0" and tab.count(css(".offer")) == 0
+  lift_first_card(tab)
+  tab.press("escape")
+  tab.pointer_up()
+  expect totals(tab) == "0 0 0 0 0 0 0" and tab.count(css(".aimed, .in-flight, .offer")) == 0
+}
+
+test "a card that's already down can't be dragged to a second district" {
+  tab = start_first_deal()
+  lay(tab, 1, "The Nubbin")
+  tab.drag(css(".hand li:nth-child(1)"), "Port Grumble")
+  expect totals(tab) == "8 0 0 0 0 0 0"
+}

@@ -42,7 +42,7 @@ h1, h2, h3 { font-family: var(--font-heading); font-weight: 700 }
 
 @media (max-width: 640px) {
   .masthead { gap: 0.7rem; padding-inline: 0.75rem }
-  .masthead h1 { width: 6.2rem; font-size: 0.95rem; line-height: 1; white-space: normal }
+  .masthead h1 { width: 6.2rem; font-size: 0.9rem; line-height: 1; white-space: normal }
   .masthead button { width: 2.1rem }
 }
 

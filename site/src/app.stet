@@ -11,12 +11,19 @@ import ./views/rules_dialog { RulesDialog }
 import ./views/title_screen { TitleScreen }
 
 var shows_rules = false
+live stage = state.game.stage()
+
+task start_each_screen_at_the_top {
+  restart on state.is_playing, @stage
+
+  Window.scroll_to("top")
+}
 
 view Page() {
-  <div class="page light" on.keydown={keys.press(event)}>
+  <div class="page light" id="top" on.keydown={keys.press(event)}>
     if state.is_playing {
       <Masthead/>
-      match state.game.stage() {
+      match @stage {
         :campaigning => <CampaignScreen/>
         :election_night => <NightScreen/>
         :morning_after => <ReportScreen/>
@@ -34,7 +41,7 @@ view Page() {
 view Masthead() {
   <header class="masthead">
     <h1>"Running Out of Babies"</h1>
-    if state.game.stage() == :campaigning { <CampaignStatus/> }
+    if @stage == :campaigning { <CampaignStatus/> }
     <nav>
       <button
         class="plain"

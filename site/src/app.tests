@@ -145,6 +145,11 @@ test "every screen fits a phone" {
   }
 
   expect tab.is_visible("Run again") and not tab.overflows_horizontally(css("html"))
+
+  // That button is some way down the page, but the new campaign begins at the top.
+  tab.click("Run again")
+  wait(1s)
+  expect tab.bounding_box(css(".masthead")).y == 0.0
 }
 
 test "pressing things at random breaks nothing, in the campaign or after it" {

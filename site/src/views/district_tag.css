@@ -3,7 +3,7 @@
   display: grid;
   grid-template-columns: 1fr;
   gap: 0.3em;
-  width: 11.2em;
+  width: 11.4em;
   padding: 0.35em 0.45em 0.4em;
   border: 0.13em solid var(--ink);
   border-radius: 0.6em;

@@ -3,49 +3,49 @@
   align-self: start;
   max-height: calc(100% - 1rem);
   margin-top: 1rem;
-  padding: 0.8rem 1.1rem 1rem;
+  padding: 0.8em 1.1em 1em;
   overflow-y: auto;
   background: #fbf8ef;
   box-shadow: 3px 3px 0 #e5dfcd, 4px 4px 12px #22283f55;
-  font: 0.95rem / 1.3 Georgia, "Liberation Serif", serif;
+  font: clamp(12.5px, min(2.1vh, 1.3vw), 17px) / 1.3 Georgia, "Liberation Serif", serif;
   animation: delivered 0.5s ease-out;
 }
 
-@keyframes delivered { from { translate: 0 -1.5rem; rotate: -4deg; opacity: 0 } }
+@keyframes delivered { from { translate: 0 -1.5em; rotate: -4deg; opacity: 0 } }
 
 .paper-name {
   margin: 0;
-  padding-bottom: 0.3rem;
+  padding-bottom: 0.3em;
   border-bottom: 4px double var(--ink);
-  font-size: 1.3rem;
+  font-size: 1.3em;
   font-weight: 700;
   font-variant: small-caps;
   letter-spacing: 0.06em;
   text-align: center;
 }
 
-h2 { margin: 0.6rem 0 0.35rem; font-size: 1.6rem; font-weight: 700; line-height: 1.05; text-wrap: balance }
+h2 { margin: 0.4em 0 0.25em; font-size: 1.6em; font-weight: 700; line-height: 1.05; text-wrap: balance }
 p { margin: 0 }
-.photo { float: right; width: 4.2rem; margin: 0.6rem 0 0 0.4rem }
+.photo { float: right; width: 4.2em; margin: 0.6em 0 0 0.4em }
 
 h3 {
   display: flex;
   justify-content: space-between;
   align-items: baseline;
-  margin: 0.75rem 0 0.3rem;
-  padding-top: 0.4rem;
+  margin: 0.75em 0 0.3em;
+  padding-top: 0.4em;
   border-top: 1px solid var(--ink);
-  font-size: 1rem;
+  font-size: 1em;
   font-weight: 700;
 }
 
-h3 small { font: italic 400 0.85rem Georgia, "Liberation Serif", serif; color: var(--faint-ink); letter-spacing: 0 }
+h3 small { font: italic 400 0.88em Georgia, "Liberation Serif", serif; color: var(--faint-ink); letter-spacing: 0 }
 
-.advice { display: grid; gap: 0.55rem; margin: 0; padding: 0; list-style: none }
+.advice { display: grid; gap: 0.55em; margin: 0; padding: 0; list-style: none }
 .advice li { margin: 0 }
 
 .poll { --row-background: transparent; border: 0; border-radius: 0; background: none }
-.poll :global(:is(th, td)) { height: auto; padding: 0.22rem 0.25rem; background: none; font-size: 0.88rem }
+.poll :global(:is(th, td)) { height: auto; padding: 0.22em 0.25em; background: none; font-size: 0.93em }
 .poll :global(td:nth-child(2)) { color: var(--you) }
 .poll :global(td:nth-child(3)) { color: var(--rival) }
 .rise { padding: 0.1em 0.35em; margin-right: -0.2em; border-radius: 0.3em; background: var(--rival); color: #fff }
@@ -55,15 +55,15 @@ h3 small { font: italic 400 0.85rem Georgia, "Liberation Serif", serif; color: v
 .lean-unsure { --lean: #cfc8b4 }
 .lean-behind { --lean: var(--rival) }
 
-.forecast { position: relative; display: flex; height: 1rem }
+.forecast { position: relative; display: flex; height: 1em }
 .forecast i { background: var(--lean); transition: flex-grow 0.4s }
 
 /* With an odd number of seats, whoever passes the middle has a majority. */
 .forecast::after { content: ""; position: absolute; inset: -3px auto -3px 50%; border-left: 2px solid var(--ink) }
 
-.forecast-key { display: flex; justify-content: space-between; margin: 0.35rem 0 0; padding: 0; list-style: none }
-.forecast-key li { margin: 0; padding-left: 0.35rem; border-left: 0.5rem solid var(--lean); line-height: 1 }
+.forecast-key { display: flex; justify-content: space-between; margin: 0.35em 0 0; padding: 0; list-style: none }
+.forecast-key li { margin: 0; padding-left: 0.35em; border-left: 0.5em solid var(--lean); line-height: 1 }
 
 @media (max-width: 900px) {
-  .gazette { order: 1; align-self: center; width: min(100% - 1.5rem, 32rem); max-height: none; margin-bottom: 1.5rem }
+  .gazette { order: 1; align-self: center; width: min(100% - 1.5rem, 32rem); max-height: none; margin-bottom: 1.5rem; font-size: 1rem }
 }

@@ -56,9 +56,6 @@ view Story(polls: List<Poll>) {
     } else {
       "The challenger's movements are a mystery."
     }
-    if polls.size == campaign_weeks - 1 {
-      <b>" No poll will give away this week's cards in time."</b>
-    }
   </p>
 }
 

@@ -72,3 +72,10 @@
   .controls { flex: none; grid-template-columns: 1fr auto; align-items: center; width: min(100%, 32rem) }
   .prompt { display: grid; align-content: center; font-size: 0.85rem }
 }
+
+/* A phone on its side has no height to spare. */
+@media (max-width: 900px) and (max-height: 500px) {
+  .tray { flex-direction: row; padding-block: 0.3rem }
+  .hand { font-size: 9px }
+  .controls { flex: 1 }
+}

@@ -42,7 +42,7 @@
 .marker :global(button) { pointer-events: auto }
 
 .nameplate { display: flex; align-items: center; gap: 0.4em; white-space: nowrap }
-.name { font: 700 1.08em / 1 var(--font-heading) }
+.name { font: 700 1.04em / 1 var(--font-heading) }
 
 .seats {
   display: grid;

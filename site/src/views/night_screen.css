@@ -33,6 +33,6 @@ aside :global(.land:not(.won-you, .won-rival)) { fill: #8e96b3 }
 
 @media (max-width: 900px) {
   .night { grid-template-columns: minmax(0, 1fr); align-content: start; padding: 1rem 0.75rem }
-  footer { flex-direction: column; gap: 0.6rem; text-align: center }
+  footer { position: sticky; bottom: 0; flex-direction: column; gap: 0.4rem; padding: 0.6rem; border-radius: 1rem; background: #141830e6; text-align: center }
   footer p { min-height: 2.4em; font-size: 1.15rem }
 }

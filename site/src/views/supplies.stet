@@ -15,7 +15,10 @@ pub view DeckPanel() {
       }
     </div>
     if @cards_left == 0 {
-      <div><h2>"The deck is empty"</h2><p>"Your hand is all that you have left."</p></div>
+      <div>
+        <h2>"The deck is empty"</h2>
+        <p>"These are your last cards, and no poll can warn the mayor of them."</p>
+      </div>
     } else {
       <div>
         <h2>"{@cards_left} cards in the deck"</h2>

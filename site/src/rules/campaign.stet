@@ -145,6 +145,13 @@ fn Campaign.plays(self) -> Both<List<Play>> { score_both(@moves, @soft_spots) }
 // Turns over every card, which can't be done until the last week has been played.
 pub fn Campaign.count(self) -> List<Contest>? {
   claim (result is none) == (@polls.size < campaign_weeks)
+  claim if result is some(all) {
+    every contest in all {
+      every side: Side {
+        contest.total(side) == support(score(@moves.of(side), @soft_spots), contest.district)
+      }
+    }
+  }
 
   if not @is_over() { return none }
   contests(@plays())
@@ -162,14 +169,14 @@ pub proof fn cards_are_played_once(campaign: Campaign) {
   }
 }
 
-// The rival's briefing stays the same whatever you hold, wherever you've been, and whatever is left
-// in the deck, so long as the polls do.
-pub proof fn rival_cannot_peek(a: Campaign, b: Campaign) {
+// A candidate's briefing stays the same whatever the other holds, wherever the other has been, and
+// whatever is left in the deck, so long as the polls do.
+pub proof fn nobody_can_peek(side: Side, a: Campaign, b: Campaign) {
   require identical(a.polls, b.polls) and identical(a.soft_spots, b.soft_spots)
-  require identical(a.moves.rival, b.moves.rival)
+  require identical(a.moves.of(side), b.moves.of(side))
   require every number in 0..cards_drawn(a.polls.size) {
-    drawer(number) == :you or a.deck.card(number) == b.deck.card(number)
+    drawer(number) != side or a.deck.card(number) == b.deck.card(number)
   }
 
-  claim identical(a.briefing(:rival), b.briefing(:rival))
+  claim identical(a.briefing(side), b.briefing(side))
 }

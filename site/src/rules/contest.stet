@@ -68,11 +68,14 @@ pub fn Contest.winner(self) -> Side { @verdict().winner }
 // as the rest would still have won.
 pub fn Contest.needed(self) -> List<Play> {
   claim @with_plays(@winner(), result).winner() == @winner()
+  claim every play in result { @plays.of(@winner()).has(play) }
 
   side = @winner()
   var kept = copy @plays.of(side)
   for spare in @plays.of(side).sorted_by(play => (play.force, -play.week)) {
     invariant @with_plays(side, kept).winner() == side
+
+    invariant every play in kept { @plays.of(side).has(play) }
 
     rest = kept.filter(play => play != spare)
     if @with_plays(side, rest).winner() == side { kept = rest }
@@ -97,6 +100,7 @@ pub type Fate = needed | overkill | lost_cause
 
 pub fn Contest.fate(self, side: Side, play: Play) -> Fate {
   claim (result == :lost_cause) == (side != @winner())
+  claim (result == :needed) == (side == @winner() and @needed().has(play))
 
   if side != @winner() { return :lost_cause }
   if @needed().has(play) { :needed } else { :overkill }

@@ -24,7 +24,7 @@ pub type Game {
   pub readonly boxes_opened: Int = 0,
   is_finished: Bool = false,
 }
-  claim @plan.size <= cards_per_week
+  claim @plan.size <= cards_per_week and are_different(@plan)
   claim 0 <= @boxes_opened <= district_count
   claim if @is_finished { @boxes_opened == district_count }
 
@@ -70,6 +70,10 @@ fn rival_plan(mayor: Mayor, briefing: Briefing, deal: Deal) -> List<Move> {
 // Returns false, and changes nothing, unless three cards have been laid out.
 pub fn Game.end_week(edit self) -> Bool {
   claim if not result { identical(self, old self) }
+
+  claim if result {
+    @briefing().moves == old @briefing().moves + old @plan and @plan.is_empty()
+  }
 
   // The mayor's cards follow from the mayor's own briefing, and not from what you've laid out.
   spec before = old @campaign.briefing(:rival)

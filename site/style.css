@@ -37,7 +37,17 @@ h1, h2, h3 { font-family: var(--font-heading); font-weight: 700 }
 .masthead h1 { margin: 0 auto 0 0; font-size: 1.25rem; color: var(--gold); white-space: nowrap }
 
 .masthead nav { display: flex; gap: 0.15rem; margin-right: -0.5rem }
-.masthead button { display: grid; place-content: center; width: 2.4rem; height: 2.4rem; border-radius: 0.5rem; color: inherit; font-size: 1.2rem }
+
+.masthead button {
+  display: grid;
+  place-content: center;
+  width: 2.4rem;
+  height: 2.4rem;
+  border-radius: 0.5rem;
+  color: inherit;
+  font-size: 1.2rem;
+}
+
 .masthead button:hover { background: #fff2 }
 
 @media (max-width: 640px) {

@@ -1,5 +1,13 @@
 header { display: flex; align-items: end; gap: 1rem }
-header > :global(.landmark) { flex: none; padding: 0.6em 0.3em 0; border-radius: 4em 4em 0.4em 0.4em; background: #f6e7bd; font-size: 0.85rem }
+
+header > :global(.landmark) {
+  flex: none;
+  padding: 0.6em 0.3em 0;
+  border-radius: 4em 4em 0.4em 0.4em;
+  background: #f6e7bd;
+  font-size: 0.85rem;
+}
+
 h2 { margin: 0; font-size: clamp(1.6rem, 3.2vw, 2.6rem); font-weight: 700; line-height: 1 }
 h2 small { margin-left: 0.3em; color: var(--gold); font-size: 0.55em; white-space: nowrap }
 
@@ -20,7 +28,17 @@ h2 small { margin-left: 0.3em; color: var(--gold); font-size: 0.55em; white-spac
 .tally-rival { --side: var(--rival) }
 .won { border-color: var(--side); background: color-mix(in srgb, var(--side) 18%, transparent) }
 
-.score { display: grid; flex: none; width: 5.5em; margin: 0; color: var(--side); font-family: var(--font-heading); font-weight: 700; text-align: center }
+.score {
+  display: grid;
+  flex: none;
+  width: 5.5em;
+  margin: 0;
+  color: var(--side);
+  font-family: var(--font-heading);
+  font-weight: 700;
+  text-align: center;
+}
+
 .score span { font-size: 1.3em }
 .score b { font-size: 3.6em; line-height: 1 }
 .absent { margin: 0; color: #b9bccb; font: italic 1.3em var(--font-heading); white-space: nowrap }
@@ -33,7 +51,17 @@ li { margin: 0; perspective: 30em }
 @keyframes flip { from { transform: rotateY(90deg) scale(1.15) } }
 .wasted > :global(.face) { filter: grayscale(0.85) brightness(0.8); transition: filter 0.5s }
 
-.note { position: absolute; top: 0.45em; right: 0.4em; padding: 0 0.45em; border-radius: 1em; background: var(--faint-ink); color: #fff; font-size: 0.78em }
+.note {
+  position: absolute;
+  top: 0.45em;
+  right: 0.4em;
+  padding: 0 0.45em;
+  border-radius: 1em;
+  background: var(--faint-ink);
+  color: #fff;
+  font-size: 0.78em;
+}
+
 .loved { background: var(--gold); color: var(--ink) }
 
 .stamp {

@@ -9,7 +9,14 @@
 }
 
 /* The map is as large as fits, both across and down. */
-.board { grid-area: board; container-type: size; display: grid; place-items: center; margin: 0.75rem 0 1.75rem }
+.board {
+  grid-area: board;
+  container-type: size;
+  display: grid;
+  place-items: center;
+  margin: 0.75rem 0 1.75rem;
+}
+
 .board > :global(.map) { width: min(100cqw, 100cqh * 5 / 3) }
 
 .week { margin: 0; font: 700 1.1rem var(--font-heading); white-space: nowrap }

@@ -25,7 +25,14 @@
 .your-total { color: var(--you) }
 .polled { color: var(--rival) }
 
-.track { position: relative; height: 0.8em; border-radius: 0.2em; background: #22283f14; overflow: hidden }
+.track {
+  position: relative;
+  height: 0.8em;
+  border-radius: 0.2em;
+  background: #22283f14;
+  overflow: hidden;
+}
+
 .track i { position: absolute; inset: 0 auto 0 0; transition: width 0.5s }
 .yours { background: var(--you) }
 .certain { background: var(--rival) }
@@ -43,7 +50,14 @@
   background: var(--tint);
 }
 
-.heart { position: absolute; top: -0.45em; right: -0.3em; color: #d8274d; font-size: 1.2em; text-shadow: 0 0 2px #fff }
+.heart {
+  position: absolute;
+  top: -0.45em;
+  right: -0.3em;
+  color: #d8274d;
+  font-size: 1.2em;
+  text-shadow: 0 0 2px #fff;
+}
 
 .offer {
   position: absolute;
@@ -62,7 +76,15 @@
 .offer.loved { background: var(--gold) }
 .offer.stale { background: #5d6072; color: #fff }
 
-.pile { display: flex; justify-content: center; width: 11.6em; height: 3em; margin: 0.3em 0 0; padding: 0; list-style: none }
+.pile {
+  display: flex;
+  justify-content: center;
+  width: 11.6em;
+  height: 3em;
+  margin: 0.3em 0 0;
+  padding: 0;
+  list-style: none;
+}
 
 /* The cards overlap once there are too many to lie side by side. */
 .pile li { flex: 0 1 2.3em; min-width: 0; margin: 0 }
@@ -84,5 +106,12 @@
   text-align: center;
 }
 
-.small-card.new { background: var(--tint); color: var(--ink); rotate: 5deg; cursor: pointer; animation: pop 0.25s ease-out }
+.small-card.new {
+  background: var(--tint);
+  color: var(--ink);
+  rotate: 5deg;
+  cursor: pointer;
+  animation: pop 0.25s ease-out;
+}
+
 @keyframes pop { from { scale: 1.6; opacity: 0 } }

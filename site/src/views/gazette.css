@@ -24,7 +24,14 @@
   text-align: center;
 }
 
-h2 { margin: 0.4em 0 0.25em; font-size: 1.6em; font-weight: 700; line-height: 1.05; text-wrap: balance }
+h2 {
+  margin: 0.4em 0 0.25em;
+  font-size: 1.6em;
+  font-weight: 700;
+  line-height: 1.05;
+  text-wrap: balance;
+}
+
 p { margin: 0 }
 .photo { float: right; width: 4.2em; margin: 0.6em 0 0 0.4em }
 
@@ -39,16 +46,35 @@ h3 {
   font-weight: 700;
 }
 
-h3 small { font: italic 400 0.88em Georgia, "Liberation Serif", serif; color: var(--faint-ink); letter-spacing: 0 }
+h3 small {
+  font: italic 400 0.88em Georgia, "Liberation Serif", serif;
+  color: var(--faint-ink);
+  letter-spacing: 0;
+}
 
 .advice { display: grid; gap: 0.55em; margin: 0; padding: 0; list-style: none }
 .advice li { margin: 0 }
 
 .poll { --row-background: transparent; border: 0; border-radius: 0; background: none }
-.poll :global(:is(th, td)) { height: auto; padding: 0.22em 0.25em; background: none; font-size: 0.93em }
+
+.poll :global(:is(th, td)) {
+  height: auto;
+  padding: 0.22em 0.25em;
+  background: none;
+  font-size: 0.93em;
+}
+
 .poll :global(td:nth-child(2)) { color: var(--you) }
 .poll :global(td:nth-child(3)) { color: var(--rival) }
-.rise { padding: 0.1em 0.35em; margin-right: -0.2em; border-radius: 0.3em; background: var(--rival); color: #fff }
+
+.rise {
+  padding: 0.1em 0.35em;
+  margin-right: -0.2em;
+  border-radius: 0.3em;
+  background: var(--rival);
+  color: #fff;
+}
+
 .wobble { color: var(--faint-ink) }
 
 .lean-ahead { --lean: var(--you) }
@@ -59,11 +85,35 @@ h3 small { font: italic 400 0.88em Georgia, "Liberation Serif", serif; color: va
 .forecast i { background: var(--lean); transition: flex-grow 0.4s }
 
 /* With an odd number of seats, whoever passes the middle has a majority. */
-.forecast::after { content: ""; position: absolute; inset: -3px auto -3px 50%; border-left: 2px solid var(--ink) }
+.forecast::after {
+  content: "";
+  position: absolute;
+  inset: -3px auto -3px 50%;
+  border-left: 2px solid var(--ink);
+}
 
-.forecast-key { display: flex; justify-content: space-between; margin: 0.35em 0 0; padding: 0; list-style: none }
-.forecast-key li { margin: 0; padding-left: 0.35em; border-left: 0.5em solid var(--lean); line-height: 1 }
+.forecast-key {
+  display: flex;
+  justify-content: space-between;
+  margin: 0.35em 0 0;
+  padding: 0;
+  list-style: none;
+}
+
+.forecast-key li {
+  margin: 0;
+  padding-left: 0.35em;
+  border-left: 0.5em solid var(--lean);
+  line-height: 1;
+}
 
 @media (max-width: 900px) {
-  .gazette { order: 1; align-self: center; width: min(100% - 1.5rem, 32rem); max-height: none; margin-bottom: 1.5rem; font-size: 1rem }
+  .gazette {
+    order: 1;
+    align-self: center;
+    width: min(100% - 1.5rem, 32rem);
+    max-height: none;
+    margin-bottom: 1.5rem;
+    font-size: 1rem;
+  }
 }

@@ -35,14 +35,28 @@
 }
 
 @media (hover: hover) { .hand-card:hover { translate: 0 -0.3em } }
-.hand-card[aria-pressed="true"] { translate: 0 -0.9em; rotate: -2deg; box-shadow: 0 0 0 0.3em var(--gold), 0 0.5em 1em #0006 }
+
+.hand-card[aria-pressed="true"] {
+  translate: 0 -0.9em;
+  rotate: -2deg;
+  box-shadow: 0 0 0 0.3em var(--gold), 0 0.5em 1em #0006;
+}
+
 .hand-card.laid { translate: 0 0.4em; animation: turn 0.25s ease-out }
 @keyframes turn { from { scale: 0 1 } }
 
 .lifted { opacity: 0.35 }
 
 /* The card hangs below the pointer, so that it doesn't hide what it would be worth. */
-.in-flight { position: fixed; z-index: 3; translate: -20% 0.4em; rotate: 8deg; font-size: 11px; filter: drop-shadow(0 0.4em 0.5em #0006); pointer-events: none }
+.in-flight {
+  position: fixed;
+  z-index: 3;
+  translate: -20% 0.4em;
+  rotate: 8deg;
+  font-size: 11px;
+  filter: drop-shadow(0 0.4em 0.5em #0006);
+  pointer-events: none;
+}
 
 .address {
   position: absolute;
@@ -67,9 +81,24 @@
 .nudge { color: var(--gold); font-weight: 600 }
 
 @media (max-width: 900px) {
-  .tray { position: sticky; bottom: 0; z-index: 2; flex-direction: column; gap: 0.6rem; padding: 0.5rem 0.75rem }
+  .tray {
+    position: sticky;
+    bottom: 0;
+    z-index: 2;
+    flex-direction: column;
+    gap: 0.6rem;
+    padding: 0.5rem 0.75rem;
+  }
+
   .hand { gap: 0.35em; font-size: min(2.7vw, 14px) }
-  .controls { flex: none; grid-template-columns: 1fr auto; align-items: center; width: min(100%, 32rem) }
+
+  .controls {
+    flex: none;
+    grid-template-columns: 1fr auto;
+    align-items: center;
+    width: min(100%, 32rem);
+  }
+
   .prompt { display: grid; align-content: center; font-size: 0.85rem }
 }
 

@@ -58,7 +58,14 @@
 /* On a phone, the island stands on its end. Swapping x and y keeps every border as it was. */
 @media (max-width: 640px) {
   .upright { aspect-ratio: 3 / 5 }
-  .upright .chart { width: calc(100% * 5 / 3); max-width: none; transform: matrix(0, 1, 1, 0, 0, 0); transform-origin: 0 0 }
+
+  .upright .chart {
+    width: calc(100% * 5 / 3);
+    max-width: none;
+    transform: matrix(0, 1, 1, 0, 0, 0);
+    transform-origin: 0 0;
+  }
+
   .upright .sea-life { display: none }
   .upright .marker { left: var(--y); top: var(--x); font-size: 3cqw }
 }

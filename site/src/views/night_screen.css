@@ -14,7 +14,15 @@
 }
 
 .stage { display: grid; align-content: space-between; gap: 0.9rem }
-footer { display: flex; align-items: center; justify-content: space-between; gap: 1.5rem; min-height: 3.6rem }
+
+footer {
+  display: flex;
+  align-items: center;
+  justify-content: space-between;
+  gap: 1.5rem;
+  min-height: 3.6rem;
+}
+
 footer p { margin: 0; font: 700 1.35rem / 1.2 var(--font-heading) }
 footer .big { flex: none; min-width: 15rem }
 
@@ -23,16 +31,41 @@ aside :global(.sea-life) { display: none }
 aside :global(.land:not(.won-you, .won-rival)) { fill: #8e96b3 }
 .link { justify-self: center; color: #c9cce0 }
 
-.exit-poll { display: grid; justify-items: center; align-content: center; min-height: min(27rem, 55vh); text-align: center }
+.exit-poll {
+  display: grid;
+  justify-items: center;
+  align-content: center;
+  min-height: min(27rem, 55vh);
+  text-align: center;
+}
+
 .exit-poll h2 { margin: 0; font-size: clamp(2rem, 4.5vw, 3.4rem); font-weight: 700 }
 .exit-poll p { max-width: 28rem; margin: 0.75rem 0 0; font-size: 1.2rem }
 
 .fan { display: grid; margin-bottom: 3.5em; font-size: clamp(11px, 1.4vw, 18px) }
-.fan > span { grid-area: 1 / 1; rotate: var(--turn); transform-origin: 50% 170%; animation: fan 0.8s ease-out }
+
+.fan > span {
+  grid-area: 1 / 1;
+  rotate: var(--turn);
+  transform-origin: 50% 170%;
+  animation: fan 0.8s ease-out;
+}
+
 @keyframes fan { from { rotate: 0deg } }
 
 @media (max-width: 900px) {
   .night { grid-template-columns: minmax(0, 1fr); align-content: start; padding: 1rem 0.75rem }
-  footer { position: sticky; bottom: 0; flex-direction: column; gap: 0.4rem; padding: 0.6rem; border-radius: 1rem; background: #141830e6; text-align: center }
+
+  footer {
+    position: sticky;
+    bottom: 0;
+    flex-direction: column;
+    gap: 0.4rem;
+    padding: 0.6rem;
+    border-radius: 1rem;
+    background: #141830e6;
+    text-align: center;
+  }
+
   footer p { min-height: 2.4em; font-size: 1.15rem }
 }

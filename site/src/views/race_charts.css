@@ -9,7 +9,14 @@ text { fill: var(--faint-ink); font: 5.8px var(--font-sans); text-anchor: middle
 
 .side-you { color: var(--you) }
 .side-rival { color: var(--rival) }
-polyline { fill: none; stroke: currentColor; stroke-width: 1.5; stroke-linejoin: round; stroke-linecap: round }
+
+polyline {
+  fill: none;
+  stroke: currentColor;
+  stroke-width: 1.5;
+  stroke-linejoin: round;
+  stroke-linecap: round;
+}
 
 /* The mayor's line is the wider, so that it still shows where yours lies on top of it. */
 polyline.side-rival { stroke-width: 2.4 }
@@ -18,7 +25,15 @@ circle { fill: #fbf8ef; stroke: var(--rival); stroke-width: 0.9 }
 .key { display: grid; align-content: center; gap: 0.5rem; margin: 0; padding: 0; list-style: none }
 .key li { display: flex; align-items: center; gap: 0.6rem; margin: 0 }
 .key i { flex: none; width: 1.4rem; height: 4px; border-radius: 2px; background: currentColor }
-.key .dot { width: 0.7rem; height: 0.7rem; margin-inline: 0.35rem; border: 2px solid var(--rival); border-radius: 50%; background: none }
+
+.key .dot {
+  width: 0.7rem;
+  height: 0.7rem;
+  margin-inline: 0.35rem;
+  border: 2px solid var(--rival);
+  border-radius: 50%;
+  background: none;
+}
 
 @media (max-width: 640px) {
   .races { grid-template-columns: 1fr 1fr; gap: 1rem }

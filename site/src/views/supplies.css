@@ -13,10 +13,22 @@ p { margin: 0; font-size: 0.9rem }
   font-size: 9px;
 }
 
-.heap > span { grid-area: 1 / 1; translate: calc(var(--layer) * 3px - 2px) calc(var(--layer) * -3px - 2px) }
+.heap > span {
+  grid-area: 1 / 1;
+  translate: calc(var(--layer) * 3px - 2px) calc(var(--layer) * -3px - 2px);
+}
 
 ul { display: flex; gap: 0.8rem; margin: 0.2rem 0 0; padding: 0; list-style: none }
-li { display: grid; grid-template-columns: auto 1.9rem; align-items: center; gap: 0.25rem; margin: 0; font-weight: 700 }
+
+li {
+  display: grid;
+  grid-template-columns: auto 1.9rem;
+  align-items: center;
+  gap: 0.25rem;
+  margin: 0;
+  font-weight: 700;
+}
+
 .spent { opacity: 0.3; filter: grayscale(1) }
 
 .babies { display: flex; align-items: center; gap: 0.2rem; white-space: nowrap }

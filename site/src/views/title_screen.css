@@ -15,14 +15,38 @@ h1 span { display: block; color: var(--you); text-shadow: 0.04em 0.04em 0 var(--
 header p { max-width: 30rem; margin: 1.2rem 0 0; font-size: 1.2rem; line-height: 1.4 }
 
 .fan { display: flex; justify-content: center; font-size: clamp(14px, 1.75vw, 22px) }
-.fan > span { margin-inline: 0.15em; border-radius: 0.6em; box-shadow: 0 0.2em 0.6em #22283f55; animation: spread 0.7s ease-out }
+
+.fan > span {
+  margin-inline: 0.15em;
+  border-radius: 0.6em;
+  box-shadow: 0 0.2em 0.6em #22283f55;
+  animation: spread 0.7s ease-out;
+}
+
 .fan > :first-child { rotate: -8deg; translate: 0 0.5em }
 .fan > :last-child { rotate: 8deg; translate: 0 0.5em }
 @keyframes spread { from { margin-inline: -3.3em; rotate: 0deg; translate: 0 0 } }
 
 form { display: grid; gap: 1.5rem; max-width: none }
-fieldset { display: grid; grid-template-columns: repeat(3, 1fr); gap: 1rem; margin: 0; padding: 0; border: 0 }
-.invitation { justify-self: center; margin: 0; padding: 0.5rem 1rem; border-radius: 0.6rem; background: var(--ink); color: var(--paper) }
+
+fieldset {
+  display: grid;
+  grid-template-columns: repeat(3, 1fr);
+  gap: 1rem;
+  margin: 0;
+  padding: 0;
+  border: 0;
+}
+
+.invitation {
+  justify-self: center;
+  margin: 0;
+  padding: 0.5rem 1rem;
+  border-radius: 0.6rem;
+  background: var(--ink);
+  color: var(--paper);
+}
+
 legend { margin-bottom: 0.75rem; padding: 0; color: inherit; font: 700 1.35rem var(--font-heading) }
 
 .choice {
@@ -52,7 +76,14 @@ legend { margin-bottom: 0.75rem; padding: 0; color: inherit; font: 700 1.35rem v
 
 .level small { font-weight: 400; color: var(--ink) }
 
-.buttons { display: flex; flex-wrap: wrap; justify-content: center; align-items: center; gap: 0.75rem 1rem }
+.buttons {
+  display: flex;
+  flex-wrap: wrap;
+  justify-content: center;
+  align-items: center;
+  gap: 0.75rem 1rem;
+}
+
 .buttons .big { padding: 0.8rem 2rem; font-size: 1.3rem }
 
 @media (max-width: 900px) {

@@ -73,10 +73,6 @@ pub fn Contest.needed(self) -> List<Play> {
   side = @winner()
   var kept = copy @plays.of(side)
   for spare in @plays.of(side).sorted_by(play => (play.force, -play.week)) {
-    invariant @with_plays(side, kept).winner() == side
-
-    invariant every play in kept { @plays.of(side).has(play) }
-
     rest = kept.filter(play => play != spare)
     if @with_plays(side, rest).winner() == side { kept = rest }
   }

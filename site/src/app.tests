@@ -97,6 +97,10 @@ test "the map and the newspaper both give the latest poll" {
   expect tab.texts(css(".forecast-key li")) == ["Yours 9", "Too close 12", "Mayor's 14"]
   lay(tab, 1, "Port Grumble")
   expect tab.texts(css(".forecast-key li")) == ["Yours 9", "Too close 20", "Mayor's 6"]
+  widths = ["ahead", "unsure", "behind"].map(
+    lean => tab.attribute(css(".forecast .lean-{lean}"), "style") else ""
+  )
+  expect widths == ["flex-grow: 9;", "flex-grow: 20;", "flex-grow: 6;"]
 }
 
 test "the deck and the babies run out" {

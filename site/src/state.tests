@@ -65,6 +65,12 @@ test "a result goes on the record against that mayor, but a replay doesn't" {
   tab.reload()
   tab.click("Choose another mayor")
   expect tab.texts(css(".level")) == ["Easy · You've won 1 of 1", "Medium", "Hard"]
+
+  tab.click("Start the campaign")
+  for _ in 0..5 { play_week(tab, ["The Nubbin", "The Nubbin", "The Nubbin"]) }
+  tab.click("Skip to the result")
+  tab.click("Choose another mayor")
+  expect tab.texts(css(".level")) == ["Easy · You've won 1 of 2", "Medium", "Hard"]
 }
 
 test "the game can be played when nothing can be saved" {

@@ -1,4 +1,4 @@
-import test_tabs { BrowserTab, css }
+import test_tabs { BrowserTab, css, open_blank_tab, wait }
 import ../playing { lay, start_first_deal }
 
 with test_tabs
@@ -36,4 +36,16 @@ test "a card that's already down can't be dragged to a second district" {
   lay(tab, 1, "The Nubbin")
   tab.drag(css(".hand li:nth-child(1)"), "Port Grumble")
   expect totals(tab) == "8 0 0 0 0 0 0"
+}
+
+test "a finger can play a card with two taps" {
+  tab = open_blank_tab()
+  tab.add_touch_screen()
+  tab.resize(390, 800)
+  tab.visit("/?deal=1")
+  tab.tap("Start the campaign")
+  wait(1s)
+  tab.tap(css(".hand li:nth-child(3)"))
+  tab.tap("Mount Smug")
+  expect totals(tab) == "0 0 0 12 0 0 0"
 }

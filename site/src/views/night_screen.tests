@@ -1,5 +1,7 @@
 import test_tabs { BrowserTab, css, wait }
 import ../playing { play_campaign, start_first_deal }
+import ../rules/contest { contests }
+import ../rules/sides { Both }
 
 with test_tabs
 
@@ -43,6 +45,7 @@ test "cards turn one at a time, and nothing gives the result away before the las
 
   expect said(tab) == "The mayor holds Gull's End, 14 to 11."
   expect seat_totals(tab) == ["5", "4"] and tab.count(css(".land-gull.won-rival")) == 1
+  expect tab.texts(css(".tally.won .score span")) == ["Mayor"]
   expect tab.texts(css(".tally-rival .stamp small")) == ["not needed"]
   expect tab.texts(css(".tally-you .stamp small")) == ["lost cause", "lost cause"]
 }
@@ -72,4 +75,11 @@ test "the night shows all thirty cards, and calls the majority once" {
   expect tab.texts(css(".tally-you .when")) == ["Week 1", "Week 3", "Week 5"]
   expect seat_totals(tab) == ["10", "25"]
   expect (tab.count(css(".seat.yours")), tab.count(css(".seat.theirs"))) == (10, 25)
+}
+
+test "a majority that comes early isn't called again" {
+  // Where nobody comes, the mayor's seats go 2, 5, 9, 14, 20, 27 and 35.
+  all = contests(Both { you: [], rival: [] })
+  calls = List.filled_by(7, i => announcement(all[..i + 1]).contains("majority"))
+  expect calls == [false, false, false, false, true, false, false]
 }

@@ -38,7 +38,8 @@ test "a victory is reported, with the district that was won on the tiebreak" {
   expect tab.texts(css(".council figcaption b")) == ["22", "13"]
   expect column(tab, 3, ".sum") == "27 17 1 21 14 8 4"
   expect column(tab, 5, "b") == "You Mayor Mayor You You, on a tie You You"
-  expect tab.has_text(css("#hindsight"), "Had the mayor's week")
+  expect tab.has_text(css("#hindsight"), "Had the mayor's week 4 baby kiss gone to Port Grumble")
+  expect tab.has_text(css("#hindsight"), "the mayor would have won 21 seats")
 }
 
 test "a chart draws both true totals, and the mayor's polls" {

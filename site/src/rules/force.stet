@@ -74,6 +74,7 @@ pub data Play { card: Card, district: District, week: Int, force: Int }
 // Scores one candidate's moves, which are in the order that they were made.
 pub fn score(moves: [Move], soft_spots: SoftSpots) -> List<Play> {
   claim result.size == moves.size
+  claim every i, play in result { 3 * (play.week - 1) <= i < 3 * play.week }
   claim every i, play in result {
     play.card == moves[i].card
       and play.district == moves[i].district

@@ -3,8 +3,10 @@ import test_tabs { BrowserTab, css, open_tab }
 
 // In the first deal, your hand is a pie, a pie, a baby, a handshake and a baby. From the smallest
 // district up, the soft spots are for babies, handshakes, pies, handshakes, pies, babies and pies.
-pub fn start_first_deal() -> BrowserTab {
-  tab = open_tab("/?deal=1")
+pub fn start_first_deal() -> BrowserTab { start_deal(1) }
+
+pub fn start_deal(deal: Int) -> BrowserTab {
+  tab = open_tab("/?deal={deal}")
   tab.click("Start the campaign")
   tab
 }

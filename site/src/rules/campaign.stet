@@ -153,6 +153,13 @@ pub fn Campaign.count(self) -> List<Contest>? {
     }
   }
 
+  claim if result is some(all) {
+    all == contests(Both {
+      you: score(@moves.you, @soft_spots),
+      rival: score(@moves.rival, @soft_spots),
+    })
+  }
+
   if not @is_over() { return none }
   contests(@plays())
 }

@@ -110,11 +110,17 @@ pub fn Contest.wasted(self, side: Side) -> List<Play> {
 pub fn contests(plays: Both<List<Play>>) -> List<Contest> {
   claim result.map(contest => contest.district) == District.all
   claim result.sum(contest => contest.district.seats) == total_seats
+  claim every contest in result {
+    contest.plays.you == plays.you.filter(play => play.district == contest.district)
+      and contest.plays.rival == plays.rival.filter(play => play.district == contest.district)
+  }
 
   District.all.map(district => Contest(district, plays))
 }
 
 pub fn seats(contests: [Contest], side: Side) -> Int {
+  claim result == contests.filter(it => it.verdict().winner == side).sum(it => it.district.seats)
+
   contests.sum(contest => if contest.winner() == side { contest.district.seats } else { 0 })
 }
 
@@ -126,6 +132,17 @@ pub proof fn someone_wins(plays: Both<List<Play>>) {
   claim (yours >= majority) != (theirs >= majority)
 
   seats_are_shared(contests(plays))
+}
+
+// Once some of the districts have been counted, neither candidate has more seats than they'll end
+// with, so only the one who wins can have a majority.
+pub proof fn majorities_last(all: [Contest], counted: Int) {
+  require all.sum(contest => contest.district.seats) == total_seats and 0 <= counted <= all.size
+  claim seats(all, :you) + seats(all, :rival) == 35
+  claim every side: Side { seats(all[..counted], side) <= seats(all, side) }
+
+  seats_are_shared(all)
+  prove identical(all, all[..counted] + all[counted..])
 }
 
 proof fn seats_are_shared(all: [Contest]) {

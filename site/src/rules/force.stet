@@ -68,8 +68,11 @@ pub fn force(move: Move, earlier: [Move], soft_spots: SoftSpots) -> Int {
   fresh_force(move, soft_spots) / 4 * freshness(move, earlier)
 }
 
+// The least is a stale handshake, and the most is a baby where babies are loved.
+pub type Worth = Int where 1 <= it <= 16
+
 // A move, with when it was made and what it was worth.
-pub data Play { card: Card, district: District, week: Int, force: Int }
+pub data Play { card: Card, district: District, week: Int, force: Worth }
 
 // Scores one candidate's moves, which are in the order that they were made.
 pub fn score(moves: [Move], soft_spots: SoftSpots) -> List<Play> {

@@ -38,6 +38,9 @@ pub fn Game.new(deal: Deal, mayor: Mayor) -> Game {
 pub type Stage = campaigning | election_night | morning_after
 
 pub fn Game.stage(self) -> Stage {
+  claim (result == :campaigning) == (@campaign.polls.size < 5)
+  claim (result == :morning_after) == (@campaign.polls.size == 5 and @is_finished)
+
   if not @campaign.is_over() { return :campaigning }
   if @is_finished { :morning_after } else { :election_night }
 }
@@ -92,6 +95,7 @@ pub fn Game.end_week(edit self) -> Bool {
 // The districts whose cards have been turned over so far.
 pub fn Game.opened(self) -> List<Contest> {
   claim if @stage() == :campaigning { result.is_empty() }
+  claim if @campaign.count() is some(all) { result == all[..@boxes_opened] }
 
   count = @campaign.count() else return []
   count[..@boxes_opened]
@@ -99,18 +103,40 @@ pub fn Game.opened(self) -> List<Contest> {
 
 // This is none until the boxes that have been opened give one side a majority.
 pub fn Game.winner(self) -> Side? {
+  claim every side: Side { (result == side) == (seats(@opened(), side) >= 18) }
+
+  // No election is left without a winner, and an early call is never overturned.
+  claim if @campaign.count() is some(all) {
+    (@boxes_opened < 7 or result is not none) and every side: Side {
+      result != side or seats(all, side) > seats(all, side.other())
+    }
+  }
+
   opened = @opened()
+  proof if @campaign.count() is some(all) { contest.majorities_last(all, @boxes_opened) }
   Side.all.first_where(side => seats(opened, side) >= majority)
 }
 
 pub fn Game.near_miss(self) -> NearMiss? { @campaign.near_miss((try @winner()).other()) }
 
 pub fn Game.open_box(edit self) {
+  spec can_open = old @stage() == :election_night and old @boxes_opened < 7
+  claim identical(self, Game { ..old self, boxes_opened: @boxes_opened })
+  claim @boxes_opened == old @boxes_opened + Int(can_open)
+
   if @stage() == :election_night and @boxes_opened < district_count { @boxes_opened += 1 }
 }
 
 // Opens any boxes that are left, and ends the night. Returns false if it isn't election night.
 pub fn Game.finish(edit self) -> Bool {
+  claim result == (old @stage() == :election_night)
+  claim if not result { identical(self, old self) }
+  claim if result {
+    identical(self, Game { ..old self, boxes_opened: 7, is_finished: true })
+  }
+
+  claim if result { @stage() == :morning_after and @winner() is not none }
+
   if @stage() != :election_night { return false }
   @boxes_opened = district_count
   @is_finished = true

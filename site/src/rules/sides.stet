@@ -12,5 +12,10 @@ pub fn Side.other(self) -> Side {
 pub data Both<T> { you: T, rival: T }
 
 pub fn Both.of(self, side: Side) -> read T {
+  claim identical(result, match side {
+    :you => @you
+    :rival => @rival
+  })
+
   if side == :you { @you } else { @rival }
 }

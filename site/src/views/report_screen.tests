@@ -1,5 +1,5 @@
 import test_tabs { BrowserTab, css }
-import ../playing { play_campaign, start_first_deal, win_campaign }
+import ../playing { play_campaign, start_deal, start_first_deal, win_campaign }
 
 with test_tabs
 
@@ -40,6 +40,30 @@ test "a victory is reported, with the district that was won on the tiebreak" {
   expect column(tab, 5, "b") == "You Mayor Mayor You You, on a tie You You"
   expect tab.has_text(css("#hindsight"), "Had the mayor's week 4 baby kiss gone to Port Grumble")
   expect tab.has_text(css("#hindsight"), "the mayor would have won 21 seats")
+}
+
+test "an election that you win by 18 seats to 17 is reported and recorded as yours" {
+  tab = start_deal(234)
+  play_campaign(tab)
+  tab.click("Skip to the result")
+  expect column(tab, 3, ".sum") == "14 25 1 16 21 8 4"
+  expect column(tab, 4, ".sum") == "30 24 8 3 0 15 0"
+  expect tab.texts(css(".council figcaption b")) == ["18", "17"]
+  expect tab.texts(css(".victory")) == ["You are mayor, by a whisker!"]
+  tab.click("Choose another mayor")
+  expect tab.texts(css(".level"))[0] == "Easy · You've won 1 of 1"
+}
+
+test "an election that you lose by 17 seats to 18 is reported and recorded as the mayor's" {
+  tab = start_deal(10)
+  play_campaign(tab)
+  tab.click("Skip to the result")
+  expect column(tab, 3, ".sum") == "20 8 3 21 17 8 12"
+  expect column(tab, 4, ".sum") == "7 14 12 9 0 18 23"
+  expect tab.texts(css(".council figcaption b")) == ["17", "18"]
+  expect tab.is_visible("Barnaby Plumb clings on by a whisker") and tab.count(css(".victory")) == 0
+  tab.click("Choose another mayor")
+  expect tab.texts(css(".level"))[0] == "Easy · You've won 0 of 1"
 }
 
 test "a chart draws both true totals, and the mayor's polls" {

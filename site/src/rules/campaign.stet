@@ -165,6 +165,11 @@ pub fn Campaign.count(self) -> List<Contest>? {
 }
 
 pub fn Campaign.near_miss(self, loser: Side) -> NearMiss? {
+  claim if @polls.size < campaign_weeks { result is none }
+  claim if @polls.size == campaign_weeks {
+    result == hindsight.near_miss(@moves, @soft_spots, loser)
+  }
+
   if @is_over() { hindsight.near_miss(@moves, @soft_spots, loser) } else { none }
 }
 

@@ -117,7 +117,13 @@ pub fn Game.winner(self) -> Side? {
   Side.all.first_where(side => seats(opened, side) >= majority)
 }
 
-pub fn Game.near_miss(self) -> NearMiss? { @campaign.near_miss((try @winner()).other()) }
+pub fn Game.near_miss(self) -> NearMiss? {
+  claim if @winner() is none { result is none }
+  claim if @winner() == Side.you { result == @campaign.near_miss(:rival) }
+  claim if @winner() == Side.rival { result == @campaign.near_miss(:you) }
+
+  @campaign.near_miss((try @winner()).other())
+}
 
 pub fn Game.open_box(edit self) {
   spec can_open = old @stage() == :election_night and old @boxes_opened < 7

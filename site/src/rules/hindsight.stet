@@ -7,15 +7,24 @@ import ./sides { Both, Side }
 // A card that would have won the election if it had gone to another district.
 pub data NearMiss { position: Int, move: Move, better: District, seats: Int }
 
-pub fn NearMiss.week(self) -> Int { @position / cards_per_week + 1 }
+pub fn NearMiss.week(self) -> Int {
+  claim if @position >= 0 { 3 * (result - 1) <= @position < 3 * result }
+
+  @position / cards_per_week + 1
+}
 
 // Finds the latest card that the loser could have sent elsewhere and won, with all the other cards
 // left where they were.
 pub fn near_miss(moves: Both<List<Move>>, soft_spots: SoftSpots, loser: Side) -> NearMiss? {
   claim if result is some(miss) {
-    miss.seats >= majority
+    miss.seats >= 18
       and moves.of(loser).get(miss.position) == miss.move
-      and miss.seats == seats_if_moved(moves, soft_spots, loser, miss.position, miss.better)
+      and miss.seats == recount(moves, soft_spots, loser, miss.position, miss.better)
+  }
+
+  // No later card would have done it, and if none is found, no card at all.
+  claim every position in (result?.position else -1) + 1..moves.of(loser).size {
+    every district: District { recount(moves, soft_spots, loser, position, district) < 18 }
   }
 
   for position, move in reverse moves.of(loser) {
@@ -28,6 +37,26 @@ pub fn near_miss(moves: Both<List<Move>>, soft_spots: SoftSpots, loser: Side) ->
   none
 }
 
+// The seats that a candidate would have won if one of their cards had gone to this district.
+pub spec fn recount(
+  moves: Both<List<Move>>,
+  soft_spots: SoftSpots,
+  side: Side,
+  position: Int,
+  district: District,
+) -> Int {
+  require 0 <= position < moves.of(side).size
+
+  own = moves.of(side)
+  moved = score(own.with_item_at(position, Move { card: own[position].card, district }), soft_spots)
+  plays = match side {
+    :you => Both { you: moved, rival: score(moves.rival, soft_spots) }
+    :rival => Both { you: score(moves.you, soft_spots), rival: moved }
+  }
+
+  seats(contests(plays), side)
+}
+
 // All the cards are scored afresh, since moving one can change how stale the later ones are.
 fn seats_if_moved(
   moves: Both<List<Move>>,
@@ -36,6 +65,9 @@ fn seats_if_moved(
   position: Int,
   district: District,
 ) -> Int {
+  require 0 <= position < moves.of(side).size
+  claim result == recount(moves, soft_spots, side, position, district)
+
   var changed = copy moves
   edit own = if side == :you { changed.you } else { changed.rival }
   own[position].district = district

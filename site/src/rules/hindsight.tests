@@ -19,6 +19,15 @@ test "a card is no near miss if its own district would be lost without it" {
   expect near_miss(moves, all_love(:baby), :you) is none
 }
 
+test "the smallest district can be the only one that a card could have won" {
+  // You have 17 seats and a card to spare. The mayor has two pies everywhere else but the Nubbin.
+  spare = move(:handshake, :grumble)
+  yours: List<Move> = [move(:pie, :grumble), move(:pie, :smug), move(:pie, :gull), spare]
+  theirs = [District.soggy, :wallow, :crumpet].flat_map(it => [move(:pie, it), move(:pie, it)])
+  expect near_miss(Both { you: yours, rival: theirs }, all_love(:baby), :you)
+    == NearMiss { position: 3, move: spare, better: :nubbin, seats: 19 }
+}
+
 test "the mayor can have a near miss too" {
   yours: List<Move> = [move(:handshake, :grumble), move(:pie, :crumpet), move(:baby, :soggy)]
   lost = move(:pie, :nubbin)

@@ -66,6 +66,15 @@ test "an election that you lose by 17 seats to 18 is reported and recorded as th
   expect tab.texts(css(".level"))[0] == "Easy · You've won 0 of 1"
 }
 
+test "a defeat that no one card could have saved is reported as that" {
+  tab = start_deal(31)
+  play_campaign(tab)
+  tab.click("Skip to the result")
+  expect tab.texts(css(".council figcaption b")) == ["10", "25"]
+  expect tab.texts(css("#hindsight"))
+    == ["In hindsight. No one card, played elsewhere, would have saved you."]
+}
+
 test "a chart draws both true totals, and the mayor's polls" {
   tab = start_first_deal()
   play_campaign(tab)

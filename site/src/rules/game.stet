@@ -5,6 +5,7 @@ import random
 import ./briefing { Briefing }
 import ./campaign { Campaign, are_different }
 import ./contest { Contest, seats }
+import ./deck { Deck }
 import ./force { Move, cards_per_week }
 import ./hindsight { NearMiss }
 import ./island { district_count, majority }
@@ -45,7 +46,11 @@ pub fn Game.stage(self) -> Stage {
   if @is_finished { :morning_after } else { :election_night }
 }
 
-pub fn Game.briefing(self) -> Briefing { @campaign.briefing(:you) }
+pub fn Game.briefing(self) -> Briefing {
+  claim identical(result, @campaign.briefing(:you))
+
+  @campaign.briefing(:you)
+}
 
 // Returns false if the card isn't yours to play, or if the week is full.
 pub fn Game.lay(edit self, move: Move) -> Bool {
@@ -63,29 +68,39 @@ pub fn Game.take_back(edit self, card_number: Int) {
   @plan = @plan.filter(move => move.card.number != card_number)
 }
 
-// Each week has its own dice for the mayor and for the pollster, so that nothing that the player
-// does can change what's rolled.
-fn rival_plan(mayor: Mayor, briefing: Briefing, deal: Deal) -> List<Move> {
-  var dice = random.stream(deal, 2 * briefing.week())
-  mayor.plan(briefing, edit dice)
+// The deal's number would give away the whole deck, so the mayor gets only dice that were made from
+// it. Nor can the mayor try out deals, to find the one that fits the briefing.
+fn rival_plan(mayor: Mayor, briefing: Briefing, dice: random.Rng) -> List<Move> {
+  claim never uses random.new
+  claim never uses random.stream
+  claim never uses Deck.shuffled
+
+  var rolling = copy dice
+  mayor.plan(briefing, edit rolling)
 }
 
 // Returns false, and changes nothing, unless three cards have been laid out.
 pub fn Game.end_week(edit self) -> Bool {
   claim if not result { identical(self, old self) }
+  claim identical(self, Game { ..old self, campaign: @campaign, plan: @plan })
 
   claim if result {
     @briefing().moves == old @briefing().moves + old @plan and @plan.is_empty()
   }
 
-  // The mayor's cards follow from the mayor's own briefing, and not from what you've laid out.
+  // The mayor's cards follow from the mayor's own briefing and the week's dice, and from nothing
+  // else. The dice are spelled out here, since a helper that made them could hide a secret in them.
   spec before = old @campaign.briefing(:rival)
+  spec whims = random.stream(old @deal, 2 * (old @campaign.polls.size + 1))
   claim if result {
-    @campaign.briefing(:rival).moves == before.moves + rival_plan(@mayor, before, @deal)
+    @campaign.briefing(:rival).moves == before.moves + rival_plan(@mayor, before, whims)
   }
 
+  // Each week has its own dice for the mayor and for the pollster, so that nothing that the player
+  // does can change what's rolled.
   briefing = @campaign.briefing(:rival)
-  plans = Both { you: @plan, rival: rival_plan(@mayor, briefing, @deal) }
+  dice = random.stream(@deal, 2 * briefing.week())
+  plans = Both { you: @plan, rival: rival_plan(@mayor, briefing, dice) }
   var pollster = random.stream(@deal, 2 * briefing.week() + 1)
   if not @campaign.play_week(plans, edit pollster) { return false }
   @plan = []

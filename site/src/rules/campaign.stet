@@ -44,6 +44,8 @@ fn is_drawn(card: Card, side: Side, deck: Deck, weeks_done: Size) -> Bool {
 
 // Whether no two of the moves use the same card.
 pub fn are_different(moves: [Move]) -> Bool {
+  claim result == moves.all_distinct(move => move.card.number)
+
   for later in 0..moves.size {
     for earlier in 0..later {
       if moves[earlier].card.number == moves[later].card.number { return false }
@@ -71,10 +73,24 @@ fn Campaign.hand(self, side: Side) -> List<Card> {
       and every move in @moves.of(side) { move.card.number != card.number }
   }
 
+  // A hand is five different cards, until the deck runs out.
+  claim result.size == (if @is_over() { 2 } else { 5 })
+  claim result.all_distinct(card => card.number)
+
+  proof held_or_played(side, @moves.of(side), cards_drawn(@polls.size), _ => true)
+  proof half_are_theirs(side, cards_drawn(@polls.size))
   unplayed(side, @moves.of(side), @polls.size).map(number => @deck.card(number))
 }
 
+// The challenger draws the even cards, and the mayor the odd ones.
+spec fn is_theirs(number: Int, side: Side) -> Bool { (number % 2 == 0) == (side == :you) }
+
+spec fn is_held(number: Int, side: Side, moves: [Move]) -> Bool {
+  is_theirs(number, side) and every move in moves { move.card.number != number }
+}
+
 fn unplayed(side: Side, moves: [Move], weeks_done: Size) -> List<CardNumber> {
+  claim result == range_list(0, cards_drawn(weeks_done)).filter(n => is_held(n, side, moves))
   claim every number in result {
     drawer(number) == side
       and number < cards_drawn(weeks_done)
@@ -191,4 +207,34 @@ pub proof fn nobody_can_peek(side: Side, a: Campaign, b: Campaign) {
   }
 
   claim identical(a.briefing(side), b.briefing(side))
+}
+
+// Each card that a candidate has drawn is either in their hand or has been played, and not both.
+proof fn held_or_played(side: Side, moves: [Move], drawn: Int, is_counted: fn(Int) -> Bool) {
+  require moves.all_distinct(move => move.card.number)
+  require every move in moves {
+    is_theirs(move.card.number, side) and move.card.number < drawn
+  }
+
+  claim range_list(0, drawn).count(n => is_held(n, side, moves) and is_counted(n))
+      + moves.count(move => is_counted(move.card.number))
+    == range_list(0, drawn).count(n => is_theirs(n, side) and is_counted(n))
+
+  if moves.last() is some(last) {
+    earlier = moves[..moves.size - 1]
+    held_or_played(side, earlier, drawn, is_counted)
+    count_differs_at(
+      range_list(0, drawn),
+      last.card.number,
+      n => is_held(n, side, moves) and is_counted(n),
+      n => is_held(n, side, earlier) and is_counted(n),
+    )
+  }
+}
+
+proof fn half_are_theirs(side: Side, drawn: Int) {
+  require drawn >= 0 and drawn % 2 == 0
+  claim range_list(0, drawn).count(n => is_theirs(n, side)) == drawn / 2
+
+  if drawn > 0 { half_are_theirs(side, drawn - 2) }
 }

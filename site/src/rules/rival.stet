@@ -21,6 +21,12 @@ const weekly_force = 21.0
 
 // Picks the week's cards one at a time, each for how much it adds to the chance of a majority.
 pub fn Mayor.plan(self, briefing: Briefing, edit rng: random.Rng) -> List<Move> {
+  claim if briefing.hand.size >= 3 and briefing.hand.all_distinct(card => card.number) {
+    result.size == 3
+      and result.all_distinct(move => move.card.number)
+      and every move in result { briefing.hand.has(move.card) }
+  }
+
   var plan = List<Move>()
   for _ in 0..cards_per_week { plan.push(@best_move(briefing, plan, edit rng) else break) }
 
@@ -28,6 +34,9 @@ pub fn Mayor.plan(self, briefing: Briefing, edit rng: random.Rng) -> List<Move> 
 }
 
 fn Mayor.best_move(self, briefing: Briefing, plan: [Move], edit rng: random.Rng) -> Move? {
+  claim if result is some(move) { @willing_to_play(briefing, plan).has(move.card) }
+  claim (result is none) == @willing_to_play(briefing, plan).is_empty()
+
   earlier = briefing.moves + plan
   leads = expected_leads(briefing, earlier)
   doubt = 5.0 + 3.0 * F64(campaign_weeks - briefing.week())
@@ -48,6 +57,20 @@ fn Mayor.best_move(self, briefing: Briefing, plan: [Move], edit rng: random.Rng)
 }
 
 fn Mayor.willing_to_play(self, briefing: Briefing, plan: [Move]) -> List<Card> {
+  claim every card in result {
+    briefing.hand.has(card) and every move in plan { move.card != card }
+  }
+
+  claim if briefing.hand.size > plan.size and briefing.hand.all_distinct(card => card.number) {
+    not result.is_empty()
+  }
+
+  proof if briefing.hand.all_distinct(card => card.number) and every card in briefing.hand {
+    any move in plan { move.card == card }
+  } {
+    pigeonhole(briefing.hand, card => card.number, plan.map(move => move.card.number))
+  }
+
   cards = briefing.hand.filter(card => plan.all(move => move.card != card))
   others = cards.filter(card => card.stunt != :baby)
   is_early = briefing.week() < campaign_weeks - 1

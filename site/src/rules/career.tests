@@ -22,3 +22,26 @@ test "a result that the first release saved is still a win by 22 seats" {
   expect game.stage() == :morning_after and seats(game.opened(), :you) == 22
   expect (career.wins(:plumb, :you), career.wins(:plumb, :rival)) == (1, 0)
 }
+
+// Whether a save is refused once a piece of it has been changed.
+fn is_refused(save: Str, piece: Str, changed: Str) -> Bool {
+  if load(save) is none or not save.contains(piece) { panic("that isn't a piece of a good save") }
+  load(save.replace(piece, changed)) is none
+}
+
+test "a save is refused unless the cards that are laid out are in your hand" {
+  laid = `"plan":[{"card":{"number":14,"stunt":"baby"}`
+  expect not is_refused(week_three, laid, `"plan":[{"card":{"number":12,"stunt":"pie"}`)
+
+  // These are last week's card, the mayor's, one that's still in the deck, and a forgery.
+  expect is_refused(week_three, laid, `"plan":[{"card":{"number":10,"stunt":"pie"}`)
+  expect is_refused(week_three, laid, `"plan":[{"card":{"number":11,"stunt":"baby"}`)
+  expect is_refused(week_three, laid, `"plan":[{"card":{"number":26,"stunt":"pie"}`)
+  expect is_refused(week_three, laid, `"plan":[{"card":{"number":12,"stunt":"baby"}`)
+}
+
+test "a save is refused if it has a box open before the count, or a card laid out after it" {
+  expect is_refused(week_three, `"boxes_opened":0`, `"boxes_opened":1`)
+  leftover = `"plan":[{"card":{"number":26,"stunt":"handshake"},"district":"gull"}]`
+  expect is_refused(finished, `"plan":[]`, leftover)
+}

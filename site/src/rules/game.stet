@@ -26,6 +26,8 @@ pub type Game {
   is_finished: Bool = false,
 }
   claim @plan.size <= cards_per_week and are_different(@plan)
+  claim every move in @plan { @campaign.briefing(:you).hand.has(move.card) }
+  claim if @campaign.is_over() { @plan.is_empty() } else { @boxes_opened == 0 }
   claim 0 <= @boxes_opened <= district_count
   claim if @is_finished { @boxes_opened == district_count }
 
@@ -54,6 +56,12 @@ pub fn Game.briefing(self) -> Briefing {
 
 // Returns false if the card isn't yours to play, or if the week is full.
 pub fn Game.lay(edit self, move: Move) -> Bool {
+  spec is_free = every laid in old @plan { laid.card != move.card }
+  claim result
+    == (@stage() == :campaigning
+      and old @plan.size < 3
+      and @briefing().hand.has(move.card)
+      and is_free)
   claim identical(self, Game { ..old self, plan: @plan })
   claim @plan == (if result { old @plan + [move] } else { old @plan })
 
@@ -65,6 +73,11 @@ pub fn Game.lay(edit self, move: Move) -> Bool {
 }
 
 pub fn Game.take_back(edit self, card_number: Int) {
+  claim identical(self, Game { ..old self, plan: @plan })
+  claim every move: Move {
+    @plan.has(move) == (old @plan.has(move) and move.card.number != card_number)
+  }
+
   @plan = @plan.filter(move => move.card.number != card_number)
 }
 
@@ -81,6 +94,9 @@ fn rival_plan(mayor: Mayor, briefing: Briefing, dice: random.Rng) -> List<Move> 
 
 // Returns false, and changes nothing, unless three cards have been laid out.
 pub fn Game.end_week(edit self) -> Bool {
+  // Whatever the mayor makes of the polls, a week with three cards in it ends.
+  claim result == (old @plan.size == 3)
+  claim if result { @briefing().week() == old @briefing().week() + 1 }
   claim if not result { identical(self, old self) }
   claim identical(self, Game { ..old self, campaign: @campaign, plan: @plan })
 

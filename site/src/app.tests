@@ -23,6 +23,7 @@ test "a week can end only when three cards are down" {
   expect tab.texts(css(".address b")) == ["Port Grumble", "Port Grumble", "Gull's End"]
   tab.double_click("End the week")
   expect tab.is_visible("Week 2 of 5") and tab.count(css(".hand .face")) == 5
+  expect prompt(tab) == "Pick a card, then a district. You play three a week."
 }
 
 test "a fourth card is refused until one is taken back" {

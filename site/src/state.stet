@@ -10,6 +10,7 @@ import ./rules/outlook
 import ./rules/rival { Mayor }
 
 const no_room = "Three stunts fill a week. Take one back to make room."
+const out_of_date = "That didn't go through. The game may have changed in another tab."
 
 live saved = storage.slot("career", Career {}, on.outside_change: put_down())
 pub live career = @saved.value
@@ -58,9 +59,12 @@ pub fn leave() {
   @wants_title = true
 }
 
-fn change_game(change: pure fn(edit Game)) {
+// The page offers only what the rules allow, but it may not yet have heard of another tab's move.
+fn change_game(change: pure fn(edit Game) -> Bool) {
   put_down()
-  @saved.change(it => if edit it.game is some(current) { change(edit current) })
+  is_done =
+    @saved.change(it => if edit it.game is some(current) { change(edit current) } else { false })
+  if not is_done { @nudge = out_of_date }
 }
 
 pub fn destination(card: Card) -> District? {
@@ -94,11 +98,13 @@ pub fn lay_in(district: District) {
     return
   }
 
-  change_game(it => _ = it.lay(Move { card, district }))
+  change_game(it => it.lay(Move { card, district }))
 }
 
-pub fn end_week() { change_game(it => _ = it.end_week()) }
+pub fn end_week() { change_game(it => it.end_week()) }
 
-pub fn open_box() { change_game(it => it.open_box()) }
+pub fn open_box() {
+  @saved.change(it => if edit it.game is some(current) { current.open_box() })
+}
 
 pub fn finish() { @saved.change(it => it.finish()) }

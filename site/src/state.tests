@@ -1,4 +1,4 @@
-import test_tabs { css, open_tab, wait }
+import test_tabs { BrowserTab, css, open_tab, wait }
 import ./playing { lay, pick, play_campaign, play_week, prompt, start_first_deal, win_campaign }
 
 with test_tabs
@@ -29,6 +29,39 @@ test "a card that's held in one tab can't be played again after another tab has 
   other.click("The Nubbin")
   expect prompt(other) == "Pick a card from your hand first."
   expect other.texts(css(".your-total")) == ["0", "0", "9", "0", "0", "16", "12"]
+}
+
+// Saves a game without the tab's hearing of it, as happens when a tab is frozen.
+fn save_unheard(tab: BrowserTab, text: Text?) { tab.store(:local, "career", text, is_heard: false) }
+
+test "a tab that's behind says so when its week is refused, and catches up" {
+  tab = start_first_deal()
+  lay(tab, 1, "Port Grumble")
+  lay(tab, 2, "Gull's End")
+  two_laid = tab.stored(:local, "career")
+  lay(tab, 3, "Old Crumpet")
+  save_unheard(tab, two_laid)
+  tab.click("End the week")
+  wait(1s)
+  expect prompt(tab) == "That didn't go through. The game may have changed in another tab."
+  expect tab.is_visible("Week 1 of 5") and tab.count(css(".hand .laid")) == 2
+  lay(tab, 3, "Old Crumpet")
+  tab.click("End the week")
+  expect tab.is_visible("Week 2 of 5")
+  expect prompt(tab) == "Pick a card, then a district. You play three a week."
+}
+
+test "a tab that's behind can't play a card again, or take back one that's been played" {
+  ahead = start_first_deal()
+  play_week(ahead, ["Port Grumble", "Gull's End", "Old Crumpet"])
+  tab = open_tab("/?deal=1", browser: "behind")
+  tab.click("Start the campaign")
+  lay(tab, 1, "The Nubbin")
+  save_unheard(tab, ahead.stored(:local, "career"))
+  if each(true, false) { lay(tab, 2, "The Nubbin") } else { pick(tab, 1) }
+  wait(1s)
+  expect prompt(tab) == "That didn't go through. The game may have changed in another tab."
+  expect tab.texts(css(".your-total")) == ["0", "0", "9", "0", "0", "16", "12"]
 }
 
 test "a save in which a card was played twice is refused" {

@@ -72,13 +72,17 @@ pub fn Game.lay(edit self, move: Move) -> Bool {
   true
 }
 
-pub fn Game.take_back(edit self, card_number: Int) {
+// Returns false if the card isn't laid out.
+pub fn Game.take_back(edit self, card_number: Int) -> Bool {
+  claim result == any move in old @plan { move.card.number == card_number }
   claim identical(self, Game { ..old self, plan: @plan })
   claim every move: Move {
     @plan.has(move) == (old @plan.has(move) and move.card.number != card_number)
   }
 
+  if not @plan.any(move => move.card.number == card_number) { return false }
   @plan = @plan.filter(move => move.card.number != card_number)
+  true
 }
 
 // The deal's number would give away the whole deck, so the mayor gets only dice that were made from

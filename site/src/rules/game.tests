@@ -10,7 +10,7 @@ test "a card can be laid once, and a week has room for three" {
   expect lay(edit game, 0) and not lay(edit game, 0, :gull)
   expect lay(edit game, 1) and not game.end_week()
   expect lay(edit game, 2) and not lay(edit game, 3)
-  game.take_back(2)
+  expect game.take_back(2)
   expect lay(edit game, 3)
   expect game.plan.map(move => Int(move.card.number)) == [0, 4, 6]
   expect game.end_week() and not game.end_week()
@@ -21,7 +21,7 @@ test "a card that was played last week can't be laid or taken back" {
   var game = Game(1, :crake)
   card = game.briefing().hand[0]
   play_week(edit game, [:smug, :smug, :smug])
-  game.take_back(card.number)
+  expect not game.take_back(card.number)
   expect not game.lay(Move { card, district: :gull })
   expect game.briefing().moves.size == 3
 }

@@ -1,7 +1,7 @@
 // The game that's being played, which is saved at every change, and the card that's been picked up.
 import router
 import storage
-import ./rules/career { Career }
+import ./rules/career { Career, Step }
 import ./rules/deck { Card }
 import ./rules/force { Move, cards_per_week }
 import ./rules/game { Deal, Game, last_deal }
@@ -12,7 +12,7 @@ import ./rules/rival { Mayor }
 const no_room = "Three stunts fill a week. Take one back to make room."
 const out_of_date = "That didn't go through. The game may have changed in another tab."
 
-live saved = storage.slot("career", Career {}, on.outside_change: put_down())
+live saved = storage.slot("career", Career(), on.outside_change: put_down())
 pub live career = @saved.value
 
 // Only the title screen is drawn until there's a game, so this stand-in is never seen.
@@ -38,13 +38,14 @@ pub live linked_deal: Deal? = Deal.of(router.query("deal")?.to_int() else 0)
 pub live linked_mayor = Mayor.from_name(router.query("mayor") else "")
 
 pub fn start(mayor: Mayor) {
-  begin(Game(@linked_deal else (1 + Random.below(last_deal)), mayor))
+  begin(@linked_deal else (1 + Random.below(last_deal)), mayor)
 }
 
-pub fn replay() { begin(Game(@game.deal, @game.mayor)) }
+pub fn replay() { begin(@game.deal, @game.mayor) }
 
-fn begin(fresh: Game) {
-  @saved.change(it => it.game = copy fresh)
+fn begin(deal: Deal, mayor: Mayor) {
+  put_down()
+  @saved.change(it => it.begin(deal, mayor))
   resume()
 }
 
@@ -60,11 +61,9 @@ pub fn leave() {
 }
 
 // The page offers only what the rules allow, but it may not yet have heard of another tab's move.
-fn change_game(change: pure fn(edit Game) -> Bool) {
+fn play(step: Step) {
   put_down()
-  is_done =
-    @saved.change(it => if edit it.game is some(current) { change(edit current) } else { false })
-  if not is_done { @nudge = out_of_date }
+  if not @saved.change(it => it.play(step)) { @nudge = out_of_date }
 }
 
 pub fn destination(card: Card) -> District? {
@@ -90,7 +89,7 @@ pub fn put_down() {
 
 pub fn aim_at(district: District?) { @aimed_at = district }
 
-pub fn take_back(card: Card) { change_game(it => it.take_back(card.number)) }
+pub fn take_back(card: Card) { play(:take_back(card.number)) }
 
 pub fn lay_in(district: District) {
   card = @held else {
@@ -98,13 +97,11 @@ pub fn lay_in(district: District) {
     return
   }
 
-  change_game(it => it.lay(Move { card, district }))
+  play(:lay(Move { card, district }))
 }
 
-pub fn end_week() { change_game(it => it.end_week()) }
+pub fn end_week() { play(:end_week) }
 
-pub fn open_box() {
-  @saved.change(it => if edit it.game is some(current) { current.open_box() })
-}
+pub fn open_box() { play(:open_box) }
 
 pub fn finish() { @saved.change(it => it.finish()) }

@@ -64,6 +64,18 @@ test "a tab that's behind can't play a card again, or take back one that's been 
   expect tab.texts(css(".your-total")) == ["0", "0", "9", "0", "0", "16", "12"]
 }
 
+test "a refusal isn't carried into the next campaign" {
+  ahead = start_first_deal()
+  play_campaign(ahead)
+  tab = open_tab("/?deal=1", browser: "behind")
+  tab.click("Start the campaign")
+  save_unheard(tab, ahead.stored(:local, "career"))
+  lay(tab, 1, "The Nubbin")
+  tab.click("Skip to the result")
+  tab.click("Run again")
+  expect prompt(tab) == "Pick a card, then a district. You play three a week."
+}
+
 test "a save in which a card was played twice is refused" {
   tab = start_first_deal()
   play_week(tab, ["Port Grumble", "Gull's End", "Old Crumpet"])

@@ -1,17 +1,67 @@
 // All that's kept between visits: the latest game, and how earlier ones ended.
 import json { Json }
-import ./game { Deal, Game }
+import ./force { Move }
+import ./game { Deal, Game, Stage }
 import ./rival { Mayor }
 import ./sides { Side }
 
 pub data Outcome { deal: Deal, mayor: Mayor, winner: Side }
 
-pub data Career { game: Game? = none, outcomes: List<Outcome> = [] }
+pub type Career { pub readonly game: Game? = none, pub readonly outcomes: List<Outcome> = [] }
+  // A finished game is always on the record.
+  claim if @game is some(game) and game.stage() == :morning_after {
+    any outcome in @outcomes { outcome.deal == game.deal and outcome.mayor == game.mayor }
+  }
+
+  // No result is ever changed or struck off, and only finishing a game adds one.
+  claim every method except [finish] { @outcomes == old @outcomes }
+
 pub Career is Json
+
+pub fn Career.new() -> Career { Career {} }
+
+pub fn Career.begin(edit self, deal: Deal, mayor: Mayor) {
+  claim @game == Game(deal, mayor)
+
+  @game = Game(deal, mayor)
+}
+
+// What the player can do in a game, short of finishing it.
+pub type Step = lay(Move) | take_back(card_number: Int) | end_week | open_box
+
+// Returns false if the step is refused.
+pub fn Career.play(edit self, step: Step) -> Bool {
+  claim if not result { identical(self, old self) }
+  claim if step is :end_week { result == (old @game?.plan.size == 3) }
+
+  edit game = @game else return false
+  match step {
+    :lay(move) => game.lay(move)
+    :take_back(card_number) => game.take_back(card_number)
+    :end_week => game.end_week()
+    :open_box => game.open_box()
+  }
+}
 
 // Ends election night. Only the first result of a deal goes on the record, since by the second you
 // have seen the mayor's cards.
 pub fn Career.finish(edit self) {
+  spec is_night = old @game?.stage() == Stage.election_night
+  claim if is_night { @game?.stage() == Stage.morning_after } else { identical(self, old self) }
+  claim @game?.deal == old @game?.deal and @game?.mayor == old @game?.mayor
+  claim @game?.briefing() == old @game?.briefing()
+
+  claim if is_night and @game is some(done) and done.winner() is some(winner) {
+    outcome = Outcome { deal: done.deal, mayor: done.mayor, winner }
+    is_first = every it in old @outcomes { it.deal != done.deal or it.mayor != done.mayor }
+    @outcomes == (if is_first { old @outcomes + [outcome] } else { old @outcomes })
+  }
+
+  // Nobody can pad their record by winning the same election again.
+  claim if old @outcomes.all_distinct(it => (it.deal, it.mayor)) {
+    @outcomes.all_distinct(it => (it.deal, it.mayor))
+  }
+
   edit game = @game else return
   if not game.finish() { return }
   winner = game.winner() else panic("every district has been counted")
@@ -22,5 +72,7 @@ pub fn Career.finish(edit self) {
 }
 
 pub fn Career.wins(self, mayor: Mayor, side: Side) -> Int {
+  claim result == @outcomes.filter(it => it.mayor == mayor).map(it => it.winner).count_of(side)
+
   @outcomes.count(outcome => outcome.mayor == mayor and outcome.winner == side)
 }

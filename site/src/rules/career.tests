@@ -1,6 +1,7 @@
 import json
 import ./contest { seats }
 import ./island { District }
+import ./rival { Mayor }
 
 // The first release saved these. One is a win in deal 1 against Barnaby Plumb, and the other is the
 // game after it, in deal 77 against Cornelius Vane, with one of the third week's cards laid out.
@@ -44,4 +45,40 @@ test "a save is refused if it has a box open before the count, or a card laid ou
   expect is_refused(week_three, `"boxes_opened":0`, `"boxes_opened":1`)
   leftover = `"plan":[{"card":{"number":26,"stunt":"handshake"},"district":"gull"}]`
   expect is_refused(finished, `"plan":[]`, leftover)
+}
+
+test "a save is refused if its result isn't on the record" {
+  outcome = `{"deal":1,"mayor":"plumb","winner":"you"}`
+  expect is_refused(finished, outcome, "")
+  expect is_refused(finished, outcome, `{"deal":1,"mayor":"vane","winner":"you"}`)
+}
+
+// Sends every card to one district, which can't win.
+fn lose(edit career: Career, deal: Deal, mayor: Mayor) {
+  career.begin(deal, mayor)
+  for _ in 0..5 {
+    hand = career.game?.briefing().hand else panic("a game has begun")
+    for card in hand[..3] {
+      if not career.play(:lay(Move { card, district: :nubbin })) { panic("the card was refused") }
+    }
+
+    if not career.play(:end_week) { panic("the week was refused") }
+  }
+
+  career.finish()
+}
+
+fn record(career: Career) -> List<(Int, Int)> {
+  Mayor.all.map(mayor => (career.wins(mayor, :you), career.wins(mayor, :rival)))
+}
+
+test "a game is a replay only if both the deal and the mayor are the same" {
+  var career = load(finished) else panic("the save was refused")
+  lose(edit career, 1, :plumb)
+  expect record(career) == [(1, 0), (0, 0), (0, 0)]
+  lose(edit career, 1, :vane)
+  expect record(career) == [(1, 0), (0, 0), (0, 1)]
+  lose(edit career, 2, :plumb)
+  career.finish()
+  expect record(career) == [(1, 1), (0, 0), (0, 1)]
 }

@@ -160,12 +160,15 @@ pub fn Game.near_miss(self) -> NearMiss? {
   @campaign.near_miss((try @winner()).other())
 }
 
-pub fn Game.open_box(edit self) {
-  spec can_open = old @stage() == :election_night and old @boxes_opened < 7
+// Returns false unless it's election night, with a box still to open.
+pub fn Game.open_box(edit self) -> Bool {
+  claim result == (old @stage() == :election_night and old @boxes_opened < 7)
   claim identical(self, Game { ..old self, boxes_opened: @boxes_opened })
-  claim @boxes_opened == old @boxes_opened + Int(can_open)
+  claim @boxes_opened == old @boxes_opened + Int(result)
 
-  if @stage() == :election_night and @boxes_opened < district_count { @boxes_opened += 1 }
+  if @stage() != :election_night or @boxes_opened == district_count { return false }
+  @boxes_opened += 1
+  true
 }
 
 // Opens any boxes that are left, and ends the night. Returns false if it isn't election night.

@@ -43,15 +43,13 @@ test "where you go this week can't change where the mayor goes" (
 test "boxes open one at a time from the smallest, and only on election night" {
   var game = Game(1, :crake)
   for _ in 0..5 {
-    game.open_box()
-    expect not game.finish() and game.boxes_opened == 0
+    expect not game.open_box() and not game.finish() and game.boxes_opened == 0
     play_week(edit game, [:grumble, :crumpet, :gull])
   }
 
   expect game.stage() == :election_night and game.opened().is_empty()
   expect not lay(edit game, 0)
-  game.open_box()
-  game.open_box()
+  expect game.open_box() and game.open_box()
   expect game.opened().map(contest => contest.district) == [:nubbin, :soggy]
   expect game.finish() and not game.finish()
   expect game.stage() == :morning_after and game.opened().size == 7

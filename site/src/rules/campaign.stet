@@ -22,9 +22,18 @@ pub type Campaign {
   claim @polls.size <= campaign_weeks
   claim @moves.you.size == @polls.size * cards_per_week
   claim @moves.rival.size == @polls.size * cards_per_week
-  claim every move in @moves.you { is_drawn(move.card, :you, @deck, @polls.size) }
-  claim every move in @moves.rival { is_drawn(move.card, :rival, @deck, @polls.size) }
   claim are_different(@moves.you) and are_different(@moves.rival)
+
+  // Each card had been drawn by the week that it was played in.
+  claim every i, move in @moves.you { is_drawn(move.card, :you, @deck, i / cards_per_week) }
+  claim every i, move in @moves.rival { is_drawn(move.card, :rival, @deck, i / cards_per_week) }
+
+  // Each poll is within its margin of the totals at the end of its week.
+  claim every i, poll in @polls {
+    played = (i + 1) * cards_per_week
+    poll.is_fair_to(:you, score(@moves.you[..played], @soft_spots))
+      and poll.is_fair_to(:rival, score(@moves.rival[..played], @soft_spots))
+  }
 
 pub Campaign is Json
 

@@ -47,6 +47,31 @@ test "a save is refused if it has a box open before the count, or a card laid ou
   expect is_refused(finished, `"plan":[]`, leftover)
 }
 
+test "a save is refused if a poll is more than five from that week's truth, or below zero" {
+  // After the first week you had 8 in Port Grumble. You came to Mount Smug only in the second.
+  first = "[0,3,14,0,3,12,8]"
+  for figure in [3, 13] {
+    expect not is_refused(week_three, first, "[0,3,14,0,3,12,{figure}]")
+  }
+
+  for figure in [2, 14, 999, -50, Int.max_value(), Int.min_value()] {
+    expect is_refused(week_three, first, "[0,3,14,0,3,12,{figure}]")
+  }
+
+  expect is_refused(week_three, first, "[-1,3,14,0,3,12,8]")
+  expect is_refused(week_three, first, "[0,3,14,17,3,12,8]")
+
+  // The mayor has never been to the Nubbin.
+  expect not is_refused(week_three, "[0,11,0,5,0,6,25]", "[5,11,0,5,0,6,25]")
+  expect is_refused(week_three, "[0,11,0,5,0,6,25]", "[6,11,0,5,0,6,25]")
+}
+
+test "a save is refused if a card was played before it was drawn" {
+  // Each of these swaps one of the first week's cards for the same stunt from the second's draw.
+  expect is_refused(week_three, `"number":0,`, `"number":12,`)
+  expect is_refused(week_three, `"number":1,`, `"number":13,`)
+}
+
 test "a save is refused if its result isn't on the record" {
   outcome = `{"deal":1,"mayor":"plumb","winner":"you"}`
   expect is_refused(finished, outcome, "")

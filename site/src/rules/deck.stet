@@ -10,6 +10,8 @@ pub table Stunt | title: Str    | noun: Str     | plural: Str    | force: Int | 
   baby          | "Kiss a baby" | "baby kiss"   | "baby kisses"  | 12         | 3
 }
 
+claim Stunt.handshake.share == 8 and Stunt.pie.share == 6 and Stunt.baby.share == 3
+
 pub const deck_size = 34
 
 // A card's number is its place in the deck, counting from the top.
@@ -23,8 +25,20 @@ pub fn drawer(number: CardNumber) -> Side {
 
 pub type Deck { stunts: List<Stunt> }
   claim @stunts.size == deck_size
+  claim is_fair_share(drawn_by(:you, @stunts)) and is_fair_share(drawn_by(:rival, @stunts))
 
 pub Deck is Json
+
+// All that a candidate draws in a campaign, in order.
+fn drawn_by(side: Side, stunts: [Stunt]) -> List<Stunt> {
+  require stunts.size == deck_size
+
+  List.filled_by(deck_size / 2, turn => stunts[2 * turn + Int(side)])
+}
+
+fn is_fair_share(stunts: [Stunt]) -> Bool {
+  Stunt.all.all(stunt => stunts.count(it => it == stunt) == stunt.share)
+}
 
 // The deck is stacked so that both candidates draw the same mix, each in an order of their own.
 // Otherwise a lucky run of babies would settle most elections.
@@ -36,10 +50,12 @@ pub fn Deck.shuffled(edit rng: random.Rng) -> Deck {
   }
 }
 
-fn shuffled_share(edit rng: random.Rng) -> List<Stunt> {
-  claim result.size == deck_size / 2
+const one_share: List<Stunt> = Stunt.all.flat_map(stunt => List.filled(stunt.share, stunt))
 
-  var stunts = Stunt.all.flat_map(stunt => List.filled(stunt.share, stunt))
+fn shuffled_share(edit rng: random.Rng) -> List<Stunt> {
+  claim result.size == deck_size / 2 and is_fair_share(result)
+
+  var stunts = copy one_share
   rng.shuffle(edit stunts)
   stunts
 }

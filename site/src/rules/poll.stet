@@ -26,7 +26,11 @@ pub fn Poll.take(plays: Both<List<Play>>, edit rng: random.Rng) -> Poll {
 
 // Support is never below zero, so neither is a figure.
 pub spec fn is_fair(figure: Int, truth: Int) -> Bool {
-  figure >= 0 and truth - margin_of_error <= figure <= max(truth, 0) + margin_of_error
+  figure >= 0 and truth - 5 <= figure <= max(truth, 0) + 5
+}
+
+pub spec fn Poll.is_fair_to(self, side: Side, plays: [Play]) -> Bool {
+  every district in District.all { is_fair(@figure(side, district), support(plays, district)) }
 }
 
 fn survey(plays: [Play], edit rng: random.Rng) -> List<Int> {

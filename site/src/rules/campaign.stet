@@ -4,7 +4,7 @@ import json { Json }
 import random
 import ./briefing { Briefing, campaign_weeks }
 import ./contest { Contest, contests }
-import ./deck { Card, CardNumber, Deck, deck_size, drawer }
+import ./deck { Card, CardNumber, Deck, Stunt, deck_size, drawer, is_theirs }
 import ./force { Move, Play, SoftSpots, cards_per_week, score, support }
 import ./hindsight { NearMiss }
 import ./island { District }
@@ -73,6 +73,10 @@ pub fn Campaign.new(edit rng: random.Rng) -> Campaign {
   }
 }
 
+pub fn Campaign.is_dealt_like(self, other: Campaign) -> Bool {
+  @deck == other.deck and @soft_spots == other.soft_spots
+}
+
 pub fn Campaign.is_over(self) -> Bool { @polls.size == campaign_weeks }
 
 // The cards that a candidate has drawn and hasn't played.
@@ -85,14 +89,12 @@ fn Campaign.hand(self, side: Side) -> List<Card> {
   // A hand is five different cards, until the deck runs out.
   claim result.size == (if @is_over() { 2 } else { 5 })
   claim result.all_distinct(card => card.number)
+  claim result == unplayed(side, @moves.of(side), @polls.size).map(number => @deck.card(number))
 
   proof held_or_played(side, @moves.of(side), cards_drawn(@polls.size), _ => true)
   proof half_are_theirs(side, cards_drawn(@polls.size))
   unplayed(side, @moves.of(side), @polls.size).map(number => @deck.card(number))
 }
-
-// The challenger draws the even cards, and the mayor the odd ones.
-spec fn is_theirs(number: Int, side: Side) -> Bool { (number % 2 == 0) == (side == :you) }
 
 spec fn is_held(number: Int, side: Side, moves: [Move]) -> Bool {
   is_theirs(number, side) and every move in moves { move.card.number != number }
@@ -218,6 +220,36 @@ pub proof fn nobody_can_peek(side: Side, a: Campaign, b: Campaign) {
   claim identical(a.briefing(side), b.briefing(side))
 }
 
+// What a briefing says is still to come is just what's left in the deck for that candidate.
+pub proof fn supplies_are_true(campaign: Campaign, side: Side, stunt: Stunt) {
+  spec drawn = cards_drawn(campaign.polls.size)
+  claim campaign.briefing(side).undrawn(stunt)
+    == campaign.deck.supply(side, stunt, drawn, deck_size)
+  claim 0 <= campaign.briefing(side).undrawn(stunt) <= campaign.briefing(side).unplayed(stunt)
+
+  moves = campaign.moves.of(side)
+  deck.supplies_are_equal(campaign.deck, side, stunt)
+  range_list_join(0, drawn, deck_size)
+  held_or_played(side, moves, drawn, n => campaign.deck.has_at(n, stunt))
+  count_same(
+    moves,
+    move => move.card.stunt == stunt,
+    move => campaign.deck.has_at(move.card.number, stunt),
+  )
+  held = unplayed(side, moves, campaign.polls.size)
+  prove campaign.hand(side).count(card => card.stunt == stunt)
+    == held.count(n => campaign.deck.has_at(n, stunt))
+  prove held.count(n => campaign.deck.has_at(n, stunt))
+    == range_list(0, drawn)
+      .filter(n => is_held(n, side, moves))
+      .count(n => campaign.deck.has_at(n, stunt))
+  count_of_filter(
+    range_list(0, drawn),
+    n => is_held(n, side, moves),
+    n => campaign.deck.has_at(n, stunt),
+  )
+}
+
 // Each card that a candidate has drawn is either in their hand or has been played, and not both.
 proof fn held_or_played(side: Side, moves: [Move], drawn: Int, is_counted: fn(Int) -> Bool) {
   require moves.all_distinct(move => move.card.number)
@@ -246,4 +278,8 @@ proof fn half_are_theirs(side: Side, drawn: Int) {
   claim range_list(0, drawn).count(n => is_theirs(n, side)) == drawn / 2
 
   if drawn > 0 { half_are_theirs(side, drawn - 2) }
+}
+
+proof fn count_of_filter(numbers: [Int], first: fn(Int) -> Bool, second: fn(Int) -> Bool) {
+  claim numbers.filter(first).count(second) == numbers.count(n => first(n) and second(n))
 }

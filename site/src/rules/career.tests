@@ -72,6 +72,26 @@ test "a save is refused if a card was played before it was drawn" {
   expect is_refused(week_three, `"number":1,`, `"number":13,`)
 }
 
+test "a save is refused if its deck or its soft spots aren't those of its deal" {
+  expect is_refused(week_three, `"deal":77`, `"deal":78`)
+
+  // Two of your last cards change places, and then one of them becomes a fourth baby.
+  ending = `"pie","handshake","handshake","handshake","handshake","handshake"]`
+  expect is_refused(
+    week_three,
+    ending,
+    `"handshake","handshake","pie","handshake","handshake","handshake"]`,
+  )
+  expect is_refused(
+    week_three,
+    ending,
+    `"baby","handshake","handshake","handshake","handshake","handshake"]`,
+  )
+
+  // Nobody has played in Nether Wallow, so no poll gives this away.
+  expect is_refused(week_three, `"baby","baby","handshake"]`, `"pie","baby","handshake"]`)
+}
+
 test "a save is refused if its result isn't on the record" {
   outcome = `{"deal":1,"mayor":"plumb","winner":"you"}`
   expect is_refused(finished, outcome, "")

@@ -61,3 +61,27 @@ fn shuffled_share(edit rng: random.Rng) -> List<Stunt> {
 }
 
 pub fn Deck.card(self, number: CardNumber) -> Card { Card { number, stunt: @stunts[number] } }
+
+// How many of a stunt a candidate draws from this part of the deck.
+pub spec fn Deck.supply(self, side: Side, stunt: Stunt, from: Int, to: Int) -> Int {
+  range_list(from, to).count(number => is_theirs(number, side) and @has_at(number, stunt))
+}
+
+// The challenger draws the even cards, and the mayor the odd ones.
+pub spec fn is_theirs(number: Int, side: Side) -> Bool { (number % 2 == 0) == (side == :you) }
+
+pub spec fn Deck.has_at(self, number: Int, stunt: Stunt) -> Bool { @stunts.get(number) == stunt }
+
+pub proof fn supplies_are_equal(deck: Deck, side: Side, stunt: Stunt) {
+  claim deck.supply(side, stunt, 0, deck_size) == stunt.share
+
+  supply_so_far(deck, side, stunt, deck_size / 2)
+}
+
+proof fn supply_so_far(deck: Deck, side: Side, stunt: Stunt, turns: Int) {
+  require 0 <= turns <= deck_size / 2
+  claim deck.supply(side, stunt, 0, 2 * turns)
+    == drawn_by(side, deck.stunts)[..turns].count(it => it == stunt)
+
+  if turns > 0 { supply_so_far(deck, side, stunt, turns - 1) }
+}

@@ -25,6 +25,7 @@ pub type Game {
   pub readonly boxes_opened: Int = 0,
   is_finished: Bool = false,
 }
+  claim @campaign.is_dealt_like(dealt(@deal))
   claim @plan.size <= cards_per_week and are_different(@plan)
   claim every move in @plan { @campaign.briefing(:you).hand.has(move.card) }
   claim if @campaign.is_over() { @plan.is_empty() } else { @boxes_opened == 0 }
@@ -34,8 +35,16 @@ pub type Game {
 pub Game is Json
 
 pub fn Game.new(deal: Deal, mayor: Mayor) -> Game {
+  claim result.deal == deal and result.mayor == mayor
+  claim result.briefing().week() == 1 and result.plan.is_empty()
+
+  Game { deal, mayor, campaign: dealt(deal) }
+}
+
+// Links and saves rely on a deal's number always giving the same cards.
+fn dealt(deal: Deal) -> Campaign {
   var rng = random.stream(deal, 0)
-  Game { deal, mayor, campaign: Campaign(edit rng) }
+  Campaign(edit rng)
 }
 
 pub type Stage = campaigning | election_night | morning_after

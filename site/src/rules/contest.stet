@@ -45,8 +45,13 @@ pub fn Contest.verdict(self) -> Verdict {
     every other in @plays.rival { early.week < other.week }
   }
 
+  spec they_came_first = any early in @plays.rival {
+    every other in @plays.you { early.week < other.week }
+  }
+
   claim (result.winner == :you) == (yours > theirs or (yours == theirs and you_came_first))
   claim (result.reason == :more_force) == (yours != theirs)
+  claim (result.reason == :came_first) == (yours == theirs and (you_came_first or they_came_first))
 
   lead = @total(:you) - @total(:rival)
   if lead != 0 {
@@ -69,18 +74,36 @@ pub fn Contest.winner(self) -> Side { @verdict().winner }
 pub fn Contest.needed(self) -> List<Play> {
   claim @with_plays(@winner(), result).winner() == @winner()
   claim every play in result { @plays.of(@winner()).has(play) }
+  claim every play in result { @loses_without(play, @winner(), result) }
 
   side = @winner()
   var kept = copy @plays.of(side)
-  for spare in @plays.of(side).sorted_by(play => (play.force, -play.week)) {
+  weakest_first = @plays.of(side).sorted_by(play => (play.force, -play.week))
+  for tried, spare in weakest_first {
+    invariant every play in kept {
+      weakest_first[tried..].has(play) or @loses_without(play, side, kept)
+    }
+
     rest = kept.filter(play => play != spare)
+    prove every play in kept {
+      if @loses_without(play, side, kept) { @loses_without(play, side, rest) }
+    } by {
+      fewer_cards_still_lose(self, side, kept, play, spare)
+    }
+
     if @with_plays(side, rest).winner() == side { kept = rest }
   }
 
   kept
 }
 
+spec fn Contest.loses_without(self, play: Play, side: Side, plays: List<Play>) -> Bool {
+  @with_plays(side, plays.filter(other => other != play)).winner() != side
+}
+
 fn Contest.with_plays(self, side: Side, plays: List<Play>) -> Contest {
+  claim result.plays.of(side) == plays and result.plays.of(side.other()) == @plays.of(side.other())
+
   Contest {
     district: @district,
     plays: if side == :you {
@@ -103,6 +126,11 @@ pub fn Contest.fate(self, side: Side, play: Play) -> Fate {
 }
 
 pub fn Contest.wasted(self, side: Side) -> List<Play> {
+  claim if side != @winner() { result == @plays.of(side) }
+  claim if side == @winner() {
+    result == @plays.of(side).filter(play => not @needed().has(play))
+  }
+
   @plays.of(side).filter(play => @fate(side, play) != :needed)
 }
 
@@ -149,4 +177,32 @@ proof fn seats_are_shared(all: [Contest]) {
   claim seats(all, :you) + seats(all, :rival) == all.sum(contest => contest.district.seats)
 
   if all.size > 0 { seats_are_shared(all[1..]) }
+}
+
+// Every card is worth something, so leaving one out never turns a loss into a win.
+proof fn fewer_cards_still_lose(
+  contest: Contest,
+  side: Side,
+  kept: List<Play>,
+  play: Play,
+  spare: Play,
+) {
+  claim if contest.loses_without(play, side, kept) {
+    contest.loses_without(play, side, kept.filter(other => other != spare))
+  }
+
+  filters_commute(kept, play, spare)
+  leaving_out_costs(kept.filter(other => other != play), spare)
+}
+
+proof fn filters_commute(plays: [Play], a: Play, b: Play) {
+  claim identical(
+    plays.filter(it => it != a).filter(it => it != b),
+    plays.filter(it => it != b).filter(it => it != a),
+  )
+}
+
+proof fn leaving_out_costs(plays: [Play], spare: Play) {
+  spec rest = plays.filter(it => it != spare)
+  claim identical(rest, plays) or rest.sum(it => it.force) < plays.sum(it => it.force)
 }

@@ -32,6 +32,14 @@ pub data Move { card: Card, district: District }
 
 // The force of a move by a candidate who has done nothing like it nearby.
 pub fn fresh_force(move: Move, soft_spots: SoftSpots) -> Int {
+  spec printed = match move.card.stunt {
+    :handshake => 4
+    :pie => 8
+    :baby => 12
+  }
+
+  claim result == printed + 4 * Int(soft_spots.stunts[Int(move.district)] == move.card.stunt)
+
   is_loved = soft_spots.of(move.district) == move.card.stunt
   move.card.stunt.force + (if is_loved { soft_spot_bonus } else { 0 })
 }
@@ -44,9 +52,16 @@ fn Move.repeats_next_door(self, earlier: Move) -> Bool {
   @card.stunt == earlier.card.stunt and borders(@district, earlier.district)
 }
 
+spec fn quarters_lost(now: District, before: District) -> Int {
+  if now == before { 2 } else if borders(now, before) { 1 } else { 0 }
+}
+
 // How many quarters of its force a move keeps, after the same candidate's earlier moves. A repeat
 // in the same district costs two, and one next door costs one. The last quarter is never lost.
 pub fn freshness(move: Move, earlier: [Move]) -> Int {
+  spec same_stunt = earlier.filter(other => other.card.stunt == move.card.stunt)
+  spec lost = same_stunt.sum(other => quarters_lost(move.district, other.district))
+  claim result == (if lost < 3 { 4 - lost } else { 1 })
   claim 1 <= result <= 4
 
   here = earlier.count(other => move.repeats_here(other))
@@ -94,5 +109,7 @@ pub fn score(moves: [Move], soft_spots: SoftSpots) -> List<Play> {
 
 // What one candidate's plays add up to in a district.
 pub fn support(plays: [Play], district: District) -> Int {
+  claim result == plays.sum(play => if play.district == district { Int(play.force) } else { 0 })
+
   plays.filter(play => play.district == district).sum(play => play.force)
 }

@@ -16,6 +16,14 @@ pub data Outlook {
 }
 
 pub fn outlooks(briefing: Briefing, plan: [Move]) -> List<Outlook> {
+  // Your totals are exact, and all that you're told of the mayor is the latest poll.
+  spec yours = score(briefing.moves + plan, briefing.soft_spots)
+  claim result.map(outlook => outlook.district) == District.all
+  claim every outlook in result {
+    outlook.yours == support(yours, outlook.district)
+      and outlook.polled == briefing.polls.last()?.figure(:rival, outlook.district)
+  }
+
   plays = score(briefing.moves + plan, briefing.soft_spots)
   District.all.map(district => Outlook {
     district,

@@ -21,6 +21,7 @@ pub Career is Json
 pub fn Career.new() -> Career { Career {} }
 
 pub fn Career.begin(edit self, deal: Deal, mayor: Mayor) {
+  claim never panics
   claim @game == Game(deal, mayor)
 
   @game = Game(deal, mayor)
@@ -31,6 +32,7 @@ pub type Step = lay(Move) | take_back(card_number: Int) | end_week | open_box
 
 // Returns false if the step is refused.
 pub fn Career.play(edit self, step: Step) -> Bool {
+  claim never panics
   claim if not result { identical(self, old self) }
   claim if step is :end_week { result == (old @game?.plan.size == 3) }
 
@@ -46,6 +48,8 @@ pub fn Career.play(edit self, step: Step) -> Bool {
 // Ends election night. Only the first result of a deal goes on the record, since by the second you
 // have seen the mayor's cards.
 pub fn Career.finish(edit self) {
+  claim never panics
+
   spec is_night = old @game?.stage() == Stage.election_night
   claim if is_night { @game?.stage() == Stage.morning_after } else { identical(self, old self) }
   claim @game?.deal == old @game?.deal and @game?.mayor == old @game?.mayor

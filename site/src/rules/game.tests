@@ -1,5 +1,7 @@
+import json
 import ./helpers { play_week }
 import ./island { District }
+import ./referee { Election }
 
 fn lay(edit game: Game, place_in_hand: Int, district: District = :smug) -> Bool {
   game.lay(Move { card: game.briefing().hand[place_in_hand], district })
@@ -53,4 +55,90 @@ test "boxes open one at a time from the smallest, and only on election night" {
   expect game.opened().map(contest => contest.district) == [:nubbin, :soggy]
   expect game.finish() and not game.finish()
   expect game.stage() == :morning_after and game.opened().size == 7
+}
+
+// Plays any three cards anywhere each week, and saves and reloads the game after every move.
+fn played_at_random(deal: Deal, mayor: Mayor, seed: Int) -> Game {
+  var rng = random.new(seed), game = Game(deal, mayor)
+  while game.stage() == :campaigning {
+    card = game.briefing().hand[rng.below(5)]
+    if game.plan.size == 3 {
+      if not game.end_week() { panic("the week was refused") }
+    } else if not game.take_back(card.number) {
+      move = Move { card, district: District.all[rng.below(7)] }
+      if not game.lay(move) { panic("the card was refused") }
+    }
+
+    reloaded = json.try_decode<Game>(json.encode(game)) else panic("the save was refused")
+    if reloaded != game { panic("the save came back changed") }
+  }
+
+  game
+}
+
+fn election_of(game: Game) -> Election {
+  Election {
+    loved: District.all.map(district => game.briefing().soft_spots.of(district)),
+    moves: Both { you: game.briefing().moves, rival: game.campaign.briefing(:rival).moves },
+  }
+}
+
+test "a whole game agrees with a plain referee" (deal: Deal, mayor: Mayor, seed: Int) {
+  var game = played_at_random(deal, mayor, seed)
+  election = election_of(game)
+  var won = Both { you: 0, rival: 0 }
+  for district in District.all {
+    expect game.open_box()
+    contest = game.opened().last() else panic("a box is open")
+    expect contest.district == district and contest.winner() == election.winner_in(district)
+    for side in Side.all {
+      expect contest.plays.of(side).map(play => (Int(play.card.number), play.week, Int(play.force)))
+        == election.visits(side, district).map(visit => (visit.number, visit.week, visit.force))
+      expect contest.wasted(side).map(play => Int(play.card.number))
+        == election.wasted(side, district)
+    }
+
+    if contest.winner() == :you { won.you += district.seats } else { won.rival += district.seats }
+    expect game.winner() == Side.all.first_where(side => won.of(side) >= 18)
+  }
+
+  loser: Side = if election.seats(:you) < 18 { :you } else { :rival }
+  expect game.near_miss()?.position == election.last_chance(loser)
+}
+
+// How far each poll was out, or none where a figure of 0 may hide that.
+fn poll_errors(game: Game) -> List<Int?> {
+  election = election_of(game)
+  var errors = List<Int?>()
+  for i, poll in game.briefing().polls {
+    for side in Side.all {
+      for district in District.all {
+        truth = election.visits(side, district).filter(it => it.week <= i + 1).sum(it => it.force)
+        figure = poll.figure(side, district)
+        errors.push(if figure == 0 { none } else { figure - truth })
+      }
+    }
+  }
+
+  errors
+}
+
+test "the polls' errors come from the deal alone, so they can't tip anyone off" (
+  deal: Deal,
+  mayors: [Mayor; 2],
+  seed: u32,
+) {
+  one = poll_errors(played_at_random(deal, mayors[0], seed))
+  other = poll_errors(played_at_random(deal, mayors[1], Int(seed) + 1))
+  for i, error in one {
+    expect error is none or other[i] is none or error == other[i]
+  }
+}
+
+test "a poll's errors are fresh each week, or its changes would be exact" {
+  errors = poll_errors(played_at_random(each(1..=5), :crake, 0))
+  for week in 1..5 {
+    pairs = List.filled_by(14, i => (errors[14 * (week - 1) + i], errors[14 * week + i]))
+    expect pairs.any(((before, now)) => before is not none and now is not none and before != now)
+  }
 }

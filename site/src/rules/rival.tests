@@ -119,6 +119,30 @@ test "even the most whimsical mayor favors the swing district" {
   expect stops.count(district => district == :nubbin) >= 85
 }
 
+// A last week for each way that six districts could be settled and leave the seventh to decide.
+fn cliffhangers(decider: District) -> List<Briefing> {
+  var briefings = List<Briefing>()
+  for split in 0..128 {
+    safe = District.all.filter(district => (split >> Int(district)) & 1 == 1)
+    seats = safe.sum(district => district.seats)
+    if safe.has(decider) or seats >= 18 or seats + decider.seats < 18 { continue }
+    figures = District.all.map(it => if it == decider or safe.has(it) { 0 } else { 60 })
+    briefings.push(last_week(safe, figures))
+  }
+
+  briefings
+}
+
+test "every mayor favors the deciding district, whichever it is and however the rest have gone" {
+  decider = each(District.all)
+  briefings = cliffhangers(decider)
+  for mayor in Mayor.all {
+    stops = List.filled_by(10 * briefings.size, i => first_stop(mayor, briefings[i / 10], i))
+    expect stops.size >= 10
+    expect stops.count(stop => stop == decider) * 100 >= stops.size * 90
+  }
+}
+
 test "only the hoarder keeps babies back in the first week" {
   hand = cards([:baby, :baby, :handshake, :pie, :handshake])
   briefing = Briefing { soft_spots: all_love(:baby), hand, moves: [], polls: [] }

@@ -23,7 +23,7 @@ pub fn prompt(tab: BrowserTab) -> Text { tab.texts(css(".prompt")).join("") }
 
 // A click on a card might be the start of a drag, which needs a real browser. Enter doesn't, so the
 // long tests use it, and run much faster.
-fn lay_by_key(tab: BrowserTab, place: Int, district: Str) {
+pub fn lay_by_key(tab: BrowserTab, place: Int, district: Str) {
   tab.press_in(css(".hand li:nth-child({place}) button"), "enter")
   tab.click(district)
 }

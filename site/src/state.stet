@@ -14,6 +14,7 @@ const out_of_date = "That didn't go through. The game may have changed in anothe
 
 live saved = storage.slot("career", Career(), on.outside_change: put_down())
 pub live career = @saved.value
+pub live is_save_refused = @saved.is_unreadable
 
 // Only the title screen is drawn until there's a game, so this stand-in is never seen.
 pub live game = @career.game else Game(1, :plumb)

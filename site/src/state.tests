@@ -1,5 +1,7 @@
 import test_tabs { BrowserTab, css, open_tab, wait }
-import ./playing { lay, pick, play_campaign, play_week, prompt, start_first_deal, win_campaign }
+import ./playing {
+  lay, lay_by_key, pick, play_campaign, play_week, prompt, start_first_deal, win_campaign,
+}
 
 with test_tabs
 
@@ -36,16 +38,16 @@ fn save_unheard(tab: BrowserTab, text: Text?) { tab.store(:local, "career", text
 
 test "a tab that's behind says so when its week is refused, and catches up" {
   tab = start_first_deal()
-  lay(tab, 1, "Port Grumble")
-  lay(tab, 2, "Gull's End")
+  lay_by_key(tab, 1, "Port Grumble")
+  lay_by_key(tab, 2, "Gull's End")
   two_laid = tab.stored(:local, "career")
-  lay(tab, 3, "Old Crumpet")
+  lay_by_key(tab, 3, "Old Crumpet")
   save_unheard(tab, two_laid)
   tab.click("End the week")
   wait(1s)
   expect prompt(tab) == "That didn't go through. The game may have changed in another tab."
   expect tab.is_visible("Week 1 of 5") and tab.count(css(".hand .laid")) == 2
-  lay(tab, 3, "Old Crumpet")
+  lay_by_key(tab, 3, "Old Crumpet")
   tab.click("End the week")
   expect tab.is_visible("Week 2 of 5")
   expect prompt(tab) == "Pick a card, then a district. You play three a week."
@@ -56,9 +58,9 @@ test "a tab that's behind can't play a card again, or take back one that's been 
   play_week(ahead, ["Port Grumble", "Gull's End", "Old Crumpet"])
   tab = open_tab("/?deal=1", browser: "behind")
   tab.click("Start the campaign")
-  lay(tab, 1, "The Nubbin")
+  lay_by_key(tab, 1, "The Nubbin")
   save_unheard(tab, ahead.stored(:local, "career"))
-  if each(true, false) { lay(tab, 2, "The Nubbin") } else { pick(tab, 1) }
+  if each(true, false) { lay_by_key(tab, 2, "The Nubbin") } else { tab.press("z") }
   wait(1s)
   expect prompt(tab) == "That didn't go through. The game may have changed in another tab."
   expect tab.texts(css(".your-total")) == ["0", "0", "9", "0", "0", "16", "12"]
@@ -70,7 +72,7 @@ test "a refusal isn't carried into the next campaign" {
   tab = open_tab("/?deal=1", browser: "behind")
   tab.click("Start the campaign")
   save_unheard(tab, ahead.stored(:local, "career"))
-  lay(tab, 1, "The Nubbin")
+  lay_by_key(tab, 1, "The Nubbin")
   tab.click("Skip to the result")
   tab.click("Run again")
   expect prompt(tab) == "Pick a card, then a district. You play three a week."
@@ -84,6 +86,31 @@ test "a save in which a card was played twice is refused" {
   tab.store(:local, "career", text.replace(`"number":2,`, `"number":0,`))
   tab.reload()
   expect tab.is_visible("Start the campaign")
+}
+
+const save: Str = embed "rules/saves/week_three.json"
+const refused = "Your saved game couldn't be read, so the game and your record start afresh."
+
+test "a save that no play could reach is refused, and the player is told and can start again" {
+  tab = open_tab("/")
+  expect not tab.is_visible(refused)
+  tab.store(:local, "career", save)
+  tab.reload()
+  expect tab.is_visible("Week 3 of 5") and tab.is_visible("Out of babies")
+
+  (piece, changed) = each(
+    ("[0,3,14,", "[0,999,14,"),
+    ("[0,3,14,", "[0,-50,14,"),
+    (`"handshake","handshake"]`, `"baby","handshake"]`),
+    (`"number":14,`, `"number":4,`),
+  )
+  tab.store(:local, "career", save.replace(piece, changed))
+  tab.reload()
+  expect tab.is_visible(refused)
+  tab.click("Start the campaign")
+  tab.click("Title screen")
+  expect tab.is_visible("Carry on against Barnaby Plumb") and not tab.is_visible(refused)
+  expect tab.stored(:local, "career.unread") == save.replace(piece, changed)
 }
 
 test "a campaign is given up only after asking" {

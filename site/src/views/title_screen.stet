@@ -29,6 +29,11 @@ pub view TitleScreen(on.ask_for_rules) {
       </div>
     </header>
     <form on.submit={await start(@rival)}>
+      if state.is_save_refused {
+        <p class="invitation" role="alert">
+          "Your saved game couldn't be read, so the game and your record start afresh."
+        </p>
+      }
       if state.linked_deal is some(deal) {
         <p class="invitation">
           "You've been challenged to deal {deal}. You'll draw the same cards that your friend did."

@@ -20,7 +20,12 @@ pub fn Election.visits(self, side: Side, district: District) -> List<Visit> {
   var visits = List<Visit>()
   for i, move in moves {
     if move.district != district { continue }
-    var fresh = match move.card.stunt { :handshake => 4; :pie => 8; :baby => 12 }
+    var fresh = match move.card.stunt {
+      :handshake => 4
+      :pie => 8
+      :baby => 12
+    }
+
     if @loved[Int(district)] == move.card.stunt { fresh += 4 }
     var force = fresh
     for earlier in moves[..i].filter(it => it.card.stunt == move.card.stunt) {

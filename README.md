@@ -18,7 +18,8 @@ district, or drag it there. On a keyboard, A, S, D, F and G pick a card, a distr
 seats plays it there, Z takes it back and E ends the week.
 
 The game is saved in the browser as you go. After an election, "Challenge a friend" copies a link
-to the same deal. Your record against a mayor counts the first time that you finish each deal.
+to the same deal. Your record against a mayor counts the first time that you finish each deal. If a
+move doesn't go through, as when another tab has moved the game on, the page says so.
 
 ## The rules
 
@@ -47,44 +48,97 @@ so you always know your exact totals.
 
 ## What's proved
 
-`stet prove` shows these for every game. They say nothing of a call that panics, as one would on
-numbers far larger than a game can reach.
+`stet prove` shows these for every deal, every mayor and every way of playing. The proofs are about
+site/src/rules, and stop where the page begins. That a press reaches the right rule, and that the
+answer is drawn rightly, is only tested.
 
-- No card is played twice, by one candidate or by both, and each plays only cards that they drew.
-  Playing a week never changes the deck.
-- A week is accepted exactly when the campaign isn't over and both plans are three different cards
-  from the candidates' hands. A week that's refused changes nothing.
-- A card is worth at least 1. It's worth less than when fresh exactly when its candidate has
-  already done that stunt in the district or next door. How much less is only tested.
-- A district's totals are the sums of the cards played there, and its winner follows from them and
-  the tiebreak above. Every seat goes to someone, and exactly one candidate has a majority.
-- A district's winner would still have won it with only the cards that aren't marked as wasted.
-  That every card which could be spared is marked is only tested.
-- Each new poll is within 5 of the truth. That polls are in fact noisy is only tested.
-- The mayor's cards follow from the deal's number, which seeds the whims, and from a briefing. That
+**The cards**
+
+- Each candidate draws 8 handshakes, 6 pies and 3 babies, and holds five different cards each week.
+  The count of what's still to come is exactly what's left for them in the deck.
+- No card is played twice, by one candidate or by both, and each plays only cards that they had
+  drawn by that week. A game's deck and soft spots are always those of its deal.
+- You can lay a card exactly when it's in your hand, it isn't down already, and the week has room.
+  Taking one back leaves the others in their districts.
+- A week ends exactly when you've laid three cards, since every mayor always finds three legal ones.
+  The cards that you laid are the ones that are played. A move that's refused changes nothing.
+- A card is worth just what "Force" and "Going stale" say. The proof takes the table of which
+  districts are next door as given. That it matches the map is only tested.
+
+**The polls and the mayor**
+
+- Every poll is within 5 of that week's truth, and never below zero. Your own totals are exact, and
+  a district is called ahead or behind only if your total really is above or below what the mayor
+  had when the poll was taken.
+- The mayor's cards follow from the mayor's briefing and the week's dice, and from nothing else. The
   briefing stays the same whatever you hold, wherever you've played and whatever is left in the
   deck, so long as the polls do. The same is true of your briefing, and the count gives nothing
   until the last week is over.
-- When the paper names a card that would have changed the result, it has been checked by a recount
-  that gives the loser a majority. Moving the card for that recount, and the search, are only
-  tested.
+- The dice are made from the deal's number and the week alone. The mayor isn't given that number,
+  and can't seed a generator or shuffle a deck to search for it. That's where the proof stops: it
+  doesn't show that the number couldn't be worked out from the dice by other arithmetic. That a
+  poll's errors carry no hint of your cards is only tested.
+
+**The count**
+
+- A district's totals are the sums of the cards played there. Its winner, and the reason given,
+  follow from them and the tiebreak above.
+- A winner is reported exactly when the boxes that are open give someone 18 seats. There's always
+  one once all seven are open, and an early call is never overturned.
+- All the loser's cards in a district are marked as wasted. The winner would still have won with
+  only the cards that aren't, and would have lost without any one of those. That it's the weakest
+  which are given up first is only tested.
+- When the paper names a card that would have changed the result, moving it gives the loser the
+  seats that are stated, 18 or more, and no later card would have done. When it names none, no one
+  card would have, in any district.
+
+**The record**
+
+- The first time that you finish a deal against a mayor, its winner goes on the record. Finishing it
+  again adds nothing, and no move or new game changes the record.
+
+Starting a game, making a move, ending a week and finishing never panic. That isn't proved of the
+code that works out the map's figures and the morning paper, whose claims hold for calls that
+return. Only numbers far larger than a game can reach are known to make it panic.
+
+## What's checked at run time
+
+A save is checked whenever it's loaded, against the same claims that are proved of play. It's
+refused if:
+
+- its deck or its soft spots aren't those of its deal;
+- a card was played twice, or before it was drawn, or a card that's laid out isn't in your hand;
+- a poll is below zero, or more than 5 from that week's truth;
+- a box is open before the last week is over, or a finished game isn't on the record.
+
+The title screen then says so, and both the game and the record start afresh. The text that was
+refused is kept in the browser's storage, as `career.unread`. Since a save has to match its deal, a
+change to the shuffle would refuse every saved game. Two saves from the first release are kept as
+tests, to catch that.
+
+Loading doesn't check that the mayor's moves are the ones that this mayor would have chosen, that a
+poll's error is the very one that the deal gives, or that the results on the record are true. And
+the mayor's cards are in the browser's storage, so someone who wants to peek, or to cheat, can.
 
 ## What's only tested
 
-- That the mayor favors swing districts, that the three mayors get harder, and that a mayor's plan
-  is always legal. The plan is also checked every week.
-- That both candidates draw the same mix, and hold five cards each week.
+- That the mayor favors swing districts, and that the three mayors get harder.
+- That the shuffle varies, and that polls are in fact noisy, with fresh errors each week that come
+  from the deal alone.
+- That whole games agree with a plain referee, which was written from the rules above and shares no
+  logic with the game, and that a save which play has reached always loads.
 - That districts touch on the map just where the rules say that they do.
 - All that the page shows and does: totals, polls, bars, charts and headlines, clicking, tapping,
   dragging and keys, saving, links, two tabs at once, and fitting a phone.
-
-The mayor's cards are in the browser's storage, so someone who wants to peek can.
 
 ## The code
 
 | Where | What |
 |-|-|
 | site/src/rules | The rules and the mayor, with no vars or views. Start at campaign.stet |
+| site/src/rules/proofs | Lemmas that the rules' claims need |
+| site/src/rules/referee.tests | The plain referee. Keep it apart from the code that it checks |
+| site/src/rules/saves | Two saves from the first release, which have to keep loading |
 | site/src/state.stet | The saved game, and the card that's been picked up |
 | site/src/views | The screens and drawings, each with its style sheet beside it |
 | saved | The layout of a saved game, which `stet accept` records |

@@ -1,6 +1,7 @@
 import test_tabs { BrowserTab, css, open_tab, wait }
 import ./playing {
-  lay, lay_by_key, pick, play_campaign, play_week, prompt, start_first_deal, win_campaign,
+  lay, lay_by_key, pick, play_campaign, play_four_weeks, play_week, prompt, start_deal,
+  start_first_deal, win_campaign,
 }
 
 with test_tabs
@@ -64,6 +65,32 @@ test "a tab that's behind can't play a card again, or take back one that's been 
   wait(1s)
   expect prompt(tab) == "That didn't go through. The game may have changed in another tab."
   expect tab.texts(css(".your-total")) == ["0", "0", "9", "0", "0", "16", "12"]
+}
+
+test "a tab that's left on an old result can't throw away the campaign that came after it" {
+  ahead = start_deal(5)
+  play_four_weeks(ahead)
+  tab = open_tab("/?deal=1", browser: "behind")
+  tab.click("Start the campaign")
+  play_campaign(tab)
+  tab.click("Skip to the result")
+  save_unheard(tab, ahead.stored(:local, "career"))
+  tab.click("Run again")
+  wait(1s)
+  expect tab.is_visible("Week 5 of 5")
+}
+
+test "a tab that's behind can't end a week whose cards it isn't showing" {
+  tab = start_first_deal()
+  for place in 1..=3 { lay_by_key(tab, place, "The Nubbin") }
+  all_in_the_nubbin = tab.stored(:local, "career")
+  for _ in 0..3 { tab.press("z") }
+  for place in 1..=3 { lay_by_key(tab, place, "Port Grumble") }
+  save_unheard(tab, all_in_the_nubbin)
+  tab.click("End the week")
+  wait(1s)
+  expect tab.is_visible("Week 1 of 5")
+  expect tab.texts(css(".address b")) == List.filled(3, "The Nubbin")
 }
 
 test "a refusal isn't carried into the next campaign" {

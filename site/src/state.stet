@@ -46,7 +46,8 @@ pub fn replay() { begin(@game.deal, @game.mayor) }
 
 fn begin(deal: Deal, mayor: Mayor) {
   put_down()
-  @saved.change(it => it.begin(deal, mayor))
+  seen = copy @career.game
+  _ = @saved.change(it => it.begin(deal, mayor, seen))
   resume()
 }
 
@@ -64,7 +65,8 @@ pub fn leave() {
 // The page offers only what the rules allow, but it may not yet have heard of another tab's move.
 fn play(step: Step) {
   put_down()
-  if not @saved.change(it => it.play(step)) { @nudge = out_of_date }
+  seen = copy @career.game
+  if not @saved.change(it => it.play(step, seen)) { @nudge = out_of_date }
 }
 
 pub fn destination(card: Card) -> District? {
@@ -105,4 +107,7 @@ pub fn end_week() { play(:end_week) }
 
 pub fn open_box() { play(:open_box) }
 
-pub fn finish() { @saved.change(it => it.finish()) }
+pub fn finish() {
+  seen = copy @career.game
+  _ = @saved.change(it => it.finish(seen))
+}

@@ -93,6 +93,44 @@ test "a tab that's behind can't end a week whose cards it isn't showing" {
   expect tab.texts(css(".address b")) == List.filled(3, "The Nubbin")
 }
 
+type Scene = title | one_laid | three_laid | night | morning
+
+// Every tab gets the first deal, so that a move in one's game would be legal in another's.
+fn tab_at(scene: Scene, mayor: Str) -> BrowserTab {
+  tab = open_tab("/?deal=1&mayor={mayor}", browser: mayor)
+  if scene == :title { return tab }
+  tab.click("Start the campaign")
+  match scene {
+    :one_laid => lay_by_key(tab, 1, "The Nubbin")
+    :three_laid => for place in 1..=3 { lay_by_key(tab, place, "The Nubbin") }
+    else => play_campaign(tab)
+  }
+
+  if scene == :morning { tab.click("Skip to the result") }
+  tab
+}
+
+test "nothing that's pressed in a tab that's behind changes the saved game" {
+  set_time_limit(120s)
+  (shown, button) = each(
+    (Scene.title, "Start the campaign"),
+    (Scene.one_laid, "Port Grumble"),
+    (Scene.one_laid, "Take back the pie contest worth 8"),
+    (Scene.three_laid, "End the week"),
+    (Scene.night, "Count The Nubbin"),
+    (Scene.night, "Skip to the result"),
+    (Scene.morning, "Run again"),
+    (Scene.morning, "Replay this deal"),
+  )
+  tab = tab_at(shown, "plumb")
+  if button == "Port Grumble" { tab.press("g") }
+  newest = tab_at(each(Scene.all[1..]), "vane").stored(:local, "career")
+  save_unheard(tab, newest)
+  tab.click(button)
+  wait(1s)
+  expect tab.stored(:local, "career") == newest
+}
+
 test "a refusal isn't carried into the next campaign" {
   ahead = start_first_deal()
   play_campaign(ahead)

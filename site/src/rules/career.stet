@@ -20,21 +20,26 @@ pub Career is Json
 
 pub fn Career.new() -> Career { Career {} }
 
-pub fn Career.begin(edit self, deal: Deal, mayor: Mayor) {
+// Another tab may have moved the game on. So this, like each method that changes a career, is told
+// which game the player has `seen`, and returns false if that isn't the one that's here.
+pub fn Career.begin(edit self, deal: Deal, mayor: Mayor, seen: Game?) -> Bool {
   claim never panics
-  claim @game == Game(deal, mayor)
+  claim result == (seen == old @game)
+  claim if result { @game == Game(deal, mayor) } else { identical(self, old self) }
 
   @game = Game(deal, mayor)
+  true
 }
 
 // What the player can do in a game, short of finishing it.
 pub type Step = lay(Move) | take_back(card_number: Int) | end_week | open_box
 
 // Returns false if the step is refused.
-pub fn Career.play(edit self, step: Step) -> Bool {
+pub fn Career.play(edit self, step: Step, seen: Game?) -> Bool {
   claim never panics
+  claim if result { seen == old @game }
   claim if not result { identical(self, old self) }
-  claim if step is :end_week { result == (old @game?.plan.size == 3) }
+  claim if step is :end_week { result == (seen == old @game and seen?.plan.size == 3) }
 
   edit game = @game else return false
   match step {
@@ -46,16 +51,16 @@ pub fn Career.play(edit self, step: Step) -> Bool {
 }
 
 // Ends election night. Only the first result of a deal goes on the record, since by the second you
-// have seen the mayor's cards.
-pub fn Career.finish(edit self) {
+// have seen the mayor's cards. Returns false if it's refused.
+pub fn Career.finish(edit self, seen: Game?) -> Bool {
   claim never panics
 
-  spec is_night = old @game?.stage() == Stage.election_night
-  claim if is_night { @game?.stage() == Stage.morning_after } else { identical(self, old self) }
+  claim result == (seen == old @game and seen?.stage() == Stage.election_night)
+  claim if result { @game?.stage() == Stage.morning_after } else { identical(self, old self) }
   claim @game?.deal == old @game?.deal and @game?.mayor == old @game?.mayor
   claim @game?.briefing() == old @game?.briefing()
 
-  claim if is_night and @game is some(done) and done.winner() is some(winner) {
+  claim if result and @game is some(done) and done.winner() is some(winner) {
     outcome = Outcome { deal: done.deal, mayor: done.mayor, winner }
     is_first = every it in old @outcomes { it.deal != done.deal or it.mayor != done.mayor }
     @outcomes == (if is_first { old @outcomes + [outcome] } else { old @outcomes })
@@ -66,13 +71,15 @@ pub fn Career.finish(edit self) {
     @outcomes.all_distinct(it => (it.deal, it.mayor))
   }
 
-  edit game = @game else return
-  if not game.finish() { return }
+  edit game = @game else return false
+  if not game.finish() { return false }
   winner = game.winner() else panic("every district has been counted")
   is_replay = @outcomes.any(it => it.deal == game.deal and it.mayor == game.mayor)
   if not is_replay {
     @outcomes.push(Outcome { deal: game.deal, mayor: game.mayor, winner })
   }
+
+  true
 }
 
 pub fn Career.wins(self, mayor: Mayor, side: Side) -> Int {

@@ -98,19 +98,20 @@ test "a save is refused if its result isn't on the record" {
   expect is_refused(finished, outcome, `{"deal":1,"mayor":"vane","winner":"you"}`)
 }
 
+fn play(edit career: Career, step: Step) {
+  if not career.play(step, copy career.game) { panic("the step was refused") }
+}
+
 // Sends every card to one district, which can't win.
 fn lose(edit career: Career, deal: Deal, mayor: Mayor) {
-  career.begin(deal, mayor)
+  if not career.begin(deal, mayor, copy career.game) { panic("the game was refused") }
   for _ in 0..5 {
     hand = career.game?.briefing().hand else panic("a game has begun")
-    for card in hand[..3] {
-      if not career.play(:lay(Move { card, district: :nubbin })) { panic("the card was refused") }
-    }
-
-    if not career.play(:end_week) { panic("the week was refused") }
+    for card in hand[..3] { play(edit career, :lay(Move { card, district: :nubbin })) }
+    play(edit career, :end_week)
   }
 
-  career.finish()
+  if not career.finish(copy career.game) { panic("the count was refused") }
 }
 
 fn record(career: Career) -> List<(Int, Int)> {
@@ -124,6 +125,6 @@ test "a game is a replay only if both the deal and the mayor are the same" {
   lose(edit career, 1, :vane)
   expect record(career) == [(1, 0), (0, 0), (0, 1)]
   lose(edit career, 2, :plumb)
-  career.finish()
+  expect not career.finish(copy career.game)
   expect record(career) == [(1, 1), (0, 0), (0, 1)]
 }

@@ -47,8 +47,7 @@ pub fn replay() { begin(@game.deal, @game.mayor) }
 fn begin(deal: Deal, mayor: Mayor) {
   put_down()
   seen = copy @career.game
-  _ = @saved.change(it => it.begin(deal, mayor, seen))
-  resume()
+  if @saved.change(it => it.begin(deal, mayor, seen)) { resume() }
 }
 
 // The link has done its job by now, and a reload should come back to the game.

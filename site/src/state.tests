@@ -3,6 +3,7 @@ import ./playing {
   lay, lay_by_key, pick, play_campaign, play_four_weeks, play_week, prompt, start_deal,
   start_first_deal, win_campaign,
 }
+import ./rules/careers { Scene, save_at }
 
 with test_tabs
 
@@ -93,20 +94,10 @@ test "a tab that's behind can't end a week whose cards it isn't showing" {
   expect tab.texts(css(".address b")) == List.filled(3, "The Nubbin")
 }
 
-type Scene = title | one_laid | three_laid | night | morning
-
-// Every tab gets the first deal, so that a move in one's game would be legal in another's.
-fn tab_at(scene: Scene, mayor: Str) -> BrowserTab {
-  tab = open_tab("/?deal=1&mayor={mayor}", browser: mayor)
-  if scene == :title { return tab }
-  tab.click("Start the campaign")
-  match scene {
-    :one_laid => lay_by_key(tab, 1, "The Nubbin")
-    :three_laid => for place in 1..=3 { lay_by_key(tab, place, "The Nubbin") }
-    else => play_campaign(tab)
-  }
-
-  if scene == :morning { tab.click("Skip to the result") }
+fn open_save(text: Str) -> BrowserTab {
+  tab = open_tab("/")
+  tab.store(:local, "career", text)
+  tab.reload()
   tab
 }
 
@@ -122,9 +113,9 @@ test "nothing that's pressed in a tab that's behind changes the saved game" {
     (Scene.morning, "Run again"),
     (Scene.morning, "Replay this deal"),
   )
-  tab = tab_at(shown, "plumb")
+  tab = open_save(save_at(shown, :plumb))
   if button == "Port Grumble" { tab.press("g") }
-  newest = tab_at(each(Scene.all[1..]), "vane").stored(:local, "career")
+  newest = save_at(each(Scene.all[1..]), :vane)
   save_unheard(tab, newest)
   tab.click(button)
   wait(1s)

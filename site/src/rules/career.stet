@@ -27,6 +27,7 @@ pub fn Career.begin(edit self, deal: Deal, mayor: Mayor, seen: Game?) -> Bool {
   claim result == (seen == old @game)
   claim if result { @game == Game(deal, mayor) } else { identical(self, old self) }
 
+  if seen != @game { return false }
   @game = Game(deal, mayor)
   true
 }
@@ -41,6 +42,7 @@ pub fn Career.play(edit self, step: Step, seen: Game?) -> Bool {
   claim if not result { identical(self, old self) }
   claim if step is :end_week { result == (seen == old @game and seen?.plan.size == 3) }
 
+  if seen != @game { return false }
   edit game = @game else return false
   match step {
     :lay(move) => game.lay(move)
@@ -54,7 +56,6 @@ pub fn Career.play(edit self, step: Step, seen: Game?) -> Bool {
 // have seen the mayor's cards. Returns false if it's refused.
 pub fn Career.finish(edit self, seen: Game?) -> Bool {
   claim never panics
-
   claim result == (seen == old @game and seen?.stage() == Stage.election_night)
   claim if result { @game?.stage() == Stage.morning_after } else { identical(self, old self) }
   claim @game?.deal == old @game?.deal and @game?.mayor == old @game?.mayor
@@ -71,6 +72,7 @@ pub fn Career.finish(edit self, seen: Game?) -> Bool {
     @outcomes.all_distinct(it => (it.deal, it.mayor))
   }
 
+  if seen != @game { return false }
   edit game = @game else return false
   if not game.finish() { return false }
   winner = game.winner() else panic("every district has been counted")

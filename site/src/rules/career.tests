@@ -1,4 +1,5 @@
 import json
+import ./careers
 import ./contest { seats }
 import ./island { District }
 import ./rival { Mayor }
@@ -98,20 +99,10 @@ test "a save is refused if its result isn't on the record" {
   expect is_refused(finished, outcome, `{"deal":1,"mayor":"vane","winner":"you"}`)
 }
 
-fn play(edit career: Career, step: Step) {
-  if not career.play(step, copy career.game) { panic("the step was refused") }
-}
-
-// Sends every card to one district, which can't win.
 fn lose(edit career: Career, deal: Deal, mayor: Mayor) {
-  if not career.begin(deal, mayor, copy career.game) { panic("the game was refused") }
-  for _ in 0..5 {
-    hand = career.game?.briefing().hand else panic("a game has begun")
-    for card in hand[..3] { play(edit career, :lay(Move { card, district: :nubbin })) }
-    play(edit career, :end_week)
-  }
-
-  if not career.finish(copy career.game) { panic("the count was refused") }
+  careers.begin(edit career, deal, mayor)
+  careers.lose_five_weeks(edit career)
+  careers.finish(edit career)
 }
 
 fn record(career: Career) -> List<(Int, Int)> {

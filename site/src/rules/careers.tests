@@ -1,0 +1,49 @@
+// Ways for tests to move a career on, as a player who can see its game would.
+import json
+import ./career { Career, Step }
+import ./force { Move }
+import ./game { Deal }
+import ./rival { Mayor }
+
+pub fn begin(edit career: Career, deal: Deal, mayor: Mayor) {
+  if not career.begin(deal, mayor, copy career.game) { panic("the game was refused") }
+}
+
+fn play(edit career: Career, step: Step) {
+  if not career.play(step, copy career.game) { panic("the step was refused") }
+}
+
+pub fn finish(edit career: Career) {
+  if not career.finish(copy career.game) { panic("the count was refused") }
+}
+
+// Lays the first cards of the hand in the Nubbin.
+fn lay(edit career: Career, cards: Int) {
+  hand = career.game?.briefing().hand else panic("a game has begun")
+  for card in hand[..cards] { play(edit career, :lay(Move { card, district: :nubbin })) }
+}
+
+// Sends every card to one district, which can't win.
+pub fn lose_five_weeks(edit career: Career) {
+  for _ in 0..5 {
+    lay(edit career, 3)
+    play(edit career, :end_week)
+  }
+}
+
+pub type Scene = title | one_laid | three_laid | night | morning
+
+// These all have the first deal, so that a move in one would be legal in another.
+pub fn save_at(scene: Scene, mayor: Mayor) -> Text {
+  var career = Career()
+  if scene != :title { begin(edit career, 1, mayor) }
+  match scene {
+    :title => {}
+    :one_laid => lay(edit career, 1)
+    :three_laid => lay(edit career, 3)
+    :night | :morning => lose_five_weeks(edit career)
+  }
+
+  if scene == :morning { finish(edit career) }
+  json.encode(career)
+}

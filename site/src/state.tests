@@ -122,6 +122,14 @@ test "nothing that's pressed in a tab that's behind changes the saved game" {
   expect tab.stored(:local, "career") == newest
 }
 
+test "a tab that's behind says so when a card is refused because the count has begun" {
+  tab = open_save(save_at(:one_laid, :plumb))
+  save_unheard(tab, save_at(:night, :plumb))
+  lay_by_key(tab, 5, "Port Grumble")
+  wait(1s)
+  expect tab.is_visible("The polls have closed") and tab.is_visible(out_of_date)
+}
+
 test "a refusal isn't carried into the next campaign" {
   ahead = start_first_deal()
   play_campaign(ahead)

@@ -101,7 +101,7 @@ fn open_save(text: Str) -> BrowserTab {
   tab
 }
 
-test "nothing that's pressed in a tab that's behind changes the saved game" {
+test "whatever is pressed in a tab that's behind, it says so and leaves the saved game alone" {
   set_time_limit(120s)
   (shown, button) = each(
     (Scene.title, "Start the campaign"),
@@ -120,6 +120,7 @@ test "nothing that's pressed in a tab that's behind changes the saved game" {
   tab.click(button)
   wait(1s)
   expect tab.stored(:local, "career") == newest
+  expect tab.is_visible(out_of_date)
 }
 
 test "a tab that's behind says so when a card is refused because the count has begun" {

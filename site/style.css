@@ -56,6 +56,9 @@ h1, h2, h3 { font-family: var(--font-heading); font-weight: 700 }
   .masthead button { width: 2.1rem }
 }
 
+/* At the bottom, a toast would cover the button that moves the game on. */
+.toasts { --toasts-inset: calc(var(--masthead) + 0.5rem) 1rem auto auto }
+
 /* The one button that moves the game on. */
 button.big {
   height: auto;

@@ -1,6 +1,7 @@
 // The game that's being played, which is saved at every change, and the card that's been picked up.
 import router
 import storage
+import widgets/toasts
 import ./rules/career { Career, Step }
 import ./rules/deck { Card }
 import ./rules/force { Move, cards_per_week }
@@ -47,7 +48,7 @@ pub fn replay() { begin(@game.deal, @game.mayor) }
 fn begin(deal: Deal, mayor: Mayor) {
   put_down()
   seen = copy @career.game
-  if @saved.change(it => it.begin(deal, mayor, seen)) { resume() }
+  if @saved.change(it => it.begin(deal, mayor, seen)) { resume() } else { report_refusal() }
 }
 
 // The link has done its job by now, and a reload should come back to the game.
@@ -62,10 +63,13 @@ pub fn leave() {
 }
 
 // The page offers only what the rules allow, but it may not yet have heard of another tab's move.
+// It has caught up by now, and so may be on any screen.
+fn report_refusal() { toasts.show(out_of_date, kind: :warning) }
+
 fn play(step: Step) {
   put_down()
   seen = copy @career.game
-  if not @saved.change(it => it.play(step, seen)) { @nudge = out_of_date }
+  if not @saved.change(it => it.play(step, seen)) { report_refusal() }
 }
 
 pub fn destination(card: Card) -> District? {
@@ -108,5 +112,5 @@ pub fn open_box() { play(:open_box) }
 
 pub fn finish() {
   seen = copy @career.game
-  _ = @saved.change(it => it.finish(seen))
+  if not @saved.change(it => it.finish(seen)) { report_refusal() }
 }

@@ -47,7 +47,7 @@ test "a tab that's behind says so when its week is refused, and catches up" {
   save_unheard(tab, two_laid)
   tab.click("End the week")
   wait(1s)
-  expect prompt(tab) == "That didn't go through. The game may have changed in another tab."
+  expect tab.is_visible("That didn't go through. The game may have changed in another tab.")
   expect tab.is_visible("Week 1 of 5") and tab.count(css(".hand .laid")) == 2
   lay_by_key(tab, 3, "Old Crumpet")
   tab.click("End the week")
@@ -64,7 +64,7 @@ test "a tab that's behind can't play a card again, or take back one that's been 
   save_unheard(tab, ahead.stored(:local, "career"))
   if each(true, false) { lay_by_key(tab, 2, "The Nubbin") } else { tab.press("z") }
   wait(1s)
-  expect prompt(tab) == "That didn't go through. The game may have changed in another tab."
+  expect tab.is_visible("That didn't go through. The game may have changed in another tab.")
   expect tab.texts(css(".your-total")) == ["0", "0", "9", "0", "0", "16", "12"]
 }
 
@@ -129,6 +129,17 @@ test "a tab that's behind says so when a card is refused because the count has b
   lay_by_key(tab, 5, "Port Grumble")
   wait(1s)
   expect tab.is_visible("The polls have closed") and tab.is_visible(out_of_date)
+}
+
+test "on a phone, the message covers neither the hand nor its button, and then goes" {
+  tab = open_save(save_at(:three_laid, :plumb))
+  tab.resize(390, 740)
+  save_unheard(tab, save_at(:one_laid, :plumb))
+  tab.click("End the week")
+  wait(1s)
+  expect not tab.bounding_box(css(".toast")).overlaps(tab.bounding_box(css(".tray")))
+  wait(10s)
+  expect not tab.is_visible(out_of_date)
 }
 
 test "a refusal isn't carried into the next campaign" {

@@ -221,6 +221,36 @@ test "a result goes on the record against that mayor, but a replay doesn't" {
   expect tab.texts(css(".level")) == ["Easy · You've won 1 of 2", "Medium", "Hard"]
 }
 
+fn count_every_box(tab: BrowserTab) {
+  while not tab.is_visible("Read the morning paper") { tab.click(css(".stage .big")) }
+}
+
+fn give_up_for(tab: BrowserTab, link: Str) {
+  tab.visit(link)
+  tab.click("Start a new campaign")
+  tab.click("Give it up")
+}
+
+test "a win that's been declared stays on the record, though the morning paper was never read" {
+  tab = start_first_deal()
+  win_campaign(tab)
+  count_every_box(tab)
+  give_up_for(tab, "/?deal=2")
+  tab.click("Title screen")
+  expect tab.texts(css(".level"))[0] == "Easy · You've won 1 of 1"
+}
+
+test "a defeat can't be turned into a win by leaving the count, and playing the deal again" {
+  tab = start_first_deal()
+  play_campaign(tab)
+  count_every_box(tab)
+  give_up_for(tab, "/?deal=1")
+  win_campaign(tab)
+  tab.click("Skip to the result")
+  tab.click("Choose another mayor")
+  expect tab.texts(css(".level"))[0] == "Easy · You've won 0 of 1"
+}
+
 test "the game can be played when nothing can be saved" {
   tab = open_tab("/")
   tab.set_storage_full(true)

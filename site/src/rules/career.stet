@@ -13,10 +13,31 @@ pub type Career { pub readonly game: Game? = none, pub readonly outcomes: List<O
     any outcome in @outcomes { outcome.deal == game.deal and outcome.mayor == game.mayor }
   }
 
-  // No result is ever changed or struck off, and only finishing a game adds one.
-  claim every method except [finish] { @outcomes == old @outcomes }
+  // A result goes on the record when its night ends, in whatever way, and nothing else changes it.
+  claim every method {
+    was_night = old @game?.stage() == Stage.election_night
+    has_ended = was_night and @game?.stage() != Stage.election_night
+    if has_ended {
+      is_recorded(old @game, old @outcomes, @outcomes)
+    } else {
+      @outcomes == old @outcomes
+    }
+  }
 
 pub Career is Json
+
+// Only the first result of a deal counts, since by the second you have seen the mayor's cards.
+spec fn is_recorded(ended: Game?, before: [Outcome], after: [Outcome]) -> Bool {
+  game = ended else return false
+  winner = game.elected() else return false
+  is_first = every it in before { it.deal != game.deal or it.mayor != game.mayor }
+  after
+    == (if is_first {
+      before + [Outcome { deal: game.deal, mayor: game.mayor, winner }]
+    } else {
+      before
+    })
+}
 
 pub fn Career.new() -> Career { Career {} }
 
@@ -52,8 +73,7 @@ pub fn Career.play(edit self, step: Step, seen: Game?) -> Bool {
   }
 }
 
-// Ends election night. Only the first result of a deal goes on the record, since by the second you
-// have seen the mayor's cards. Returns false if it's refused.
+// Ends election night. Returns false if it's refused.
 pub fn Career.finish(edit self, seen: Game?) -> Bool {
   claim never panics
   claim result == (seen == old @game and seen?.stage() == Stage.election_night)

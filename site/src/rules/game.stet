@@ -161,6 +161,11 @@ pub fn Game.winner(self) -> Side? {
   Side.all.first_where(side => seats(opened, side) >= majority)
 }
 
+// Who has won, however few of the boxes are open. This is none until the last week has been played.
+pub spec fn Game.elected(self) -> Side? {
+  if seats(try @campaign.count(), :you) >= 18 { Side.you } else { Side.rival }
+}
+
 pub fn Game.near_miss(self) -> NearMiss? {
   claim if @winner() is none { result is none }
   claim if @winner() == Side.you { result == @campaign.near_miss(:rival) }
@@ -189,6 +194,7 @@ pub fn Game.finish(edit self) -> Bool {
   }
 
   claim if result { @stage() == :morning_after and @winner() is not none }
+  claim if result { @winner() == old @elected() }
 
   if @stage() != :election_night { return false }
   @boxes_opened = district_count

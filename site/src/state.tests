@@ -199,6 +199,7 @@ test "a campaign is given up only after asking" {
   expect tab.is_visible("Week 2 of 5")
   tab.click("Title screen")
   tab.click("Start a new campaign")
+  expect not tab.has_text(css("dialog"), "The votes are in")
   tab.click("Give it up")
   expect tab.is_visible("Week 1 of 5")
 }
@@ -228,6 +229,7 @@ fn count_every_box(tab: BrowserTab) {
 fn give_up_for(tab: BrowserTab, link: Str) {
   tab.visit(link)
   tab.click("Start a new campaign")
+  expect tab.has_text(css("dialog"), "The votes are in, so its result will still count.")
   tab.click("Give it up")
 }
 

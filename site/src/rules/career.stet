@@ -24,6 +24,13 @@ pub type Career { pub readonly game: Game? = none, pub readonly outcomes: List<O
     }
   }
 
+  // Nobody can pad their record by winning the same election again.
+  claim every method {
+    if old @outcomes.all_distinct(it => (it.deal, it.mayor)) {
+      @outcomes.all_distinct(it => (it.deal, it.mayor))
+    }
+  }
+
 pub Career is Json
 
 // Only the first result of a deal counts, since by the second you have seen the mayor's cards.
@@ -49,6 +56,9 @@ pub fn Career.begin(edit self, deal: Deal, mayor: Mayor, seen: Game?) -> Bool {
   claim if result { @game == Game(deal, mayor) } else { identical(self, old self) }
 
   if seen != @game { return false }
+
+  // Once the votes are in, the result stands, whether or not you stay to hear it.
+  _ = @finish(seen)
   @game = Game(deal, mayor)
   true
 }
@@ -80,17 +90,7 @@ pub fn Career.finish(edit self, seen: Game?) -> Bool {
   claim if result { @game?.stage() == Stage.morning_after } else { identical(self, old self) }
   claim @game?.deal == old @game?.deal and @game?.mayor == old @game?.mayor
   claim @game?.briefing() == old @game?.briefing()
-
-  claim if result and @game is some(done) and done.winner() is some(winner) {
-    outcome = Outcome { deal: done.deal, mayor: done.mayor, winner }
-    is_first = every it in old @outcomes { it.deal != done.deal or it.mayor != done.mayor }
-    @outcomes == (if is_first { old @outcomes + [outcome] } else { old @outcomes })
-  }
-
-  // Nobody can pad their record by winning the same election again.
-  claim if old @outcomes.all_distinct(it => (it.deal, it.mayor)) {
-    @outcomes.all_distinct(it => (it.deal, it.mayor))
-  }
+  claim if result { @game?.winner() == old @game?.elected() }
 
   if seen != @game { return false }
   edit game = @game else return false

@@ -1,5 +1,5 @@
 import json
-import ./careers
+import ./careers { Scene, save_at }
 import ./contest { seats }
 import ./island { District }
 import ./rival { Mayor }
@@ -107,6 +107,13 @@ fn lose(edit career: Career, deal: Deal, mayor: Mayor) {
 
 fn record(career: Career) -> List<(Int, Int)> {
   Mayor.all.map(mayor => (career.wins(mayor, :you), career.wins(mayor, :rival)))
+}
+
+test "a campaign that's given up counts only if its last week had been played" {
+  scene = each(Scene.all)
+  var career = load(save_at(scene, :crake)) else panic("the save was refused")
+  careers.begin(edit career, 2, :plumb)
+  expect record(career) == [(0, 0), (0, Int(scene is :night | :morning)), (0, 0)]
 }
 
 test "a game is a replay only if both the deal and the mayor are the same" {

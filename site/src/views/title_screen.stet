@@ -60,10 +60,13 @@ pub view TitleScreen(on.ask_for_rules) {
   </main>
 }
 
+const votes_are_in = "The votes are in, so its result will still count."
+
 fn start(mayor: Mayor) {
   if state.can_resume {
     is_sure = await dialog.confirm(
       "Give up the campaign that you've started?",
+      detail: if state.game.stage() == :election_night { votes_are_in } else { "" },
       accept: "Give it up",
       decline: "Keep it",
       is_destructive: true,

@@ -189,6 +189,11 @@ test "a save that no play could reach is refused, and the player is told and can
   expect tab.stored(:local, "career.unread") == save.replace(piece, changed)
 }
 
+test "the record outlasts a game that a new release deals differently" {
+  tab = open_save(save.replace(`"deal":77`, `"deal":78`))
+  expect tab.texts(css(".level")) == ["Easy · You've won 1 of 1", "Medium", "Hard"]
+}
+
 test "a campaign is given up only after asking" {
   tab = start_first_deal()
   play_week(tab, ["Port Grumble", "Gull's End", "Old Crumpet"])

@@ -194,6 +194,31 @@ test "the record outlasts a game that a new release deals differently" {
   expect tab.texts(css(".level")) == ["Easy · You've won 1 of 1", "Medium", "Hard"]
 }
 
+// This has the places of the game's names and numbers, which are what a release might read anew.
+fn words_in_game() -> List<Int> {
+  end = save.find_bytes(`,"outcomes"`) else panic("the record follows the game")
+  var places = List<Int>()
+  for at in `{"game":`.size..end {
+    if save[at] is 'a'..='z' | '1'..='9' and save[at - 1] is '"' | ':' | '[' | ',' {
+      places.push(at)
+    }
+  }
+
+  places
+}
+
+test "whichever part of the saved game is changed, the record is kept, into the next campaign" (
+  choice: u16,
+) {
+  places = words_in_game()
+  at = places[choice % places.size]
+  tab = open_save("{save[..at]}{if save[at].is_digit() { "9" } else { "x" }}{save[at..]}")
+  if tab.is_visible("Start the campaign") { tab.click("Start the campaign") }
+  tab.reload()
+  tab.click("Title screen")
+  expect tab.texts(css(".level")) == ["Easy · You've won 1 of 1", "Medium", "Hard"]
+}
+
 test "a campaign is given up only after asking" {
   tab = start_first_deal()
   play_week(tab, ["Port Grumble", "Gull's End", "Old Crumpet"])

@@ -13,7 +13,7 @@ import ./rules/rival { Mayor }
 const no_room = "Three stunts fill a week. Take one back to make room."
 const out_of_date = "That didn't go through. The game may have changed in another tab."
 
-live saved = storage.slot("career", Career(), on.outside_change: put_down())
+live saved = storage.slot("career", Career(), from_text: Career.load, on.outside_change: put_down())
 pub live career = @saved.value
 pub live is_save_refused = @saved.is_unreadable
 

@@ -165,7 +165,7 @@ test "a save in which a card was played twice is refused" {
 }
 
 const save: Str = embed "rules/saves/week_three.json"
-const refused = "Your saved game couldn't be read, so the game and your record start afresh."
+const refused = "Your saved game couldn't be read, but your record has been kept."
 
 test "a save that no play could reach is refused, and the player is told and can start again" {
   tab = open_tab("/")
@@ -186,36 +186,25 @@ test "a save that no play could reach is refused, and the player is told and can
   tab.click("Start the campaign")
   tab.click("Title screen")
   expect tab.is_visible("Carry on against Barnaby Plumb") and not tab.is_visible(refused)
-  expect tab.stored(:local, "career.unread") == save.replace(piece, changed)
+  expect tab.stored(:local, "career.replaced") == save.replace(piece, changed)
+  tab.reload()
+  tab.click("Title screen")
+  expect tab.texts(css(".level")) == ["Easy · You've won 1 of 1", "Medium", "Hard"]
+}
+
+test "a save whose record can't be read either is refused whole, and the player is told" {
+  afresh = "Your saved game couldn't be read, so the game and your record start afresh."
+  text = each("{save[..save.size / 2]}", save.replace(`"winner":"you"`, `"winner":"me"`))
+  tab = open_save(text)
+  expect tab.is_visible(afresh) and not tab.is_visible(refused)
+  tab.click("Start the campaign")
+  tab.click("Title screen")
+  expect tab.is_visible("Carry on against Barnaby Plumb") and not tab.is_visible(afresh)
+  expect tab.stored(:local, "career.unread") == text
 }
 
 test "the record outlasts a game that a new release deals differently" {
   tab = open_save(save.replace(`"deal":77`, `"deal":78`))
-  expect tab.texts(css(".level")) == ["Easy · You've won 1 of 1", "Medium", "Hard"]
-}
-
-// This has the places of the game's names and numbers, which are what a release might read anew.
-fn words_in_game() -> List<Int> {
-  end = save.find_bytes(`,"outcomes"`) else panic("the record follows the game")
-  var places = List<Int>()
-  for at in `{"game":`.size..end {
-    if save[at] is 'a'..='z' | '1'..='9' and save[at - 1] is '"' | ':' | '[' | ',' {
-      places.push(at)
-    }
-  }
-
-  places
-}
-
-test "whichever part of the saved game is changed, the record is kept, into the next campaign" (
-  choice: u16,
-) {
-  places = words_in_game()
-  at = places[choice % places.size]
-  tab = open_save("{save[..at]}{if save[at].is_digit() { "9" } else { "x" }}{save[at..]}")
-  if tab.is_visible("Start the campaign") { tab.click("Start the campaign") }
-  tab.reload()
-  tab.click("Title screen")
   expect tab.texts(css(".level")) == ["Easy · You've won 1 of 1", "Medium", "Hard"]
 }
 

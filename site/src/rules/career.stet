@@ -48,6 +48,20 @@ spec fn is_recorded(ended: Game?, before: [Outcome], after: [Outcome]) -> Bool {
 
 pub fn Career.new() -> Career { Career {} }
 
+// The part of a save that stays good if the rules or the shuffle change.
+data Record { outcomes: List<Outcome> }
+Record is Json
+
+// Reads a save, or else just its record. This is none if there's nothing to be kept.
+pub fn Career.load(text: Str) -> Career? {
+  if json.try_decode<Career>(text) is some(career) { return career }
+  record = try json.try_decode<Record>(text)
+  if record.outcomes.is_empty() { none } else { Career { outcomes: record.outcomes } }
+}
+
+// Play never leaves a record without a game.
+pub fn Career.has_lost_its_game(self) -> Bool { @game is none and not @outcomes.is_empty() }
+
 // Another tab may have moved the game on. So this, like each method that changes a career, is told
 // which game the player has `seen`, and returns false if that isn't the one that's here.
 pub fn Career.begin(edit self, deal: Deal, mayor: Mayor, seen: Game?) -> Bool {

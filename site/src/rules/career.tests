@@ -99,6 +99,32 @@ test "a save is refused if its result isn't on the record" {
   expect is_refused(finished, outcome, `{"deal":1,"mayor":"vane","winner":"you"}`)
 }
 
+test "whichever of the game's names or numbers is changed, the record is kept" {
+  save = each(week_three, finished)
+  end = save.find_bytes(`,"outcomes"`) else panic("the record follows the game")
+  var games_lost = 0
+  for at in `{"game":`.size..end {
+    extra = match (save[at - 1], save[at]) {
+      ('"', 'a'..='z') => "x"
+      (':' | '[' | ',', '1'..='9') => "9"
+      else => continue
+    }
+
+    career = Career.load("{save[..at]}{extra}{save[at..]}") else panic("the save was refused")
+    expect career.outcomes == [Outcome { deal: 1, mayor: :plumb, winner: :you }]
+    expect career.has_lost_its_game() == (career.game is none)
+    if career.game is none { games_lost += 1 }
+  }
+
+  expect games_lost > 100
+}
+
+test "a save that play has reached loads whole" {
+  save = save_at(each(Scene.all), :vane)
+  career = Career.load(save) else panic("the save was refused")
+  expect json.encode(career) == save and not career.has_lost_its_game()
+}
+
 fn lose(edit career: Career, deal: Deal, mayor: Mayor) {
   careers.begin(edit career, deal, mayor)
   careers.lose_five_weeks(edit career)

@@ -33,6 +33,10 @@ pub view TitleScreen(on.ask_for_rules) {
         <p class="invitation" role="alert">
           "Your saved game couldn't be read, so the game and your record start afresh."
         </p>
+      } else if state.career.has_lost_its_game() {
+        <p class="invitation" role="alert">
+          "Your saved game couldn't be read, but your record has been kept."
+        </p>
       }
       if state.linked_deal is some(deal) {
         <p class="invitation">

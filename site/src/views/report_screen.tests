@@ -1,4 +1,4 @@
-import test_tabs { BrowserTab, css }
+import test_tabs { BrowserTab, css, role, wait }
 import ../playing { play_campaign, start_deal, start_first_deal, win_campaign }
 
 with test_tabs
@@ -89,6 +89,21 @@ test "a chart draws both true totals, and the mayor's polls" {
 
   // The second poll gave the mayor 21, when the truth was 24.
   expect tab.attribute(css("#race-crumpet circle:nth-of-type(2)"), "cy") == "38"
+}
+
+test "the keyboard can find out which week a card was played in" {
+  tab = start_first_deal()
+  play_campaign(tab)
+  tab.click("Skip to the result")
+  tab.focus("Challenge a friend")
+  var tips = List<Text>()
+  for _ in 0..5 {
+    tab.press("tab")
+    wait(1s)
+    tips += tab.texts(role(:tooltip))
+  }
+
+  expect tips.has("Week 3 handshake, worth 3, wasted")
 }
 
 test "skipping while cards are turning still counts every district" {

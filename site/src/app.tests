@@ -1,5 +1,6 @@
 import test_tabs { css, open_tab, wait }
-import ./playing { lay, pick, play_campaign, play_week, prompt, start_first_deal }
+import ./playing { lay, open_save, pick, play_campaign, play_week, prompt, start_first_deal }
+import ./rules/careers { Scene, save_at }
 
 with test_tabs
 
@@ -133,6 +134,15 @@ test "the rules state the tiebreak, and reading them doesn't disturb the week" {
   expect tab.has_text(css("dialog"), "A tie goes to whoever first played there in an earlier week.")
   tab.click("Got it")
   expect tab.count(css("dialog")) == 0 and prompt(tab) == "Pick two more cards."
+}
+
+test "on every screen, the keyboard can reach each tooltip that says more than its picture" {
+  scene = each(Scene.all)
+  tab = open_save(save_at(scene, :plumb))
+  expect scene == :title or tab.count(css("[data-tip]")) > 0
+
+  // A soft spot's tooltip only names the stunt that's drawn on it.
+  expect tab.count(css(`[data-tip]:not(button, [tabindex="0"], .soft-spot)`)) == 0
 }
 
 test "every screen fits a phone" {

@@ -11,6 +11,13 @@ pub fn start_deal(deal: Int) -> BrowserTab {
   tab
 }
 
+pub fn open_save(text: Str) -> BrowserTab {
+  tab = open_tab("/")
+  tab.store(:local, "career", text)
+  tab.reload()
+  tab
+}
+
 // Cards are counted from the left, starting at 1.
 pub fn pick(tab: BrowserTab, place: Int) { tab.click(css(".hand li:nth-child({place}) button")) }
 

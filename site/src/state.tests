@@ -1,6 +1,6 @@
 import test_tabs { BrowserTab, css, open_tab, wait }
 import ./playing {
-  lay, lay_by_key, pick, play_campaign, play_four_weeks, play_week, prompt, start_deal,
+  lay, lay_by_key, open_save, pick, play_campaign, play_four_weeks, play_week, prompt, start_deal,
   start_first_deal, win_campaign,
 }
 import ./rules/careers { Scene, save_at }
@@ -92,13 +92,6 @@ test "a tab that's behind can't end a week whose cards it isn't showing" {
   wait(1s)
   expect tab.is_visible("Week 1 of 5")
   expect tab.texts(css(".address b")) == List.filled(3, "The Nubbin")
-}
-
-fn open_save(text: Str) -> BrowserTab {
-  tab = open_tab("/")
-  tab.store(:local, "career", text)
-  tab.reload()
-  tab
 }
 
 test "whatever is pressed in a tab that's behind, it says so and leaves the saved game alone" {

@@ -61,6 +61,7 @@ view Token(play: Play, is_wasted: Bool) {
     class="token tint-{play.card.stunt.name}"
     class.wasted={is_wasted}
     role="img"
+    tabindex="0"
     aria-label={@label}
     data-tip={@label}
   >

@@ -80,12 +80,39 @@ pub fn Career.begin(edit self, deal: Deal, mayor: Mayor, seen: Game?) -> Bool {
 // What the player can do in a game, short of finishing it.
 pub type Step = lay(Move) | take_back(card_number: Int) | end_week | open_box
 
+spec fn Step.is_allowed(self, game: Game) -> Bool {
+  match self {
+    :lay(move) => game.may_lay(move)
+    :take_back(number) => any move in game.plan { move.card.number == number }
+    :end_week => game.plan.size == 3
+    :open_box => game.stage() == :election_night and game.boxes_opened < 7
+  }
+}
+
+// Whether the step has done what was asked, and nothing more, to your cards and to the count.
+spec fn Step.is_done(self, before: Game, after: Game) -> Bool {
+  plan = match self {
+    :lay(move) => before.plan + [move]
+    :take_back(number) => before.plan.filter(move => move.card.number != number)
+    :end_week | :open_box => []
+  }
+
+  played = if self is :end_week { before.plan } else { [] }
+  (after.deal, after.mayor) == (before.deal, before.mayor)
+    and after.plan == plan
+    and after.briefing().moves == before.briefing().moves + played
+    and after.boxes_opened == before.boxes_opened + Int(self is :open_box)
+}
+
 // Returns false if the step is refused.
 pub fn Career.play(edit self, step: Step, seen: Game?) -> Bool {
   claim never panics
-  claim if result { seen == old @game }
+  claim result == (seen == old @game and old @game is some(game) and step.is_allowed(game))
+  claim if result {
+    old @game is some(before) and @game is some(after) and step.is_done(before, after)
+  }
+
   claim if not result { identical(self, old self) }
-  claim if step is :end_week { result == (seen == old @game and seen?.plan.size == 3) }
 
   if seen != @game { return false }
   edit game = @game else return false

@@ -63,14 +63,14 @@ pub fn Game.briefing(self) -> Briefing {
   @campaign.briefing(:you)
 }
 
+pub spec fn Game.may_lay(self, move: Move) -> Bool {
+  is_free = every laid in @plan { laid.card != move.card }
+  @stage() == :campaigning and @plan.size < 3 and @briefing().hand.has(move.card) and is_free
+}
+
 // Returns false if the card isn't yours to play, or if the week is full.
 pub fn Game.lay(edit self, move: Move) -> Bool {
-  spec is_free = every laid in old @plan { laid.card != move.card }
-  claim result
-    == (@stage() == :campaigning
-      and old @plan.size < 3
-      and @briefing().hand.has(move.card)
-      and is_free)
+  claim result == old @may_lay(move)
   claim identical(self, Game { ..old self, plan: @plan })
   claim @plan == (if result { old @plan + [move] } else { old @plan })
 
@@ -88,6 +88,9 @@ pub fn Game.take_back(edit self, card_number: Int) -> Bool {
   claim every move: Move {
     @plan.has(move) == (old @plan.has(move) and move.card.number != card_number)
   }
+
+  // The others stay in the order that they were laid in, which settles how stale each one is.
+  claim @plan == (old @plan).filter(move => move.card.number != card_number)
 
   if not @plan.any(move => move.card.number == card_number) { return false }
   @plan = @plan.filter(move => move.card.number != card_number)

@@ -8,6 +8,7 @@ import ./deck { Card, CardNumber, Deck, Stunt, deck_size, drawer, is_theirs }
 import ./force { Move, Play, SoftSpots, cards_per_week, score, support }
 import ./hindsight { NearMiss }
 import ./island { District }
+import ./outlook { Outlook, outlooks }
 import ./poll { Poll, is_fair }
 import ./sides { Both, Side }
 
@@ -120,6 +121,9 @@ fn unplayed(side: Side, moves: [Move], weeks_done: Size) -> List<CardNumber> {
 }
 
 pub fn Campaign.briefing(self, side: Side) -> Briefing {
+  claim identical(result.soft_spots, @soft_spots) and identical(result.polls, @polls)
+  claim identical(result.moves, @moves.of(side)) and identical(result.hand, @hand(side))
+
   Briefing { soft_spots: @soft_spots, hand: @hand(side), moves: @moves.of(side), polls: @polls }
 }
 
@@ -220,6 +224,18 @@ pub proof fn nobody_can_peek(side: Side, a: Campaign, b: Campaign) {
   }
 
   claim identical(a.briefing(side), b.briefing(side))
+}
+
+// From the cards that were really played to the figures for the map: your totals are exact, and a
+// district is called ahead or behind only if it is.
+pub proof fn the_map_is_true(campaign: Campaign, plan: [Move], outlook: Outlook) {
+  require outlooks(campaign.briefing(:you), plan).has(outlook)
+
+  spec yours = support(score(campaign.moves.you + plan, campaign.soft_spots), outlook.district)
+  spec theirs = support(score(campaign.moves.rival, campaign.soft_spots), outlook.district)
+  claim outlook.yours == yours
+  claim if outlook.lean() == :ahead { yours > theirs }
+  claim if outlook.lean() == :behind { yours < theirs }
 }
 
 // What a briefing says is still to come is just what's left in the deck for that candidate.

@@ -170,6 +170,7 @@ pub spec fn Game.elected(self) -> Side? {
 }
 
 pub fn Game.near_miss(self) -> NearMiss? {
+  claim never panics
   claim if @winner() is none { result is none }
   claim if @winner() == Side.you { result == @campaign.near_miss(:rival) }
   claim if @winner() == Side.rival { result == @campaign.near_miss(:you) }

@@ -106,6 +106,14 @@ test "the keyboard can find out which week a card was played in" {
   expect tips.has("Week 3 handshake, worth 3, wasted")
 }
 
+test "each card's week is printed too, since a finger can't raise a tooltip" {
+  tab = start_first_deal()
+  play_campaign(tab)
+  tab.click("Skip to the result")
+  expect tab.count(css(".results .when")) == 30
+  expect tab.texts(css(".results tr:first-child .side-you .when")) == ["wk 1", "wk 3", "wk 5"]
+}
+
 test "skipping while cards are turning still counts every district" {
   tab = start_first_deal()
   play_campaign(tab)

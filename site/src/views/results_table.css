@@ -22,6 +22,13 @@
   text-align: center;
 }
 
+.when {
+  display: block;
+  color: var(--faint-ink);
+  font: 0.7rem / 1.4 var(--font-sans);
+  text-align: center;
+}
+
 .wasted { border-color: #22283f55; background: #ece8dc; color: var(--faint-ink) }
 .wasted > :global(.art) { filter: grayscale(1); opacity: 0.6 }
 

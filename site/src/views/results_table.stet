@@ -48,7 +48,10 @@ view Cards(contest: Contest, side: Side) {
   <span class="cards side-{side.name}">
     <b class="sum">{contest.total(side)}</b>
     for play in contest.plays.of(side) key play.card.number {
-      <Token play={play} is_wasted={contest.fate(side, play) != :needed}/>
+      <span>
+        <Token play={play} is_wasted={contest.fate(side, play) != :needed}/>
+        <small class="when" aria-hidden="true">"wk {play.week}"</small>
+      </span>
     }
   </span>
 }

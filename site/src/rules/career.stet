@@ -38,12 +38,8 @@ spec fn is_recorded(ended: Game?, before: [Outcome], after: [Outcome]) -> Bool {
   game = ended else return false
   winner = game.elected() else return false
   is_first = every it in before { it.deal != game.deal or it.mayor != game.mayor }
-  after
-    == (if is_first {
-      before + [Outcome { deal: game.deal, mayor: game.mayor, winner }]
-    } else {
-      before
-    })
+  outcome = Outcome { deal: game.deal, mayor: game.mayor, winner }
+  after == (if is_first { before + [outcome] } else { before })
 }
 
 pub fn Career.new() -> Career { Career {} }

@@ -11,6 +11,21 @@ and whether one card would have changed it all.
 It's written in Stet, whose pages are experimental. It has been tried only in Chromium, and needs
 Node 22.15 or later to run or test.
 
+## Open questions
+
+The brief doesn't settle these. Each says what the game does today.
+
+- **Should giving up count as a defeat?** Before the fifth week is played, it doesn't count at all.
+  So a player can leave a campaign that's going badly, and try the deal again knowing their cards.
+  A deal also counts once against each mayor, though the cards come in the same order.
+- **Should the newspaper only report visits that happened?** It names the largest rise of more than
+  5, but two polls can differ by 10 on error alone. About one such story in 17 about the mayor names
+  a district where no card was played that week. Asking for more than 10 would make every story
+  true, and leave most handshakes and pies unreported.
+- **Should a save that's been edited by hand be refused?** Some are, and some aren't (see "What's
+  checked at run time"). Checking the mayor's moves would catch more, but then any change to how a
+  mayor plays would end every game that's under way.
+
 ## How to play
 
 Choose one of three mayors. Each week, play three of your five cards: click a card and then a
@@ -18,8 +33,9 @@ district, or drag it there. On a keyboard, A, S, D, F and G pick a card, a distr
 seats plays it there, Z takes it back and E ends the week.
 
 The game is saved in the browser as you go. After an election, "Challenge a friend" copies a link
-to the same deal. Your record against a mayor counts the first time that you finish each deal. If a
-move doesn't go through, as when another tab has moved the game on, the page says so.
+to the same deal. Your record against a mayor counts the first time that you play all five weeks of
+each deal, even if you leave the count for a new campaign. If another tab has moved the game on and
+this one hasn't heard, a press here changes nothing: the page says so, and catches up.
 
 ## The rules
 
@@ -59,7 +75,7 @@ answer is drawn rightly, is only tested.
 - No card is played twice, by one candidate or by both, and each plays only cards that they had
   drawn by that week. A game's deck and soft spots are always those of its deal.
 - You can lay a card exactly when it's in your hand, it isn't down already, and the week has room.
-  Taking one back leaves the others in their districts.
+  Taking one back leaves the others in their districts, and in their order.
 - A week ends exactly when you've laid three cards, since every mayor always finds three legal ones.
   The cards that you laid are the ones that are played. A move that's refused changes nothing.
 - A card is worth just what "Force" and "Going stale" say. The proof takes the table of which
@@ -75,9 +91,10 @@ answer is drawn rightly, is only tested.
   deck, so long as the polls do. The same is true of your briefing, and the count gives nothing
   until the last week is over.
 - The dice are made from the deal's number and the week alone. The mayor isn't given that number,
-  and can't seed a generator or shuffle a deck to search for it. That's where the proof stops: it
-  doesn't show that the number couldn't be worked out from the dice by other arithmetic. That a
-  poll's errors carry no hint of your cards is only tested.
+  and can't seed a generator or shuffle a deck to search for it. package.stet keeps the mayor's
+  code from doing so at build time too. That's where the proof stops. There are only 99,999 deals,
+  so code that was written to cheat, with its own copy of the generator, could find the one that
+  fits. That a poll's errors carry no hint of your cards is only tested.
 
 **The count**
 
@@ -94,27 +111,30 @@ answer is drawn rightly, is only tested.
 
 **The record**
 
-- The first time that you finish a deal against a mayor, its winner goes on the record. Finishing it
-  again adds nothing, and no move or new game changes the record.
+- The first time that a deal's election night against a mayor ends, by the morning paper or by a new
+  campaign, its winner goes on the record. A second time adds nothing, and nothing else that's done
+  in play changes the record. That the record comes back from a save is only tested.
+- A start, a move or a finish is refused, and changes nothing, unless the game that the player is
+  said to have seen is the saved one. That the page passes the game on its screen is only tested.
 
-Starting a game, making a move, ending a week and finishing never panic. That isn't proved of the
-code that works out the map's figures and the morning paper, whose claims hold for calls that
-return. Only numbers far larger than a game can reach are known to make it panic.
+Starting a game, making a move, ending a week, finishing and finding the near miss never panic. That
+isn't proved of the code that works out the map's figures and the wasted cards, whose claims hold
+for calls that return. Only numbers far larger than a game can reach are known to make it panic.
 
 ## What's checked at run time
 
-A save is checked whenever it's loaded, against the same claims that are proved of play. It's
-refused if:
+A save is checked whenever it's loaded, against the same claims that are proved of play. Its game
+is refused if:
 
 - its deck or its soft spots aren't those of its deal;
 - a card was played twice, or before it was drawn, or a card that's laid out isn't in your hand;
 - a poll is below zero, or more than 5 from that week's truth;
 - a box is open before the last week is over, or a finished game isn't on the record.
 
-The title screen then says so, and both the game and the record start afresh. The text that was
-refused is kept in the browser's storage, as `career.unread`. Since a save has to match its deal, a
-change to the shuffle would refuse every saved game. Two saves from the first release are kept as
-tests, to catch that.
+The title screen then says so. The record is kept, unless it can't be read either. At the next save,
+the text that was refused is copied to `career.replaced` in the browser's storage, or to
+`career.unread` if nothing was kept. Since a game has to match its deal, a change to the shuffle
+would refuse every saved game. Two saves from the first release are kept as tests, to catch that.
 
 Loading doesn't check that the mayor's moves are the ones that this mayor would have chosen, that a
 poll's error is the very one that the deal gives, or that the results on the record are true. And
@@ -127,6 +147,7 @@ the mayor's cards are in the browser's storage, so someone who wants to peek, or
   from the deal alone.
 - That whole games agree with a plain referee, which was written from the rules above and shares no
   logic with the game, and that a save which play has reached always loads.
+- That the record outlasts a game that's refused.
 - That districts touch on the map just where the rules say that they do.
 - All that the page shows and does: totals, polls, bars, charts and headlines, clicking, tapping,
   dragging and keys, saving, links, two tabs at once, and fitting a phone.

@@ -11,21 +11,6 @@ and whether one card would have changed it all.
 It's written in Stet, whose pages are experimental. It has been tried only in Chromium, and needs
 Node 22.15 or later to run or test.
 
-## Open questions
-
-The brief doesn't settle these. Each says what the game does today.
-
-- **Should giving up count as a defeat?** Before the fifth week is played, it doesn't count at all.
-  So a player can leave a campaign that's going badly, and try the deal again knowing their cards.
-  A deal also counts once against each mayor, though the cards come in the same order.
-- **Should the newspaper only report visits that happened?** It names the largest rise of more than
-  5, but two polls can differ by 10 on error alone. About one such story in 17 about the mayor names
-  a district where no card was played that week. Asking for more than 10 would make every story
-  true, and leave most handshakes and pies unreported.
-- **Should a save that's been edited by hand be refused?** Some are, and some aren't (see "What's
-  checked at run time"). Checking the mayor's moves would catch more, but then any change to how a
-  mayor plays would end every game that's under way.
-
 ## How to play
 
 Choose one of three mayors. Each week, play three of your five cards: click a card and then a
@@ -47,7 +32,8 @@ this one hasn't heard, a press here changes nothing: the page says so, and catch
 - **Going stale.** A stunt loses half of that for each time that you've done it in the district,
   and a quarter for each time in a district next door. It always keeps a quarter.
 - **Polls.** After each week, a poll gives both candidates' totals in every district, each off by
-  up to 5.
+  up to 5. It leaves out any card that's been hushed up. The newspaper reports the largest rise of
+  more than 5, so it may be fooled by its own polls.
 - **The count.** The larger exact total takes all of a district's seats. **A tie goes to whoever
   first played there in an earlier week, and otherwise to the sitting mayor,** who also keeps a
   district that nobody visits.
@@ -55,7 +41,24 @@ this one hasn't heard, a press here changes nothing: the page says so, and catch
   as long as the rest, at the force that they had, would still have won.
 - **The mayor** works out from the polls how likely each district is to decide the majority, and
   plays where a card adds most to that chance, give or take a whim. A mayor knows only the polls,
-  the soft spots and their own cards.
+  the soft spots and their own cards and favors.
+- **Giving up** before the fifth week is played doesn't count on your record. A deal counts once
+  against each mayor.
+
+You have three **favors**. Each can be used once a campaign, and only one in any week.
+
+- **The brass band** goes on a card laid this week, which then loses nothing to staleness. It still
+  counts as a repeat for later cards.
+- **The hush-up** goes on a card laid this week. That card counts as usual for totals, staleness,
+  ties and waste, but the newspaper's polls, exit poll included, leave out its force for good.
+- Until the week ends, a band or a hush-up can be moved or taken off, and taking its card back frees
+  it. In hindsight, a card moves with its favor.
+- **The private poll**, from week 2, shows the mayor's exact totals at the end of last week, hushed
+  card included. That week, the map and the forecast use them with no margin, and level totals are
+  too close. Afterwards they stay readable, with their week. It asks first, and can't be taken back.
+- **The mayors** have the same limits. Plumb has no favors, Crake has the band, and Vane has the
+  band and the hush-up. Nothing announces a mayor's favor before the count. So against Vane, calls
+  made from the newspaper's poll are true only of what it can see, and the page always warns of it.
 
 The brief left three things open, which were decided like this. "A single deck" is one that both
 candidates share. It's stacked so that each draws 8 handshakes, 6 pies and 3 babies, in a random
@@ -136,9 +139,10 @@ the text that was refused is copied to `career.replaced` in the browser's storag
 `career.unread` if nothing was kept. Since a game has to match its deal, a change to the shuffle
 would refuse every saved game. Two saves from the first release are kept as tests, to catch that.
 
-Loading doesn't check that the mayor's moves are the ones that this mayor would have chosen, that a
-poll's error is the very one that the deal gives, or that the results on the record are true. And
-the mayor's cards are in the browser's storage, so someone who wants to peek, or to cheat, can.
+Loading needn't check the mayor's choices, so a mayor can be tuned without ending the games that are
+under way. Nor does it check that a poll's error is the very one that the deal gives, or that the
+results on the record are true. And the mayor's cards are in the browser's storage, so someone who
+wants to peek, or to cheat, can.
 
 ## What's only tested
 

@@ -1,4 +1,6 @@
+import codec
 import json
+import sha256
 import ./helpers { play_week }
 import ./island { District }
 import ./referee { Election }
@@ -141,4 +143,11 @@ test "a poll's errors are fresh each week, or its changes would be exact" {
     pairs = List.filled_by(14, i => (errors[14 * (week - 1) + i], errors[14 * week + i]))
     expect pairs.any(((before, now)) => before is not none and now is not none and before != now)
   }
+}
+
+// The digest was taken before there were favors. It covers every card, move and poll.
+test "games against Plumb with no favors go as they always have" {
+  saves = List.filled_by(40, i => json.encode(played_at_random(4242 + i, :plumb, i)))
+  expect codec.hex(sha256.sha256(saves.join("")))
+    == "0911533da92d4a3114b0e0bfb1e91b4db45881399383a287cd8b21ddf1746953"
 }

@@ -1,5 +1,5 @@
 // The two sides of a card. Both are sized in ems, by whatever they're drawn in.
-import ../rules/deck { Card }
+import ../rules/deck { Card, deck_size }
 import ../rules/sides { Side }
 import ./art { StuntArt }
 
@@ -20,7 +20,8 @@ pub view CardBack(side: Side?) {
   </span>
 }
 
-// There are as many captions as a candidate has cards, so nobody kisses the same baby twice.
+// Each stunt has a caption for every place in the deck, so no two cards share one. Handing out
+// fewer in turn would let the gaps give away what the mayor had drawn.
 fn caption(card: Card) -> Text {
   captions = match card.stunt {
     :handshake => hands
@@ -28,24 +29,34 @@ fn caption(card: Card) -> Text {
     :baby => babies
   }
 
-  captions[card.number % captions.size]
+  captions[card.number]
 }
+
+claim hands.size == deck_size and pies.size == deck_size and babies.size == deck_size
 
 const hands: List<Text> = [
   "The vicar", "A wet fisherman", "The postmistress", "A firm farmer", "The ferryman", "Both twins",
-  "A lost tourist", "The dentist", "A sticky child", "The brass band", "A scarecrow",
+  "A lost tourist", "The dentist", "A sticky child", "The bell ringer", "A scarecrow",
   "The bus queue", "The beekeeper", "A retired spy", "The night shift", "A polite dog",
-  "Your own agent",
+  "Your own agent", "The coastguard", "A floury baker", "The town crier", "A shy hermit",
+  "The undertaker", "A chimney sweep", "The librarian", "A cross angler", "The darts team",
+  "A passing nun", "The milkman", "A tax inspector", "The lamplighter", "A live lobster",
+  "The blacksmith", "An old flame", "A coat stand",
 ]
 
 const pies: List<Text> = [
   "Rhubarb", "Eel and onion", "Gooseberry", "Mostly mutton", "Humble", "Damson", "Stargazy",
   "Turnip surprise", "Treacle", "Four and twenty", "Kelp crumble", "Store-bought", "Pork barrel",
-  "Quince", "Cold cod", "Blackberry", "In the sky",
+  "Quince", "Cold cod", "Blackberry", "In the sky", "Steak and ale", "Lemon meringue", "Whelk",
+  "Shepherd's", "Crab apple", "Leek and limpet", "Custard", "Last year's", "Mince", "Pigeon",
+  "Greengage", "All crust", "Nettle", "Half-baked", "Sour cherry", "Mystery meat", "Pumpkin",
 ]
 
 const babies: List<Text> = [
   "Little Agnes", "Wee Horace", "Damp Dorothy", "Baby Mungo", "Loud Mabel", "Tiny Norbert",
   "Stern Edith", "Sleepy Otto", "Bitey Beatrix", "Big Clement", "Jammy Ivy", "Bald Percy",
   "Wary Winifred", "Young Ambrose", "Hiccuping Hattie", "Solemn Silas", "Undecided Una",
+  "Grumpy Gus", "Dribbly Dot", "Round Rupert", "Fierce Fenella", "Windy Wilf", "Bonny Bertha",
+  "Teething Ted", "Giggly Gwen", "Soggy Cedric", "Pensive Pearl", "Wriggly Reg", "Cross Cordelia",
+  "Milky Monty", "Noble Nell", "Burping Basil", "Shy Sybil", "Kicking Kit",
 ]

@@ -5,7 +5,7 @@ import random
 import ./briefing { Briefing, campaign_weeks }
 import ./contest { Contest, contests }
 import ./deck { Card, CardNumber, Deck, Stunt, deck_size, drawer, is_theirs }
-import ./force { Move, Play, SoftSpots, cards_per_week, score, support }
+import ./force { Move, Play, SoftSpots, cards_per_week, public_support, score, support }
 import ./hindsight { NearMiss }
 import ./island { District }
 import ./outlook { Outlook, outlooks }
@@ -31,7 +31,7 @@ pub type Campaign {
   claim every i, move in @moves.you { is_drawn(move.card, :you, @deck, i / cards_per_week) }
   claim every i, move in @moves.rival { is_drawn(move.card, :rival, @deck, i / cards_per_week) }
 
-  // Each poll is within its margin of the totals at the end of its week.
+  // Each poll is within its margin of the totals at the end of its week, less any hushed card.
   claim every i, poll in @polls {
     played = (i + 1) * cards_per_week
     poll.is_fair_to(:you, score(@moves.you[..played], @soft_spots))
@@ -155,7 +155,7 @@ pub fn Campaign.play_week(edit self, plans: Both<List<Move>>, edit rng: random.R
       every district: District {
         is_fair(
           @polls[old @polls.size].figure(side, district),
-          support(@plays().of(side), district),
+          public_support(@plays().of(side), district),
         )
       }
     }

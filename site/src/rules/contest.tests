@@ -1,4 +1,6 @@
 import ./deck { Card }
+import ./force { score }
+import ./helpers { all_love, move }
 
 // Each card is given as its force and its week.
 fn contest_of(yours: [(Int, Int)], theirs: [(Int, Int)]) -> Contest {
@@ -73,4 +75,13 @@ test "a district's seats all go to its winner" {
   yours = plays_of([(8, 1)], :grumble) + plays_of([(2, 1)], :soggy) + plays_of([(4, 1)], :gull)
   all = contests(Both { you: yours, rival: plays_of([(5, 1)], :gull) })
   expect (seats(all, :you), seats(all, :rival)) == (11, 24)
+}
+
+test "a hushed card that came first wins a tie, and isn't wasted" {
+  yours = score([move(:pie, :smug, favor: :hush_up)], all_love(:baby))
+  theirs = score(List.filled(3, move(:handshake, :nubbin)) + [move(:pie, :smug)], all_love(:baby))
+  contest = Contest(:smug, Both { you: yours, rival: theirs })
+  expect (contest.total(:you), contest.total(:rival)) == (8, 8)
+  expect contest.verdict() == Verdict { winner: :you, reason: :came_first }
+  expect fates(contest, :you) == [:needed]
 }

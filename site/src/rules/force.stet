@@ -2,6 +2,7 @@
 import json { Json }
 import random
 import ./deck { Card, Stunt }
+import ./favor { CardFavor }
 import ./island { District, borders, district_count }
 
 pub const cards_per_week = 3
@@ -27,8 +28,8 @@ pub fn SoftSpots.shuffled(edit rng: random.Rng) -> SoftSpots {
 
 pub fn SoftSpots.of(self, district: District) -> Stunt { @stunts[Int(district)] }
 
-// A card that's been sent to a district.
-pub data Move { card: Card, district: District }
+// A card that's been sent to a district, and any favor that went with it.
+pub data Move { card: Card, district: District, favor: CardFavor? = none }
 
 // The force of a move by a candidate who has done nothing like it nearby.
 pub fn fresh_force(move: Move, soft_spots: SoftSpots) -> Int {
@@ -72,14 +73,19 @@ pub fn freshness(move: Move, earlier: [Move]) -> Int {
 pub fn force(move: Move, earlier: [Move], soft_spots: SoftSpots) -> Int {
   // A card always counts for something, and nothing is lost to rounding.
   claim 1 <= result <= fresh_force(move, soft_spots) <= 16
-  claim result * 4 == fresh_force(move, soft_spots) * freshness(move, earlier)
+  spec has_band = move.favor is some(:band)
+  claim has_band or result * 4 == fresh_force(move, soft_spots) * freshness(move, earlier)
 
-  // It loses force exactly when the stunt has been done in the district, or in one beside it.
-  claim (result < fresh_force(move, soft_spots)) == any other in earlier {
+  // It loses force exactly when the stunt has been done in the district, or in one beside it, and
+  // there's no band.
+  spec is_repeat = any other in earlier {
     other.card.stunt == move.card.stunt
       and (other.district == move.district or borders(move.district, other.district))
   }
 
+  claim (result < fresh_force(move, soft_spots)) == (is_repeat and not has_band)
+
+  if move.favor is some(:band) { return fresh_force(move, soft_spots) }
   fresh_force(move, soft_spots) / 4 * freshness(move, earlier)
 }
 
@@ -87,7 +93,9 @@ pub fn force(move: Move, earlier: [Move], soft_spots: SoftSpots) -> Int {
 pub type Worth = Int where 1 <= it <= 16
 
 // A move, with when it was made and what it was worth.
-pub data Play { card: Card, district: District, week: Int, force: Worth }
+pub data Play { card: Card, district: District, week: Int, force: Worth, favor: CardFavor? = none }
+
+pub fn Play.is_hushed(self) -> Bool { @favor is some(:hush_up) }
 
 // Scores one candidate's moves, which are in the order that they were made.
 pub fn score(moves: [Move], soft_spots: SoftSpots) -> List<Play> {
@@ -96,6 +104,7 @@ pub fn score(moves: [Move], soft_spots: SoftSpots) -> List<Play> {
   claim every i, play in result {
     play.card == moves[i].card
       and play.district == moves[i].district
+      and play.favor == moves[i].favor
       and play.force == force(moves[i], moves[..i], soft_spots)
   }
 
@@ -104,6 +113,7 @@ pub fn score(moves: [Move], soft_spots: SoftSpots) -> List<Play> {
     district: moves[i].district,
     week: i / cards_per_week + 1,
     force: force(moves[i], moves[..i], soft_spots),
+    favor: moves[i].favor,
   })
 }
 
@@ -112,4 +122,13 @@ pub fn support(plays: [Play], district: District) -> Int {
   claim result == plays.sum(play => if play.district == district { Int(play.force) } else { 0 })
 
   plays.filter(play => play.district == district).sum(play => play.force)
+}
+
+// As much of that as the newspaper can see.
+pub fn public_support(plays: [Play], district: District) -> Int {
+  claim result == plays.sum(play => {
+    if play.district == district and play.favor is not some(:hush_up) { Int(play.force) } else { 0 }
+  })
+
+  plays.filter(play => play.district == district and not play.is_hushed()).sum(play => play.force)
 }

@@ -38,3 +38,19 @@ test "support counts only the district's own plays" {
   plays = score([move(:pie, :gull), move(:baby, :smug), move(:baby, :gull)], all_love(:handshake))
   expect District.all.map(district => support(plays, district)) == [0, 0, 17, 12, 0, 0, 0]
 }
+
+test "a card with the band loses nothing, but still makes the next one stale" {
+  expect forces([move(:pie, :gull), move(:pie, :smug, favor: :band), move(:pie, :wallow)])
+    == [8, 8, 6]
+  expect forces(
+    List.filled(3, move(:baby, :smug)) + [move(:baby, :smug, favor: :band)],
+    loved: :baby,
+  ) == [16, 8, 4, 16]
+}
+
+test "a hushed card goes stale, makes others stale and counts, but the newspaper can't see it" {
+  moves = [move(:pie, :smug), move(:pie, :smug, favor: :hush_up), move(:pie, :smug)]
+  expect forces(moves) == [8, 4, 2]
+  plays = score(moves, all_love(:handshake))
+  expect (support(plays, :smug), public_support(plays, :smug)) == (14, 10)
+}

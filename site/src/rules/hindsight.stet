@@ -14,7 +14,7 @@ pub fn NearMiss.week(self) -> Int {
 }
 
 // Finds the latest card that the loser could have sent elsewhere and won, with all the other cards
-// left where they were.
+// left where they were. A card takes its favor with it.
 pub fn near_miss(moves: Both<List<Move>>, soft_spots: SoftSpots, loser: Side) -> NearMiss? {
   claim if result is some(miss) {
     miss.seats >= 18
@@ -48,7 +48,7 @@ pub spec fn recount(
   require 0 <= position < moves.of(side).size
 
   own = moves.of(side)
-  moved = score(own.with_item_at(position, Move { card: own[position].card, district }), soft_spots)
+  moved = score(own.with_item_at(position, Move { ..own[position], district }), soft_spots)
   plays = match side {
     :you => Both { you: moved, rival: score(moves.rival, soft_spots) }
     :rival => Both { you: score(moves.you, soft_spots), rival: moved }

@@ -1,4 +1,5 @@
 import ./helpers { all_love, move }
+import ./deck { Stunt }
 
 // You hold 15 seats. The mayor has a pie, worth 8, in each of the districts given.
 fn miss_against(theirs: [District], last: Move) -> NearMiss? {
@@ -35,4 +36,20 @@ test "the mayor can have a near miss too" {
 
   // The pie would have tied Old Crumpet in the same week, and a tie like that is the mayor's.
   expect miss == NearMiss { position: 0, move: lost, better: :crumpet, seats: 24 }
+}
+
+test "a card that's tried elsewhere takes its band with it" {
+  // You hold 15 seats, and your three pies in Gull's End make 21. So it takes a full 12 to pass the
+  // mayor, who came first and has 32 there.
+  earlier = [move(:baby, :grumble)]
+    + List.filled(10, move(:handshake, :crumpet))
+    + List.filled(3, move(:pie, :gull))
+  stunts = [Stunt.pie, :baby, :handshake, :handshake, :handshake, :handshake]
+  theirs = stunts.map(stunt => move(stunt, :gull)) + [move(:pie, :soggy)]
+  last = move(:pie, :crumpet, favor: :band)
+  expect near_miss(Both { you: earlier + [last], rival: theirs }, all_love(:pie), :you)
+    == NearMiss { position: 14, move: last, better: :gull, seats: 19 }
+
+  plain = Both { you: earlier + [move(:pie, :crumpet)], rival: theirs }
+  expect near_miss(plain, all_love(:pie), :you)?.better == District.smug
 }

@@ -1,7 +1,7 @@
-// The weekly poll, which is all that either candidate learns about the other.
+// The newspaper's weekly poll, which both candidates read. It never sees a hushed card.
 import json { Json }
 import random
-import ./force { Play, support }
+import ./force { Play, public_support }
 import ./island { District, district_count }
 import ./sides { Both, Side }
 
@@ -17,7 +17,7 @@ pub fn Poll.figure(self, side: Side, district: District) -> Int { @figures.of(si
 pub fn Poll.take(plays: Both<List<Play>>, edit rng: random.Rng) -> Poll {
   claim every side: Side {
     every district: District {
-      is_fair(result.figure(side, district), support(plays.of(side), district))
+      is_fair(result.figure(side, district), public_support(plays.of(side), district))
     }
   }
 
@@ -30,17 +30,19 @@ pub spec fn is_fair(figure: Int, truth: Int) -> Bool {
 }
 
 pub spec fn Poll.is_fair_to(self, side: Side, plays: [Play]) -> Bool {
-  every district in District.all { is_fair(@figure(side, district), support(plays, district)) }
+  every district in District.all {
+    is_fair(@figure(side, district), public_support(plays, district))
+  }
 }
 
 fn survey(plays: [Play], edit rng: random.Rng) -> List<Int> {
   claim result.size == district_count
-  claim every i, figure in result { is_fair(figure, support(plays, District.all[i])) }
+  claim every i, figure in result { is_fair(figure, public_support(plays, District.all[i])) }
 
   var figures = List<Int>()
   for district in District.all {
     error = rng.between(-margin_of_error, margin_of_error)
-    figures.push(max(support(plays, district) + error, 0))
+    figures.push(max(public_support(plays, district) + error, 0))
   }
 
   figures

@@ -20,3 +20,10 @@ fn seen(polls: [Poll], side: Side, district: District) -> List<Int> {
   for figure in Set.of(polls.map(poll => poll.figure(side, district))) { figures.push(figure) }
   figures.sorted()
 }
+
+test "a district whose only card is hushed polls as if nobody had come" {
+  hushed = score([move(:baby, :smug, favor: :hush_up)], all_love(:pie))
+  var rng = random.new(1)
+  polls = List.filled_by(200, _ => Poll.take(Both { you: hushed, rival: hushed }, edit rng))
+  for side in Side.all { expect seen(polls, side, :smug) == [0, 1, 2, 3, 4, 5] }
+}

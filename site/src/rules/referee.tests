@@ -13,7 +13,7 @@ const next_door: List<(District, District)> = [
 // `loved` has each district's soft spot, from the smallest district up.
 pub data Election { loved: List<Stunt>, moves: Both<List<Move>> }
 
-pub data Visit { number: Int, week: Int, force: Int }
+pub data Visit { number: Int, week: Int, force: Int, is_hushed: Bool }
 
 pub fn Election.visits(self, side: Side, district: District) -> List<Visit> {
   moves = if side == :you { @moves.you } else { @moves.rival }
@@ -34,7 +34,13 @@ pub fn Election.visits(self, side: Side, district: District) -> List<Visit> {
       if next_door.has((place, district)) or next_door.has((district, place)) { force -= fresh / 4 }
     }
 
-    visits.push(Visit { number: move.card.number, week: i / 3 + 1, force: max(force, fresh / 4) })
+    if move.favor is some(:band) { force = fresh }
+    visits.push(Visit {
+      number: move.card.number,
+      week: i / 3 + 1,
+      force: max(force, fresh / 4),
+      is_hushed: move.favor is some(:hush_up),
+    })
   }
 
   visits

@@ -26,6 +26,7 @@ pub type Campaign {
   claim @moves.you.size == @polls.size * cards_per_week
   claim @moves.rival.size == @polls.size * cards_per_week
   claim are_different(@moves.you) and are_different(@moves.rival)
+  claim keeps_favor_limits(@moves.you) and keeps_favor_limits(@moves.rival)
 
   // Each card had been drawn by the week that it was played in.
   claim every i, move in @moves.you { is_drawn(move.card, :you, @deck, i / cards_per_week) }
@@ -65,6 +66,17 @@ pub fn are_different(moves: [Move]) -> Bool {
   }
 
   true
+}
+
+// No favor is on two of a candidate's cards, and no two are on cards of the same week.
+spec fn keeps_favor_limits(moves: [Move]) -> Bool {
+  every later in 0..moves.size {
+    every earlier in 0..later {
+      if moves[earlier].favor is some(a) and moves[later].favor is some(b) {
+        a != b and earlier / 3 != later / 3
+      }
+    }
+  }
 }
 
 pub fn Campaign.new(edit rng: random.Rng) -> Campaign {
@@ -127,10 +139,13 @@ pub fn Campaign.briefing(self, side: Side) -> Briefing {
   Briefing { soft_spots: @soft_spots, hand: @hand(side), moves: @moves.of(side), polls: @polls }
 }
 
-// Whether these are three different cards from the candidate's hand.
+// Whether these are three different cards from the candidate's hand, within the limits on favors.
 fn Campaign.is_full_week(self, side: Side, plan: [Move]) -> Bool {
   hand = @hand(side)
-  plan.size == cards_per_week and are_different(plan) and plan.all(move => hand.has(move.card))
+  plan.size == cards_per_week
+    and are_different(plan)
+    and plan.all(move => hand.has(move.card))
+    and @briefing(side).allows_favors(plan)
 }
 
 // Plays both candidates' cards for the week, and takes a poll. Returns false, and changes nothing,

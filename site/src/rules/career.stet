@@ -1,5 +1,6 @@
 // All that's kept between visits: the latest game, and how earlier ones ended.
 import json { Json }
+import ./favor { CardFavor }
 import ./force { Move }
 import ./game { Deal, Game, Stage }
 import ./rival { Mayor }
@@ -74,12 +75,20 @@ pub fn Career.begin(edit self, deal: Deal, mayor: Mayor, seen: Game?) -> Bool {
 }
 
 // What the player can do in a game, short of finishing it.
-pub type Step = lay(Move) | take_back(card_number: Int) | end_week | open_box
+pub type Step =
+  | lay(Move)
+  | take_back(card_number: Int)
+  | put_favor(favor: CardFavor, card_number: Int)
+  | take_off_favor
+  | end_week
+  | open_box
 
 spec fn Step.is_allowed(self, game: Game) -> Bool {
   match self {
     :lay(move) => game.may_lay(move)
     :take_back(number) => any move in game.plan { move.card.number == number }
+    :put_favor(favor, number) => game.may_put_favor(favor, number)
+    :take_off_favor => any move in game.plan { move.favor is not none }
     :end_week => game.plan.size == 3
     :open_box => game.stage() == :election_night and game.boxes_opened < 7
   }
@@ -90,6 +99,11 @@ spec fn Step.is_done(self, before: Game, after: Game) -> Bool {
   plan = match self {
     :lay(move) => before.plan + [move]
     :take_back(number) => before.plan.filter(move => move.card.number != number)
+    :put_favor(favor, number) => before.plan.map(move => Move {
+      ..move,
+      favor: if move.card.number == number { favor } else { none },
+    })
+    :take_off_favor => before.plan.map(move => Move { ..move, favor: none })
     :end_week | :open_box => []
   }
 
@@ -115,6 +129,8 @@ pub fn Career.play(edit self, step: Step, seen: Game?) -> Bool {
   match step {
     :lay(move) => game.lay(move)
     :take_back(card_number) => game.take_back(card_number)
+    :put_favor(favor, card_number) => game.put_favor(favor, card_number)
+    :take_off_favor => game.take_off_favor()
     :end_week => game.end_week()
     :open_box => game.open_box()
   }

@@ -93,6 +93,33 @@ test "a save is refused if its deck or its soft spots aren't those of its deal" 
   expect is_refused(week_three, `"baby","baby","handshake"]`, `"pie","baby","handshake"]`)
 }
 
+// Adds a favor to the move that has this card.
+fn with_favor(save: Str, card_number: Int, favor: Str) -> Text {
+  card = `"card":{"number":` + "{card_number},"
+  if not save.contains(card) { panic("that card hasn't been played") }
+  save.replace(card, `"favor":"` + favor + `",` + card)
+}
+
+test "a save is refused if it breaks the limits on favors, and its record is kept" {
+  // None of these changes a poll. Cards 6 and 8 were played in week 2, and 14 is laid out.
+  ((a, first), (b, second)) = each(
+    ((0, "band"), (2, "band")),
+    ((0, "band"), (6, "band")),
+    ((0, "band"), (14, "band")),
+    ((6, "band"), (8, "hush_up")),
+    ((8, "hush_up"), (14, "hush_up")),
+  )
+  expect load(with_favor(week_three, a, first)) is not none
+  expect load(with_favor(week_three, b, second)) is not none
+  career = Career.load(with_favor(with_favor(week_three, a, first), b, second))
+    else panic("the record was lost")
+  expect career.has_lost_its_game() and career.wins(:plumb, :you) == 1
+}
+
+test "a save is refused if it has the private poll on a card" {
+  expect load(with_favor(week_three, each(0, 14), "private_poll")) is none
+}
+
 test "a save is refused if its result isn't on the record" {
   outcome = `{"deal":1,"mayor":"plumb","winner":"you"}`
   expect is_refused(finished, outcome, "")

@@ -6,6 +6,7 @@ import ./briefing { Briefing }
 import ./campaign { Campaign, are_different }
 import ./contest { Contest, seats }
 import ./deck { Deck }
+import ./favor { CardFavor }
 import ./force { Move, cards_per_week }
 import ./hindsight { NearMiss }
 import ./island { district_count, majority }
@@ -28,6 +29,7 @@ pub type Game {
   claim @campaign.is_dealt_like(dealt(@deal))
   claim @plan.size <= cards_per_week and are_different(@plan)
   claim every move in @plan { @campaign.briefing(:you).hand.has(move.card) }
+  claim @campaign.briefing(:you).allows_favors(@plan)
   claim if @campaign.is_over() { @plan.is_empty() } else { @boxes_opened == 0 }
   claim 0 <= @boxes_opened <= district_count
   claim if @is_finished { @boxes_opened == district_count }
@@ -65,16 +67,21 @@ pub fn Game.briefing(self) -> Briefing {
 
 pub spec fn Game.may_lay(self, move: Move) -> Bool {
   is_free = every laid in @plan { laid.card != move.card }
-  @stage() == :campaigning and @plan.size < 3 and @briefing().hand.has(move.card) and is_free
+  @stage() == :campaigning
+    and @plan.size < 3
+    and @briefing().hand.has(move.card)
+    and is_free
+    and move.favor is none
 }
 
-// Returns false if the card isn't yours to play, or if the week is full.
+// Returns false if the card isn't yours to play, or if the week is full. It's laid without a
+// favor, which can be put on it afterward.
 pub fn Game.lay(edit self, move: Move) -> Bool {
   claim result == old @may_lay(move)
   claim identical(self, Game { ..old self, plan: @plan })
   claim @plan == (if result { old @plan + [move] } else { old @plan })
 
-  if @campaign.is_over() or @plan.size == cards_per_week { return false }
+  if @campaign.is_over() or @plan.size == cards_per_week or move.favor is not none { return false }
   plan = @plan + [move]
   if not are_different(plan) or not @briefing().hand.has(move.card) { return false }
   @plan = plan
@@ -94,6 +101,36 @@ pub fn Game.take_back(edit self, card_number: Int) -> Bool {
 
   if not @plan.any(move => move.card.number == card_number) { return false }
   @plan = @plan.filter(move => move.card.number != card_number)
+  true
+}
+
+pub spec fn Game.may_put_favor(self, favor: CardFavor, card_number: Int) -> Bool {
+  @briefing().may_use(favor, @plan) and any move in @plan { move.card.number == card_number }
+}
+
+// Puts a favor on a card that's laid out, or moves it there from another. Returns false if the card
+// isn't laid out, or the favor can't be used now.
+pub fn Game.put_favor(edit self, favor: CardFavor, card_number: Int) -> Bool {
+  claim result == old @may_put_favor(favor, card_number)
+  claim identical(self, Game { ..old self, plan: @plan })
+
+  if @briefing().obstacle(favor, @plan) is not none { return false }
+  if not @plan.any(move => move.card.number == card_number) { return false }
+  @plan = @plan.map(move => Move {
+    ..move,
+    favor: if move.card.number == card_number { favor } else { none },
+  })
+
+  true
+}
+
+// Returns false if none of the cards that are laid out has a favor.
+pub fn Game.take_off_favor(edit self) -> Bool {
+  claim result == any move in old @plan { move.favor is not none }
+  claim identical(self, Game { ..old self, plan: @plan })
+
+  if @plan.all(move => move.favor is none) { return false }
+  @plan = @plan.map(move => Move { ..move, favor: none })
   true
 }
 

@@ -30,6 +30,30 @@ test "a card that was played last week can't be laid or taken back" {
   expect game.briefing().moves.size == 3
 }
 
+fn favors_laid(game: Game) -> List<CardFavor?> { game.plan.map(move => move.favor) }
+
+test "a favor goes on a card that's laid out, and can be moved, taken off or freed" {
+  var game = Game(1, :crake)
+  expect not game.put_favor(:band, 0) and not game.take_off_favor()
+  expect not game.lay(Move { card: game.briefing().hand[0], district: :smug, favor: :band })
+  expect lay(edit game, 0) and lay(edit game, 1) and game.put_favor(:band, 0)
+  expect not game.put_favor(:hush_up, 0) and not game.put_favor(:hush_up, 2)
+  expect game.put_favor(:band, 2) and favors_laid(game) == [none, :band]
+  expect game.take_off_favor() and game.put_favor(:hush_up, 0)
+  expect favors_laid(game) == [:hush_up, none]
+  expect game.take_back(0) and lay(edit game, 0) and favors_laid(game) == [none, none]
+  expect game.put_favor(:band, 0)
+}
+
+test "a favor is spent when its week ends" {
+  var game = Game(1, :crake)
+  expect lay(edit game, 0) and lay(edit game, 1) and lay(edit game, 2)
+  expect game.put_favor(:band, 2) and game.end_week() and lay(edit game, 0)
+  expect game.briefing().obstacle(:band, game.plan) is some(:spent(1))
+  expect not game.put_favor(:band, 6) and not game.take_off_favor()
+  expect not game.put_favor(:hush_up, 0) and game.put_favor(:hush_up, 6)
+}
+
 test "where you go this week can't change where the mayor goes" (
   deal: Deal,
   mayor: Mayor,
@@ -59,12 +83,23 @@ test "boxes open one at a time from the smallest, and only on election night" {
   expect game.stage() == :morning_after and game.opened().size == 7
 }
 
+// Tries a favor, whether or not it's allowed.
+fn try_a_favor(edit game: Game, card_number: Int, edit rng: random.Rng) {
+  _ = match rng.below(3) {
+    0 => game.put_favor(:band, card_number)
+    1 => game.put_favor(:hush_up, card_number)
+    else => game.take_off_favor()
+  }
+}
+
 // Plays any three cards anywhere each week, and saves and reloads the game after every move.
-fn played_at_random(deal: Deal, mayor: Mayor, seed: Int) -> Game {
+fn played_at_random(deal: Deal, mayor: Mayor, seed: Int, uses_favors: Bool = true) -> Game {
   var rng = random.new(seed), game = Game(deal, mayor)
   while game.stage() == :campaigning {
     card = game.briefing().hand[rng.below(5)]
-    if game.plan.size == 3 {
+    if uses_favors and rng.below(4) == 0 {
+      try_a_favor(edit game, card.number, edit rng)
+    } else if game.plan.size == 3 {
       if not game.end_week() { panic("the week was refused") }
     } else if not game.take_back(card.number) {
       move = Move { card, district: District.all[rng.below(7)] }
@@ -115,7 +150,9 @@ fn poll_errors(game: Game) -> List<Int?> {
   for i, poll in game.briefing().polls {
     for side in Side.all {
       for district in District.all {
-        truth = election.visits(side, district).filter(it => it.week <= i + 1).sum(it => it.force)
+        truth = election.visits(side, district)
+          .filter(it => it.week <= i + 1 and not it.is_hushed)
+          .sum(it => it.force)
         figure = poll.figure(side, district)
         errors.push(if figure == 0 { none } else { figure - truth })
       }
@@ -147,7 +184,8 @@ test "a poll's errors are fresh each week, or its changes would be exact" {
 
 // The digest was taken before there were favors. It covers every card, move and poll.
 test "games against Plumb with no favors go as they always have" {
-  saves = List.filled_by(40, i => json.encode(played_at_random(4242 + i, :plumb, i)))
+  saves =
+    List.filled_by(40, i => json.encode(played_at_random(4242 + i, :plumb, i, uses_favors: false)))
   expect codec.hex(sha256.sha256(saves.join("")))
     == "0911533da92d4a3114b0e0bfb1e91b4db45881399383a287cd8b21ddf1746953"
 }

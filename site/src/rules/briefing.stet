@@ -3,11 +3,17 @@
 import ./deck { Card, Stunt }
 import ./favor { Favor }
 import ./force { Move, SoftSpots, cards_per_week }
-import ./poll { Poll }
+import ./poll { Poll, PrivatePoll }
 
 pub const campaign_weeks = 5
 
-pub data Briefing { soft_spots: SoftSpots, hand: List<Card>, moves: List<Move>, polls: List<Poll> }
+pub data Briefing {
+  soft_spots: SoftSpots,
+  hand: List<Card>,
+  moves: List<Move>,
+  polls: List<Poll>,
+  private_poll: PrivatePoll? = none,
+}
 
 // A poll comes out at the end of every week.
 pub fn Briefing.week(self) -> Int { @polls.size + 1 }
@@ -21,20 +27,33 @@ pub fn Briefing.undrawn(self, stunt: Stunt) -> Int {
   @unplayed(stunt) - @hand.count(card => card.stunt == stunt)
 }
 
+// The private poll, if it was taken this week.
+pub fn Briefing.fresh_private_poll(self) -> PrivatePoll? {
+  if @private_poll?.week == @week() { @private_poll } else { none }
+}
+
+spec fn Briefing.is_unspent(self, favor: Favor) -> Bool {
+  if favor == :private_poll { return @private_poll is none }
+  every move in @moves { move.favor != favor }
+}
+
 // The week in which a favor was used for good. One that's on a card that's only laid out isn't yet.
 pub fn Briefing.spent_in(self, favor: Favor) -> Int? {
-  claim (result is none) == every move in @moves { move.favor != favor }
+  claim (result is none) == @is_unspent(favor)
 
+  if favor == :private_poll { return @private_poll?.week }
   (try @moves.find_where(move => move.favor == favor)) / cards_per_week + 1
 }
 
-pub type Obstacle = spent(week: Int) | one_a_week(Favor)
+pub type Obstacle = spent(week: Int) | one_a_week(Favor) | too_early
 
 // Why a favor can't be used now, with these cards laid out. This is none if it can.
 pub fn Briefing.obstacle(self, favor: Favor, plan: [Move]) -> Obstacle? {
   claim (result is none) == @may_use(favor, plan)
 
   if @spent_in(favor) is some(week) { return :spent(week) }
+  if favor == :private_poll and @week() == 1 { return :too_early }
+  if @fresh_private_poll() is not none { return :one_a_week(:private_poll) }
   for move in plan {
     if move.favor is some(other) and other != favor { return :one_a_week(other) }
   }
@@ -43,9 +62,11 @@ pub fn Briefing.obstacle(self, favor: Favor, plan: [Move]) -> Obstacle? {
 }
 
 pub spec fn Briefing.may_use(self, favor: Favor, plan: [Move]) -> Bool {
-  is_unspent = every move in @moves { move.favor != favor }
   is_alone = every move in plan { move.favor is none or move.favor == favor }
-  is_unspent and is_alone
+  @is_unspent(favor)
+    and is_alone
+    and @private_poll?.week != @week()
+    and (favor != :private_poll or @week() >= 2)
 }
 
 // Whether this week's cards have at most one favor between them, which the candidate may use.

@@ -9,7 +9,7 @@ import ./force { Move, Play, SoftSpots, cards_per_week, public_support, score, s
 import ./hindsight { NearMiss }
 import ./island { District }
 import ./outlook { Outlook, outlooks }
-import ./poll { Poll, is_fair }
+import ./poll { Poll, PrivatePoll, is_fair }
 import ./sides { Both, Side }
 
 part proofs/campaign
@@ -21,12 +21,22 @@ pub type Campaign {
   soft_spots: SoftSpots,
   moves: Both<List<Move>>,
   pub readonly polls: List<Poll>,
+  // Only the challenger can take one.
+  private_poll_week: Int? = none,
 }
   claim @polls.size <= campaign_weeks
   claim @moves.you.size == @polls.size * cards_per_week
   claim @moves.rival.size == @polls.size * cards_per_week
   claim are_different(@moves.you) and are_different(@moves.rival)
+
+  // allow(slow-guard): A candidate has at most 15 moves.
   claim keeps_favor_limits(@moves.you) and keeps_favor_limits(@moves.rival)
+
+  // The private poll has a week to itself, from the second on.
+  claim if @private_poll_week is some(week) {
+    2 <= week <= min(@polls.size + 1, campaign_weeks)
+      and every i, move in @moves.you { move.favor is none or i / cards_per_week + 1 != week }
+  }
 
   // Each card had been drawn by the week that it was played in.
   claim every i, move in @moves.you { is_drawn(move.card, :you, @deck, i / cards_per_week) }
@@ -132,11 +142,43 @@ fn unplayed(side: Side, moves: [Move], weeks_done: Size) -> List<CardNumber> {
   numbers
 }
 
+fn Campaign.private_poll(self) -> PrivatePoll? {
+  claim result?.week == @private_poll_week
+
+  week = try @private_poll_week
+  plays = score(@moves.rival[..(week - 1) * cards_per_week], @soft_spots)
+  PrivatePoll { week, totals: District.all.map(district => support(plays, district)) }
+}
+
+// Returns false in the first week, after the last, or if it's been taken already.
+pub fn Campaign.take_private_poll(edit self) -> Bool {
+  claim result == (1 <= @polls.size <= 4 and old @private_poll_week is none)
+  claim if not result { identical(self, old self) }
+  claim if result {
+    identical(self, Campaign { ..old self, private_poll_week: @polls.size + 1 })
+  }
+
+  if @polls.is_empty() or @is_over() or @private_poll_week is not none { return false }
+  @private_poll_week = @polls.size + 1
+  true
+}
+
 pub fn Campaign.briefing(self, side: Side) -> Briefing {
   claim identical(result.soft_spots, @soft_spots) and identical(result.polls, @polls)
   claim identical(result.moves, @moves.of(side)) and identical(result.hand, @hand(side))
+  claim if side == :you {
+    identical(result.private_poll, @private_poll())
+  } else {
+    result.private_poll is none
+  }
 
-  Briefing { soft_spots: @soft_spots, hand: @hand(side), moves: @moves.of(side), polls: @polls }
+  Briefing {
+    soft_spots: @soft_spots,
+    hand: @hand(side),
+    moves: @moves.of(side),
+    polls: @polls,
+    private_poll: if side == :you { @private_poll() } else { none },
+  }
 }
 
 // Whether these are three different cards from the candidate's hand, within the limits on favors.
@@ -157,6 +199,7 @@ pub fn Campaign.play_week(edit self, plans: Both<List<Move>>, edit rng: random.R
       and old @is_full_week(:rival, plans.rival))
   claim if not result { identical(self, old self) }
   claim identical(@deck, old @deck) and identical(@soft_spots, old @soft_spots)
+  claim @private_poll_week == old @private_poll_week
   claim if result {
     @moves.you == old @moves.you + plans.you and @moves.rival == old @moves.rival + plans.rival
   }
@@ -229,11 +272,13 @@ pub proof fn cards_are_played_once(campaign: Campaign) {
   }
 }
 
-// A candidate's briefing stays the same whatever the other holds, wherever the other has been, and
-// whatever is left in the deck, so long as the polls do.
+// A candidate's briefing stays the same whatever the other holds, wherever the other has been,
+// whichever favors the other has used, and whatever is left in the deck, so long as the polls do.
+// For the challenger, those include the private one.
 pub proof fn nobody_can_peek(side: Side, a: Campaign, b: Campaign) {
   require identical(a.polls, b.polls) and identical(a.soft_spots, b.soft_spots)
   require identical(a.moves.of(side), b.moves.of(side))
+  require side == :rival or identical(a.private_poll(), b.private_poll())
   require every number in 0..cards_drawn(a.polls.size) {
     drawer(number) != side or a.deck.card(number) == b.deck.card(number)
   }

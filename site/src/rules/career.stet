@@ -80,6 +80,7 @@ pub type Step =
   | take_back(card_number: Int)
   | put_favor(favor: CardFavor, card_number: Int)
   | take_off_favor
+  | take_private_poll
   | end_week
   | open_box
 
@@ -89,12 +90,14 @@ spec fn Step.is_allowed(self, game: Game) -> Bool {
     :take_back(number) => any move in game.plan { move.card.number == number }
     :put_favor(favor, number) => game.may_put_favor(favor, number)
     :take_off_favor => any move in game.plan { move.favor is not none }
+    :take_private_poll => game.may_take_private_poll()
     :end_week => game.plan.size == 3
     :open_box => game.stage() == :election_night and game.boxes_opened < 7
   }
 }
 
-// Whether the step has done what was asked, and nothing more, to your cards and to the count.
+// Whether the step has done what was asked, and nothing more, to your cards, your favors and the
+// count.
 spec fn Step.is_done(self, before: Game, after: Game) -> Bool {
   plan = match self {
     :lay(move) => before.plan + [move]
@@ -104,13 +107,21 @@ spec fn Step.is_done(self, before: Game, after: Game) -> Bool {
       favor: if move.card.number == number { favor } else { none },
     })
     :take_off_favor => before.plan.map(move => Move { ..move, favor: none })
+    :take_private_poll => before.plan
     :end_week | :open_box => []
   }
 
   played = if self is :end_week { before.plan } else { [] }
+  polled_in: Int? = if self is :take_private_poll {
+    before.briefing().week()
+  } else {
+    before.briefing().private_poll?.week
+  }
+
   (after.deal, after.mayor) == (before.deal, before.mayor)
     and after.plan == plan
     and after.briefing().moves == before.briefing().moves + played
+    and after.briefing().private_poll?.week == polled_in
     and after.boxes_opened == before.boxes_opened + Int(self is :open_box)
 }
 
@@ -131,6 +142,7 @@ pub fn Career.play(edit self, step: Step, seen: Game?) -> Bool {
     :take_back(card_number) => game.take_back(card_number)
     :put_favor(favor, card_number) => game.put_favor(favor, card_number)
     :take_off_favor => game.take_off_favor()
+    :take_private_poll => game.take_private_poll()
     :end_week => game.end_week()
     :open_box => game.open_box()
   }

@@ -116,6 +116,20 @@ test "a save is refused if it breaks the limits on favors, and its record is kep
   expect career.has_lost_its_game() and career.wins(:plumb, :you) == 1
 }
 
+fn with_private_poll(save: Str, week: Int) -> Text {
+  save.replace(`"polls":`, `"private_poll_week":` + "{week}," + `"polls":`)
+}
+
+test "a save is refused if its private poll is too early, still to come, or shares its week" {
+  week = each(Int.min_value(), 0, 1, 2, 3, 4, 5, 6, Int.max_value())
+  expect (load(with_private_poll(week_three, week)) is not none) == (week is 2..=3)
+  expect (load(with_private_poll(finished, week)) is not none) == (week is 2..=5)
+  expect (load(with_private_poll(with_favor(week_three, 6, "band"), week)) is not none)
+    == (week == 3)
+  expect (load(with_private_poll(with_favor(week_three, 14, "band"), week)) is not none)
+    == (week == 2)
+}
+
 test "a save is refused if it has the private poll on a card" {
   expect load(with_favor(week_three, each(0, 14), "private_poll")) is none
 }

@@ -134,6 +134,21 @@ pub fn Game.take_off_favor(edit self) -> Bool {
   true
 }
 
+pub spec fn Game.may_take_private_poll(self) -> Bool {
+  @stage() == :campaigning and @briefing().may_use(:private_poll, @plan)
+}
+
+// Returns false if it can't be used now. Nothing takes it back.
+pub fn Game.take_private_poll(edit self) -> Bool {
+  claim result == old @may_take_private_poll()
+  claim if not result { identical(self, old self) }
+  claim identical(self, Game { ..old self, campaign: @campaign })
+  claim if result { @briefing().private_poll?.week == old @briefing().week() }
+
+  if @briefing().obstacle(:private_poll, @plan) is not none { return false }
+  @campaign.take_private_poll()
+}
+
 // The deal's number would give away the whole deck, so the mayor gets only dice that were made from
 // it. Nor can the mayor try out deals, to find the one that fits the briefing.
 fn rival_plan(mayor: Mayor, briefing: Briefing, dice: random.Rng) -> List<Move> {

@@ -54,6 +54,27 @@ test "a favor is spent when its week ends" {
   expect not game.put_favor(:hush_up, 0) and game.put_favor(:hush_up, 6)
 }
 
+test "the private poll needs a week to itself, after the first, and is taken once" {
+  var game = Game(1, :crake)
+  expect not game.take_private_poll()
+  play_week(edit game, [:smug, :smug, :smug])
+  expect lay(edit game, 0) and game.put_favor(:band, 6) and not game.take_private_poll()
+  expect game.take_off_favor() and game.take_private_poll() and not game.take_private_poll()
+  expect not game.take_off_favor()
+    and not game.put_favor(:band, 6)
+    and not game.put_favor(:hush_up, 6)
+  seen = game.briefing().private_poll
+  expect game.take_back(6)
+  play_week(edit game, [:smug, :smug, :smug])
+  expect not game.take_private_poll() and game.briefing().private_poll == seen
+  expect lay(edit game, 0) and game.put_favor(:band, 12)
+}
+
+test "it's too late for a private poll once the last week has been played" {
+  var game = played_at_random(1, :crake, 0, uses_favors: false)
+  expect not game.take_private_poll()
+}
+
 test "where you go this week can't change where the mayor goes" (
   deal: Deal,
   mayor: Mayor,
@@ -85,9 +106,10 @@ test "boxes open one at a time from the smallest, and only on election night" {
 
 // Tries a favor, whether or not it's allowed.
 fn try_a_favor(edit game: Game, card_number: Int, edit rng: random.Rng) {
-  _ = match rng.below(3) {
+  _ = match rng.below(4) {
     0 => game.put_favor(:band, card_number)
     1 => game.put_favor(:hush_up, card_number)
+    2 => game.take_private_poll()
     else => game.take_off_favor()
   }
 }
@@ -141,6 +163,20 @@ test "a whole game agrees with a plain referee" (deal: Deal, mayor: Mayor, seed:
 
   loser: Side = if election.seats(:you) < 18 { :you } else { :rival }
   expect game.near_miss()?.position == election.last_chance(loser)
+}
+
+test "every poll agrees with the referee, and only the private one sees a hushed card" (
+  deal: Deal,
+  mayor: Mayor,
+  seed: Int,
+) {
+  game = played_at_random(deal, mayor, seed)
+  expect poll_errors(game).all(error => error is none or error is some(-5..=5))
+  poll = game.briefing().private_poll else return
+  for district in District.all {
+    visits = election_of(game).visits(:rival, district)
+    expect poll.total(district) == visits.filter(it => it.week < poll.week).sum(it => it.force)
+  }
 }
 
 // How far each poll was out, or none where a figure of 0 may hide that.

@@ -13,15 +13,26 @@ pub data Outlook {
   yours: Int,
   // This is none until the first poll.
   polled: Int?,
+  // The mayor's true total, in the week of the private poll.
+  exact: Int?,
 }
 
 pub fn outlooks(briefing: Briefing, plan: [Move]) -> List<Outlook> {
-  // Your totals are exact, and all that you're told of the mayor is the latest poll.
+  // Your totals are exact, and all that you're told of the mayor is the latest poll, and
+  // the private one in its week.
   spec yours = score(briefing.moves + plan, briefing.soft_spots)
   claim result.map(outlook => outlook.district) == District.all
   claim every outlook in result {
     outlook.yours == support(yours, outlook.district)
       and outlook.polled == briefing.polls.last()?.figure(:rival, outlook.district)
+  }
+
+  claim every outlook in result {
+    if briefing.private_poll is some(poll) and poll.week == briefing.week() {
+      outlook.exact == poll.total(outlook.district)
+    } else {
+      outlook.exact is none
+    }
   }
 
   plays = score(briefing.moves + plan, briefing.soft_spots)
@@ -31,11 +42,14 @@ pub fn outlooks(briefing: Briefing, plan: [Move]) -> List<Outlook> {
     plays: plays.filter(play => play.district == district),
     yours: support(plays, district),
     polled: briefing.polls.last()?.figure(:rival, district),
+    exact: briefing.fresh_private_poll()?.total(district),
   })
 }
 
-// The least and the most that the mayor could have had when the poll was taken.
+// The least and the most that the mayor could have had when the poll was taken. The newspaper's
+// figure says nothing of a hushed card.
 pub fn Outlook.mayor_range(self) -> (Int, Int) {
+  if @exact is some(total) { return (total, total) }
   figure = @polled else return (0, 0)
   (max(figure - margin_of_error, 0), figure + margin_of_error)
 }
@@ -55,6 +69,7 @@ pub fn seats_leaning(outlooks: [Outlook], lean: Lean) -> Int {
 // A fair poll never misleads you into thinking that you were ahead, or behind.
 pub proof fn leans_are_true(outlook: Outlook, figure: Int, truth: Int) {
   require outlook.polled == figure and truth >= 0 and is_fair(figure, truth)
+  require outlook.exact is none or outlook.exact == truth
   claim if outlook.lean() == :ahead { outlook.yours > truth }
   claim if outlook.lean() == :behind { outlook.yours < truth }
 }

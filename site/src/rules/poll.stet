@@ -1,4 +1,5 @@
-// The newspaper's weekly poll, which both candidates read. It never sees a hushed card.
+// All that either candidate learns about the other: the newspaper's weekly poll, which never sees a
+// hushed card, and the challenger's private one, which does.
 import json { Json }
 import random
 import ./force { Play, public_support }
@@ -53,3 +54,8 @@ pub fn Poll.new(take figures: Both<List<Int>>) -> Poll {
 
   Poll { figures }
 }
+
+// The mayor's exact totals at the end of the week before the one that it was taken in.
+pub data PrivatePoll { week: Int, totals: List<Int> }
+
+pub fn PrivatePoll.total(self, district: District) -> Int { @totals[Int(district)] }

@@ -101,19 +101,27 @@ fn with_favor(save: Str, card_number: Int, favor: Str) -> Text {
 }
 
 test "a save is refused if it breaks the limits on favors, and its record is kept" {
-  // None of these changes a poll. Cards 6 and 8 were played in week 2, and 14 is laid out.
+  // Each is fine alone. You played 6 and 8 in week 2, 14 is laid out, and odd cards are the
+  // mayor's.
   ((a, first), (b, second)) = each(
     ((0, "band"), (2, "band")),
     ((0, "band"), (6, "band")),
     ((0, "band"), (14, "band")),
     ((6, "band"), (8, "hush_up")),
     ((8, "hush_up"), (14, "hush_up")),
+    ((1, "band"), (5, "band")),
   )
   expect load(with_favor(week_three, a, first)) is not none
   expect load(with_favor(week_three, b, second)) is not none
   career = Career.load(with_favor(with_favor(week_three, a, first), b, second))
     else panic("the record was lost")
   expect career.has_lost_its_game() and career.wins(:plumb, :you) == 1
+}
+
+test "a save is refused if its mayor has used a favor that they don't have" {
+  expect not is_refused(with_favor(week_three, 1, "band"), "vane", "crake")
+  expect is_refused(with_favor(week_three, 1, "band"), "vane", "plumb")
+  expect is_refused(with_favor(week_three, 15, "hush_up"), "vane", "crake")
 }
 
 fn with_private_poll(save: Str, week: Int) -> Text {

@@ -8,3 +8,4 @@ pub table Favor | title: Str     | noun: Str {
 
 // The two that go on a card.
 pub type CardFavor = Favor where it != :private_poll
+pub const card_favors: List<CardFavor> = [:band, :hush_up]

@@ -30,6 +30,7 @@ pub type Game {
   claim @plan.size <= cards_per_week and are_different(@plan)
   claim every move in @plan { @campaign.briefing(:you).hand.has(move.card) }
   claim @campaign.briefing(:you).allows_favors(@plan)
+  claim @mayor.has_favors_of(@campaign.briefing(:rival).moves)
   claim if @campaign.is_over() { @plan.is_empty() } else { @boxes_opened == 0 }
   claim 0 <= @boxes_opened <= district_count
   claim if @is_finished { @boxes_opened == district_count }

@@ -89,6 +89,21 @@ test "where you go this week can't change where the mayor goes" (
   expect one.campaign.briefing(:rival).moves == other.campaign.briefing(:rival).moves
 }
 
+test "the mayor doesn't learn of your private poll, or of a band that no poll shows" (
+  deal: Deal,
+  mayor: Mayor,
+) {
+  var plain = Game(deal, mayor), favored = Game(deal, mayor)
+  play_week(edit plain, [:smug, :smug, :smug])
+  for place in 0..3 { expect lay(edit favored, place) }
+  expect favored.put_favor(:band, 0) and favored.end_week() and favored.take_private_poll()
+  for _ in 2..=5 {
+    play_week(edit plain, [:grumble, :crumpet, :gull])
+    play_week(edit favored, [:grumble, :crumpet, :gull])
+    expect plain.campaign.briefing(:rival) == favored.campaign.briefing(:rival)
+  }
+}
+
 test "boxes open one at a time from the smallest, and only on election night" {
   var game = Game(1, :crake)
   for _ in 0..5 {

@@ -16,8 +16,14 @@ pub fn swing(district: District, chances: [F64]) -> F64 {
   sum
 }
 
+pub fn chance_of_majority(chances: [F64]) -> F64 {
+  var sum = 0.0
+  for chance in seat_spread(chances, leaving_out: none)[majority..] { sum += chance }
+  sum
+}
+
 // For each number of seats, the chance of winning just that many.
-fn seat_spread(chances: [F64], leaving_out: District) -> List<F64> {
+fn seat_spread(chances: [F64], leaving_out: District?) -> List<F64> {
   var spread = List.filled(total_seats + 1, 0.0)
   spread[0] = 1.0
   for district in District.all {

@@ -34,3 +34,9 @@ test "the swing agrees with a count of every outcome" (district: District, level
   chances = levels.map(level => F64(level) / 255.0)
   expect (swing(district, chances) - plain_swing(district, chances)).abs() < 1e-9
 }
+
+test "a majority takes eighteen seats" {
+  expect chance_of_majority([0.25, 1.0, 0.0, 0.0, 1.0, 0.0, 1.0]) == 0.25
+  expect chance_of_majority([0.0, 1.0, 0.0, 0.0, 0.0, 1.0, 1.0]) == 1.0
+  expect chance_of_majority(List.filled(7, 0.5)) == 0.5
+}

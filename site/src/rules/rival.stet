@@ -2,6 +2,7 @@
 import random
 import ./briefing { Briefing, campaign_weeks }
 import ./deck { Card }
+import ./favor { CardFavor, Favor, card_favors }
 import ./force { Move, cards_per_week, force, score, support }
 import ./island { District, total_seats }
 import ./odds
@@ -16,30 +17,112 @@ pub table Mayor | whim: F64 | reads_the_room: Bool | hoards_babies: Bool {
   vane          | 0.15      | true                 | true
 }
 
+pub fn Mayor.has(self, favor: Favor) -> Bool {
+  (self, favor) is (:crake, :band) | (:vane, :band | :hush_up)
+}
+
+pub spec fn Mayor.has_favors_of(self, moves: [Move]) -> Bool {
+  every move in moves {
+    if move.favor is some(favor) { @has(favor) }
+  }
+}
+
 // About what a week's three cards are worth.
 const weekly_force = 21.0
 
-// Picks the week's cards one at a time, each for how much it adds to the chance of a majority.
+// Tries the week with each favor on each of its cards, and keeps the one that gains most over what
+// the favor is being held for. Every try has the same dice, so that a gain is the favor's own.
 pub fn Mayor.plan(self, briefing: Briefing, edit rng: random.Rng) -> List<Move> {
-  claim if briefing.hand.size >= 3 and briefing.hand.all_distinct(card => card.number) {
-    result.size == 3
-      and result.all_distinct(move => move.card.number)
-      and every move in result { briefing.hand.has(move.card) }
+  claim is_playable(result, briefing) and briefing.allows_favors(result)
+  claim @has_favors_of(result)
+
+  dice = copy rng
+  plain = @pick_cards(briefing, none, 0, edit rng)
+  var best = copy plain, best_gain = 0.0
+  for favor in card_favors {
+    if not @has(favor) or briefing.obstacle(favor, []) is not none { continue }
+    for place in 0..cards_per_week {
+      var rolling = copy dice
+      plan = @pick_cards(briefing, favor, place, edit rolling)
+
+      // A band gains what it adds, and a hush-up gains what the challenger won't see coming.
+      without = if favor == :band { copy plain } else { plan.filter(move => move.favor is none) }
+      gain = prospects(briefing, plan)
+        - prospects(briefing, without)
+        - asking_price(favor, briefing.week())
+      if gain > best_gain { (best, best_gain) = (plan, gain) }
+    }
   }
 
+  best
+}
+
+// How much of a chance of a majority a favor has to be worth, for a mayor to spend it in a week.
+table asking_price(favor: Favor, week: Int) -> F64 {
+  :band    | 5 => 0.0
+  :band    | 4 => 0.12
+  :band    | _ => 0.16
+  :hush_up | 4 => 0.0
+  // Only the exit poll is left to fool.
+  :hush_up | 5 => 1.0
+  _        | _ => 0.15
+}
+
+// The chance of a majority after these cards.
+fn prospects(briefing: Briefing, plan: [Move]) -> F64 {
+  leads = expected_leads(briefing, briefing.moves + plan)
+  odds.chance_of_majority(leads.map(lead => odds.chance_to_carry(lead, doubt_in(briefing.week()))))
+}
+
+fn doubt_in(week: Int) -> F64 { 5.0 + 3.0 * F64(campaign_weeks - week) }
+
+spec fn is_playable(plan: [Move], briefing: Briefing) -> Bool {
+  if briefing.hand.size >= 3 and briefing.hand.all_distinct(card => card.number) {
+    plan.size == 3
+      and plan.all_distinct(move => move.card.number)
+      and every move in plan { briefing.hand.has(move.card) }
+  } else {
+    true
+  }
+}
+
+// Picks the week's cards one at a time, each for how much it adds to the chance of a majority. The
+// one at `place` has the favor.
+fn Mayor.pick_cards(
+  self,
+  briefing: Briefing,
+  favor: CardFavor?,
+  place: Int,
+  edit rng: random.Rng,
+) -> List<Move> {
+  claim is_playable(result, briefing)
+  claim every i, move in result { move.favor is none or (i == place and move.favor == favor) }
+
   var plan = List<Move>()
-  for _ in 0..cards_per_week { plan.push(@best_move(briefing, plan, edit rng) else break) }
+  for i in 0..cards_per_week {
+    move = @best_move(briefing, plan, if i == place { favor } else { none }, edit rng) else break
+    plan.push(move)
+  }
 
   plan
 }
 
-fn Mayor.best_move(self, briefing: Briefing, plan: [Move], edit rng: random.Rng) -> Move? {
-  claim if result is some(move) { @willing_to_play(briefing, plan).has(move.card) }
+fn Mayor.best_move(
+  self,
+  briefing: Briefing,
+  plan: [Move],
+  favor: CardFavor?,
+  edit rng: random.Rng,
+) -> Move? {
+  claim if result is some(move) {
+    @willing_to_play(briefing, plan).has(move.card) and move.favor == favor
+  }
+
   claim (result is none) == @willing_to_play(briefing, plan).is_empty()
 
   earlier = briefing.moves + plan
   leads = expected_leads(briefing, earlier)
-  doubt = 5.0 + 3.0 * F64(campaign_weeks - briefing.week())
+  doubt = doubt_in(briefing.week())
   chances = leads.map(lead => odds.chance_to_carry(lead, doubt))
   cards = @willing_to_play(briefing, plan)
 
@@ -47,7 +130,7 @@ fn Mayor.best_move(self, briefing: Briefing, plan: [Move], edit rng: random.Rng)
   for i, district in District.all {
     appeal = odds.swing(district, chances) * (1.0 - @whim * rng.float())
     for card in cards {
-      move = Move { card, district }
+      move = Move { card, district, favor }
       boost = F64(@expected_force(move, earlier, briefing))
       options.push((appeal * (odds.chance_to_carry(leads[i] + boost, doubt) - chances[i]), move))
     }

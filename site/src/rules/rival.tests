@@ -1,6 +1,7 @@
 import ./campaign { Campaign }
 import ./contest
 import ./deck { Stunt }
+import ./force { Play, freshness }
 import ./helpers { all_love }
 import ./sides { Both }
 
@@ -44,7 +45,7 @@ fn mirrored(briefing: Briefing) -> Briefing {
   Briefing { ..briefing, polls }
 }
 
-fn mayor_wins(mayor: Mayor, style: Style, seed: Int) -> Bool {
+fn played_out(mayor: Mayor, style: Style, seed: Int) -> Campaign {
   var rng = random.new(seed)
   var campaign = Campaign(edit rng)
   for _ in 0..5 {
@@ -55,6 +56,11 @@ fn mayor_wins(mayor: Mayor, style: Style, seed: Int) -> Bool {
     }
   }
 
+  campaign
+}
+
+fn mayor_wins(mayor: Mayor, style: Style, seed: Int) -> Bool {
+  campaign = played_out(mayor, style, seed)
   contest.seats(campaign.count() else panic("the campaign is over"), :rival) >= 18
 }
 
@@ -81,6 +87,34 @@ test "every mayor usually beats a challenger who ignores the polls" {
 test "the mayors get harder, and each can be beaten" {
   wins = Mayor.all.map(mayor => wins_in(200, mayor, :like(:vane)))
   expect wins[0] + 20 < wins[1] and wins[1] + 20 < wins[2] and wins[2] < 140
+}
+
+// The cards that the mayor put a favor on, in a hundred campaigns.
+fn favored(mayor: Mayor, favor: Favor) -> List<Play> {
+  briefings = List.filled_by(100, seed => played_out(mayor, :like(:crake), seed).briefing(:rival))
+  briefings.flat_map(it => score(it.moves, it.soft_spots)).filter(play => play.favor == favor)
+}
+
+test "Crake has the band, Vane the hush-up too, and neither lets one go to waste" {
+  expect Mayor.all.map(mayor => favored(mayor, :band).size) == [0, 100, 100]
+  expect Mayor.all.map(mayor => favored(mayor, :hush_up).size) == [0, 0, 100]
+}
+
+test "Vane hushes a strong card while there's still a poll to fool, but not always in one week" {
+  hushed = favored(:vane, :hush_up)
+  expect hushed.all(play => play.week < 5) and Set.of(hushed.map(play => play.week)).size >= 3
+  expect hushed.sum(play => play.force) >= 12 * hushed.size
+}
+
+test "a mayor's band always goes on a card that would have been stale" (
+  mayor: Mayor,
+  style: Style,
+  seed: Int,
+) {
+  moves = played_out(mayor, style, seed).briefing(:rival).moves
+  for i, move in moves {
+    expect move.favor is not some(:band) or freshness(move, moves[..i]) < 4
+  }
 }
 
 fn cards(stunts: [Stunt]) -> List<Card> {
@@ -141,6 +175,21 @@ test "every mayor favors the deciding district, whichever it is and however the 
     expect stops.size >= 10
     expect stops.count(stop => stop == decider) * 100 >= stops.size * 90
   }
+}
+
+test "a mayor's favor goes to the district that would swing the majority" (seed: Int) {
+  // The Nubbin decides it. The mayor has 18 there, from two pies, and the challenger polls 24.
+  var briefing = last_week([:soggy, :wallow, :grumble], [24, 0, 60, 60, 0, 60, 0])
+  briefing.moves += cards([:pie, :pie]).map(card => Move { card, district: :nubbin })
+  var rng = random.new(seed)
+  banded = Mayor.vane.plan(briefing, edit rng).filter(move => move.favor is some(:band))
+  expect banded.map(move => (move.card.stunt, move.district)) == [(Stunt.pie, District.nubbin)]
+
+  // A week earlier, and with the band gone, it's the hush-up's turn.
+  briefing.polls.truncate(3)
+  briefing.moves[0].favor = :band
+  hushed = Mayor.vane.plan(briefing, edit rng).filter(move => move.favor is some(:hush_up))
+  expect hushed.map(move => move.district) == [District.nubbin]
 }
 
 test "only the hoarder keeps babies back in the first week" {

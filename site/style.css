@@ -12,6 +12,7 @@
   --shallows: #a9dbd6;
   --you: #c8401b;
   --rival: #5a44a8;
+  --hush: #14665f;
   --masthead: 3rem;
   --font-heading: Rockwell, "Roboto Slab", Georgia, "Liberation Serif", serif;
 }

@@ -38,7 +38,7 @@ pub fn lay_by_key(tab: BrowserTab, place: Int, district: Str) {
 // Sends the first three cards of the hand to these districts.
 pub fn play_week(tab: BrowserTab, districts: [Str]) {
   for i, district in districts { lay_by_key(tab, i + 1, district) }
-  tab.click(css(".controls button"))
+  tab.click(css(".controls .big"))
 }
 
 pub fn play_four_weeks(tab: BrowserTab) {
@@ -61,4 +61,26 @@ pub fn win_campaign(tab: BrowserTab) {
   lay_by_key(tab, 3, "Port Grumble")
   lay_by_key(tab, 4, "Port Grumble")
   tab.click("Go to the count")
+}
+
+pub fn press_all(tab: BrowserTab, keys: Str) {
+  for key in keys.split(' ') { tab.press(key) }
+}
+
+// Deal 4242, with a baby laid in Nether Wallow (16), a pie contest in Old Crumpet (12) and a
+// handshake in Port Grumble (8). Next week's first and last cards will be handshakes.
+pub fn lay_opening() -> BrowserTab {
+  tab = start_deal(4242)
+  press_all(tab, "f 6 s 7 a 8")
+  tab
+}
+
+// What the favors' panel gives as the reason against each one, which is "" if it can be used.
+pub fn reasons(tab: BrowserTab) -> List<Text> {
+  tab.click("Favors")
+  all = ["band", "hush_up", "private_poll"].map(
+    name => tab.texts(css("#favor-{name} .why-not")).join("")
+  )
+  tab.press("escape")
+  all
 }

@@ -4,6 +4,7 @@ import storage
 import widgets/toasts
 import ./rules/career { Career, Step }
 import ./rules/deck { Card }
+import ./rules/favor { CardFavor, Favor }
 import ./rules/force { Move, cards_per_week }
 import ./rules/game { Deal, Game, last_deal }
 import ./rules/island { District }
@@ -104,6 +105,32 @@ pub fn lay_in(district: District) {
   }
 
   play(:lay(Move { card, district }))
+}
+
+// Why a favor can't be used now. This is none if it can.
+pub fn why_not(favor: Favor) -> Text? {
+  match @briefing.obstacle(favor, @game.plan) {
+    some(:spent(week)) => "You used the {favor.noun} in week {week}."
+    some(:one_a_week(other)) => "One favor a week, and this week's is the {other.noun}."
+    some(:too_early) => "There's nothing to poll until week 2."
+    none if favor != :private_poll and @game.plan.is_empty() => "Lay a card for it to go on first."
+    none => none
+  }
+}
+
+// Puts a favor on a card that's been laid, or takes it off if it's there already.
+pub fn press_favor(favor: CardFavor, move: Move) {
+  play(if move.favor == favor { :take_off_favor } else { :put_favor(favor, move.card.number) })
+}
+
+// Puts a favor on the last card that was laid, then on each one before it, and then takes it off.
+pub fn pass_favor_along(favor: CardFavor) {
+  @nudge = why_not(favor)
+  if @nudge is not none { return }
+  place = @game.plan.find_where(move => move.favor == favor) else @game.plan.size
+  play(
+    if place == 0 { :take_off_favor } else { :put_favor(favor, @game.plan[place - 1].card.number) }
+  )
 }
 
 pub fn end_week() { play(:end_week) }

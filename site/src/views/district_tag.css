@@ -106,6 +106,13 @@
   text-align: center;
 }
 
+.small-card > :global(.favor-badge) {
+  position: absolute;
+  top: -0.5em;
+  left: -0.5em;
+  font-size: 0.85em;
+}
+
 .small-card.new {
   background: var(--tint);
   color: var(--ink);

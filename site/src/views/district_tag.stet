@@ -4,6 +4,7 @@ import ../rules/force { Move, Play, force, fresh_force }
 import ../rules/outlook { Outlook }
 import ../state
 import ./art { StuntArt }
+import ./favor_badge { FavorBadge, mention }
 import ./map { Nameplate }
 
 // The bars have room for this much support, until someone has more.
@@ -76,19 +77,23 @@ view Offer(move: Move) {
 
 // Your own cards are face down too, but each has a note of what it was worth.
 view SmallCard(play: Play) {
+  live about = "{play.card.stunt.noun} worth {play.force}{mention(play.favor)}"
+
   if play.week == state.briefing.week() {
     <button
       class="plain small-card new tint-{play.card.stunt.name}"
-      aria-label="Take back the {play.card.stunt.noun} worth {play.force}"
+      aria-label="Take back the {@about}"
       on.click={state.take_back(play.card)}
     >
       <StuntArt stunt={play.card.stunt}/>
       {play.force}
+      if play.favor is some(favor) { <FavorBadge favor={favor}/> }
     </button>
   } else {
-    <span class="small-card" role="img" aria-label="A {play.card.stunt.noun} worth {play.force}">
+    <span class="small-card" role="img" aria-label="A {@about}">
       <StuntArt stunt={play.card.stunt}/>
       {play.force}
+      if play.favor is some(favor) { <FavorBadge favor={favor}/> }
     </span>
   }
 }

@@ -45,6 +45,8 @@
 .hand-card.laid { translate: 0 0.4em; animation: turn 0.25s ease-out }
 @keyframes turn { from { scale: 0 1 } }
 
+.hand-card > :global(.favor-badge) { position: absolute; top: -0.3em; right: -0.2em; font-size: 1.4em }
+
 .lifted { opacity: 0.35 }
 
 /* The card hangs below the pointer, so that it doesn't hide what it would be worth. */
@@ -76,8 +78,9 @@
 .address b { font-family: var(--font-heading) }
 .address small { font-size: 0.8em; color: var(--faint-ink) }
 
-.controls { display: grid; gap: 0.5rem; flex: 0 1 14rem }
-.prompt { min-height: 2.6em; margin: 0; font-size: 0.95rem; line-height: 1.3 }
+.controls { display: grid; grid-template-columns: auto 1fr; gap: 0.5rem; flex: 0 1 16rem }
+.controls .big { padding-inline: 0.6rem }
+.prompt { grid-column: 1 / -1; min-height: 2.6em; margin: 0; font-size: 0.95rem; line-height: 1.3 }
 .nudge { color: var(--gold); font-weight: 600 }
 
 @media (max-width: 900px) {
@@ -94,12 +97,21 @@
 
   .controls {
     flex: none;
-    grid-template-columns: 1fr auto;
+    grid-template-columns: 1fr auto auto;
     align-items: center;
     width: min(100%, 32rem);
   }
 
-  .prompt { display: grid; align-content: center; font-size: 0.85rem }
+  .controls .big { font-size: 1rem }
+
+  .prompt {
+    grid-column: auto;
+    display: grid;
+    align-content: center;
+    min-height: 3.6em;
+    font-size: 0.8rem;
+    line-height: 1.2;
+  }
 }
 
 /* A phone on its side has no height to spare. */

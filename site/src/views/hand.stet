@@ -1,4 +1,4 @@
-// The tray along the bottom, with your hand and the button that ends the week.
+// The tray along the bottom, with your hand, your favors and the button that ends the week.
 import browser
 import extra/sortable/dragging { Point }
 import ../rules/briefing { campaign_weeks }
@@ -7,6 +7,8 @@ import ../rules/force { cards_per_week }
 import ../rules/island { District }
 import ../state
 import ./cards { CardBack, CardFace }
+import ./favor_badge { FavorBadge, mention }
+import ./favors { Favors }
 
 pub view Tray() {
   live is_last_week = state.briefing.week() == campaign_weeks
@@ -50,6 +52,7 @@ pub view Tray() {
       <p class="prompt" class.nudge={state.nudge is not none} role="status">
         {state.nudge else prompt()}
       </p>
+      <Favors/>
       <button class="big" disabled={not state.is_week_full} on.click={end_week()}>
         if @is_last_week { "Go to the count" } else { "End the week" }
       </button>
@@ -91,6 +94,7 @@ fn prompt() -> Text {
 
 view HandCard(card: Card) {
   live destination = state.destination(card)
+  live favor = state.game.plan.first_where(move => move.card == card)?.favor
 
   <button
     class="plain hand-card"
@@ -98,7 +102,7 @@ view HandCard(card: Card) {
     aria-pressed={state.held == card}
     aria-label={
       if @destination is some(district) {
-        "Take back the {card.stunt.noun} from {district.title}"
+        "Take back the {card.stunt.noun} from {district.title}{mention(@favor)}"
       } else {
         "{card.stunt.title}, force {card.stunt.force}"
       }
@@ -108,6 +112,7 @@ view HandCard(card: Card) {
     if @destination is some(district) {
       <CardBack side={:you}/>
       <span class="address"><b>{district.title}</b><small>"Take back"</small></span>
+      if @favor is some(favor) { <FavorBadge favor={favor}/> }
     } else {
       <CardFace card={card}/>
     }

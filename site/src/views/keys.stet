@@ -1,10 +1,11 @@
 // The keyboard's way to play. No two districts have the same number of seats, so that's their key.
 import widgets/shortcuts
+import ../rules/favor { CardFavor }
 import ../rules/island { District }
 import ../state
 import ./hand
 
-type Command = pick(place: Int) | send(District) | undo | put_down | end_week
+type Command = pick(place: Int) | send(District) | favor(CardFavor) | undo | put_down | end_week
 
 const card_keys: List<Text> = ["a", "s", "d", "f", "g"]
 
@@ -16,6 +17,8 @@ fn commands() -> List<shortcuts.Command<Command>> {
   List.filled_by(card_keys.size, i => command(:pick(i), "Pick card {i + 1}", card_keys[i]))
     + District.all.map(it => command(:send(it), "Play it in {it.title}", "{it.seats}"))
     + [
+      command(:favor(:band), "Put on or move the brass band", "b"),
+      command(:favor(:hush_up), "Put on or move the hush-up", "h"),
       command(:undo, "Take back the last card", "z"),
       command(:put_down, "Put the card down", "escape"),
       command(:end_week, "End the week", "e"),
@@ -30,6 +33,7 @@ pub fn press(event: KeyEvent) {
   match pressed {
     :pick(place) => state.press_card(state.briefing.hand[place])
     :send(district) => state.lay_in(district)
+    :favor(favor) => state.pass_favor_along(favor)
     :undo => if state.game.plan.last() is some(move) { state.take_back(move.card) }
     :put_down => state.put_down()
     :end_week => if state.is_week_full { hand.end_week() }
@@ -42,7 +46,9 @@ pub view KeyHelp() {
   " to "
   <Key name="g"/>
   " along the home row, and play it by typing the district's seats. "
-  <Key name="z"/> " takes one back, and " <Key name="e"/> " ends the week."
+  <Key name="z"/> " takes one back, and " <Key name="e"/> " ends the week. "
+  <Key name="b"/> " puts the band on your last card, and " <Key name="h"/>
+  " the hush-up. Press again to move it along, and at last to take it off. "
 }
 
 view Key(name: shortcuts.Keys) { <shortcuts.KeyCaps keys={name}/> }

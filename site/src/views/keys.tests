@@ -1,11 +1,7 @@
-import test_tabs { BrowserTab, css }
-import ../playing { play_campaign, prompt, start_first_deal }
+import test_tabs { css }
+import ../playing { play_campaign, press_all, prompt, start_first_deal }
 
 with test_tabs
-
-fn press_all(tab: BrowserTab, keys: Str) {
-  for key in keys.split(' ') { tab.press(key) }
-}
 
 test "a week can be played from the keyboard, mistakes and all" {
   tab = start_first_deal()

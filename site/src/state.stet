@@ -1,6 +1,7 @@
 // The game that's being played, which is saved at every change, and the card that's been picked up.
 import router
 import storage
+import widgets/dialog
 import widgets/toasts
 import ./rules/career { Career, Step }
 import ./rules/deck { Card }
@@ -67,9 +68,10 @@ pub fn leave() {
 // It has caught up by now, and so may be on any screen.
 fn report_refusal() { toasts.show(out_of_date, kind: :warning) }
 
-fn play(step: Step) {
+fn play(step: Step) { play_as_seen(step, copy @career.game) }
+
+fn play_as_seen(step: Step, seen: Game?) {
   put_down()
-  seen = copy @career.game
   if not @saved.change(it => it.play(step, seen)) { report_refusal() }
 }
 
@@ -131,6 +133,23 @@ pub fn pass_favor_along(favor: CardFavor) {
   play(
     if place == 0 { :take_off_favor } else { :put_favor(favor, @game.plan[place - 1].card.number) }
   )
+}
+
+pub action take_private_poll() {
+  skip if running
+
+  @nudge = why_not(:private_poll)
+  if @nudge is not none { return }
+
+  // The answer is about this game, and not one that another tab moves on to meanwhile.
+  seen = copy @career.game
+  is_sure = await dialog.confirm(
+    "Take your private poll now?",
+    detail: "You'll see the mayor's exact totals at the end of week {@briefing.polls.size}. Once seen it's spent, and it's your only favor this week.",
+    accept: "Take it",
+    decline: "Not yet",
+  )
+  if is_sure { play_as_seen(:take_private_poll, seen) }
 }
 
 pub fn end_week() { play(:end_week) }

@@ -63,3 +63,5 @@ p { margin: 0 }
 }
 
 .entry button:is(:hover, .chosen) { box-shadow: 0 0 0 2px var(--ink) }
+#favor-private_poll button { --tint: #ddd4f7; padding-block: 0.7rem }
+.favors :global(.slip) { margin-top: 0.4rem }

@@ -5,6 +5,7 @@ import ../rules/favor { CardFavor, Favor, card_favors }
 import ../rules/force { Move, force }
 import ../state
 import ./favor_badge { FavorBadge, effect }
+import ./private_poll { PrivatePollSlip }
 
 // One that's on a card that's laid out is still yours to take back.
 type Standing = left | laid | spent
@@ -34,8 +35,19 @@ pub view Favors() {
       for favor in card_favors {
         <Entry favor={favor}><CardChoices favor={favor}/></Entry>
       }
+      <Entry favor={:private_poll}>
+        <button class="plain" on.click={ask_for_private_poll()}>
+          <b>"Take the private poll"</b>
+        </button>
+      </Entry>
+      <PrivatePollSlip/>
     </menus.Popover>
   </div>
+}
+
+fn ask_for_private_poll() {
+  menus.close_popover()
+  state.take_private_poll()
 }
 
 // `children` has the way to use the favor, and gives way to the reason if it can't be used.

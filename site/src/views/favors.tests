@@ -31,7 +31,8 @@ test "hushing the baby keeps it out of the poll, and changes no other figure" {
 
 test "the page shows which favors are left, and why one can't be used" {
   tab = lay_opening()
-  expect tab.count(css(".badges .is-left")) == 3 and reasons(tab)[..2] == ["", ""]
+  expect tab.count(css(".badges .is-left")) == 3
+    and reasons(tab) == ["", "", "There's nothing to poll until week 2."]
   choose(tab, :hush_up, 1)
   taken = "One favor a week, and this week's is the hush-up."
   expect reasons(tab)[..2] == [taken, ""] and tab.count(css(".is-laid .badge-hush_up")) == 1

@@ -33,6 +33,7 @@ h2 {
 }
 
 p { margin: 0 }
+.footnote { margin-top: 0.45em; color: var(--rival); font-size: 0.88em; font-style: italic }
 .photo { float: right; width: 4.2em; margin: 0.6em 0 0 0.4em }
 
 h3 {

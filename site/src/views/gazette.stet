@@ -119,4 +119,7 @@ view Forecast() {
       </li>
     }
   </ul>
+  if state.briefing.fresh_private_poll() is not none {
+    <p class="footnote">"These seats go by your private poll."</p>
+  }
 }

@@ -5,7 +5,7 @@ import ../rules/island { District }
 import ../state
 import ./hand
 
-type Command = pick(place: Int) | send(District) | favor(CardFavor) | undo | put_down | end_week
+type Command = pick(place: Int) | send(District) | favor(CardFavor) | private_poll | undo | put_down | end_week
 
 const card_keys: List<Text> = ["a", "s", "d", "f", "g"]
 
@@ -19,6 +19,7 @@ fn commands() -> List<shortcuts.Command<Command>> {
     + [
       command(:favor(:band), "Put on or move the brass band", "b"),
       command(:favor(:hush_up), "Put on or move the hush-up", "h"),
+      command(:private_poll, "Take the private poll", "p"),
       command(:undo, "Take back the last card", "z"),
       command(:put_down, "Put the card down", "escape"),
       command(:end_week, "End the week", "e"),
@@ -34,6 +35,7 @@ pub fn press(event: KeyEvent) {
     :pick(place) => state.press_card(state.briefing.hand[place])
     :send(district) => state.lay_in(district)
     :favor(favor) => state.pass_favor_along(favor)
+    :private_poll => state.take_private_poll()
     :undo => if state.game.plan.last() is some(move) { state.take_back(move.card) }
     :put_down => state.put_down()
     :end_week => if state.is_week_full { hand.end_week() }
@@ -49,6 +51,7 @@ pub view KeyHelp() {
   <Key name="z"/> " takes one back, and " <Key name="e"/> " ends the week. "
   <Key name="b"/> " puts the band on your last card, and " <Key name="h"/>
   " the hush-up. Press again to move it along, and at last to take it off. "
+  <Key name="p"/> " asks for the private poll."
 }
 
 view Key(name: shortcuts.Keys) { <shortcuts.KeyCaps keys={name}/> }

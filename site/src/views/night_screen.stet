@@ -6,6 +6,7 @@ import ../state
 import ./ballot_box { BallotBox, declaration }
 import ./cards { CardBack }
 import ./council { Council, ResultMap }
+import ./private_poll { PrivatePollSlip }
 
 const pause = 750ms
 
@@ -101,5 +102,6 @@ view ExitPoll() {
       " and the mayor {seats_leaning(state.outlooks, :behind)},"
       " with {seats_leaning(state.outlooks, :unsure)} too close to call."
     </p>
+    <PrivatePollSlip/>
   </div>
 }

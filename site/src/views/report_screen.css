@@ -49,6 +49,7 @@ small {
   text-wrap: balance;
 }
 
+.report > :global(.slip) { margin-top: 1.5rem }
 .victory { color: var(--you) }
 
 .front-page {

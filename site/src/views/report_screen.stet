@@ -6,6 +6,7 @@ import ../rules/sides { Side }
 import ../state
 import ./council { Council, ResultMap }
 import ./mayors { Portrait }
+import ./private_poll { PrivatePollSlip }
 import ./race_charts { RaceCharts }
 import ./results_table { ResultsTable }
 
@@ -43,6 +44,7 @@ pub view ReportScreen() {
     <ResultsTable count={@count}/>
     <h3>"What the polls missed " <small>"Each race as it really went"</small></h3>
     <RaceCharts count={@count} polls={state.briefing.polls}/>
+    <PrivatePollSlip/>
   </main>
 }
 

@@ -136,6 +136,32 @@ test "the rules state the tiebreak, and reading them doesn't disturb the week" {
   expect tab.count(css("dialog")) == 0 and prompt(tab) == "Pick two more cards."
 }
 
+test "the rules explain each favor" {
+  tab = open_tab("/")
+  tab.click("How to play")
+  for words in [
+    "only one in any week",
+    "loses nothing to staleness",
+    "polls never include it",
+    "the mayor's exact totals",
+  ] {
+    expect tab.has_text(css("dialog"), words)
+  }
+}
+
+test "against Vane alone, every poll comes with a warning, whether or not he's hushed a card yet" {
+  mayor = each("plumb", "crake", "vane")
+  warning =
+    "Cornelius Vane can hush up a card. Calls made from this poll are true only of what it can see."
+  tab = open_tab("/?deal=1&mayor={mayor}")
+  tab.click("Start the campaign")
+  for _ in 0..5 {
+    play_week(tab, ["Port Grumble", "Gull's End", "Old Crumpet"])
+    expect tab.is_visible(warning) == (mayor == "vane")
+    expect tab.count(css(".favor-badge")) == tab.count(css(".badges .is-left"))
+  }
+}
+
 test "on every screen, the keyboard can reach each tooltip that says more than its picture" {
   scene = each(Scene.all)
   tab = open_save(save_at(scene, :plumb))

@@ -172,6 +172,7 @@ test "a save that no play could reach is refused, and the player is told and can
     ("[0,3,14,", "[0,-50,14,"),
     (`"handshake","handshake"]`, `"baby","handshake"]`),
     (`"number":14,`, `"number":4,`),
+    (`"baby"},`, `"baby"},"favor":"band",`),
   )
   tab.store(:local, "career", save.replace(piece, changed))
   tab.reload()
@@ -181,6 +182,17 @@ test "a save that no play could reach is refused, and the player is told and can
   expect tab.is_visible("Carry on against Barnaby Plumb") and not tab.is_visible(refused)
   expect tab.stored(:local, "career.replaced") == save.replace(piece, changed)
   tab.reload()
+  tab.click("Title screen")
+  expect tab.texts(css(".level")) == ["Easy · You've won 1 of 1", "Medium", "Hard"]
+}
+
+test "a game that was saved before there were favors opens as it was, with three to spend" {
+  tab = open_save(save)
+  expect tab.is_visible("Week 3 of 5") and tab.count(css(".badges .is-left")) == 3
+  expect playing.reasons(tab) == ["", "", ""]
+  expect tab.texts(css(".hand .strength")) == ["8", "4", "8", "4"]
+  expect tab.texts(css(".your-total")) == ["9", "0", "12", "18", "0", "16", "8"]
+  expect tab.texts(css(".polled")) == ["≈0", "≈11", "≈0", "≈5", "≈0", "≈6", "≈25"]
   tab.click("Title screen")
   expect tab.texts(css(".level")) == ["Easy · You've won 1 of 1", "Medium", "Hard"]
 }

@@ -48,7 +48,13 @@ view Bars(outlook: Outlook, scale: Int) {
       <i class="certain" style.width="{percent(least)}%"></i>
     </span>
     <b class="polled">
-      if outlook.exact is some(total) { "{total}" } else if outlook.polled is some(figure) { "≈{figure}" } else { "?" }
+      if outlook.exact is some(total) {
+        "{total}"
+      } else if outlook.polled is some(figure) {
+        "≈{figure}"
+      } else {
+        "?"
+      }
     </b>
   </span>
 }
@@ -102,7 +108,12 @@ view SmallCard(play: Play) {
 fn describe(outlook: Outlook, held: Card?) -> Text {
   var words =
     "{outlook.district.seats} seats. Loves {outlook.soft_spot.plural}. You have {outlook.yours}."
-  if outlook.exact is some(total) { words += " Your private poll gives the mayor exactly {total}." } else if outlook.polled is some(figure) { words += " The mayor polls about {figure}." }
+  if outlook.exact is some(total) {
+    words += " Your private poll gives the mayor exactly {total}."
+  } else if outlook.polled is some(figure) {
+    words += " The mayor polls about {figure}."
+  }
+
   if held is some(card) {
     words += " Your card would add {offer(Move { card, district: outlook.district })}."
   }

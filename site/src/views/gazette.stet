@@ -19,6 +19,9 @@ pub view Gazette() {
     } else {
       <Story polls={@polls}/>
       <PollTable polls={@polls}/>
+      if mayors.hush_warning(state.game.mayor) is some(warning) {
+        <p class="footnote">{warning}</p>
+      }
       <Forecast/>
     }
   </aside>
@@ -41,6 +44,7 @@ view FirstEdition() {
       <b>"Keep a secret. "</b>
       "The mayor can't see your cards, but reads our polls. The first is out next week."
     </li>
+    <li><b>"Call in a favor. "</b> "You're owed three, beside your hand."</li>
   </ul>
 }
 

@@ -5,7 +5,14 @@ import ../rules/island { District }
 import ../state
 import ./hand
 
-type Command = pick(place: Int) | send(District) | favor(CardFavor) | private_poll | undo | put_down | end_week
+type Command =
+  | pick(place: Int)
+  | send(District)
+  | favor(CardFavor)
+  | private_poll
+  | undo
+  | put_down
+  | end_week
 
 const card_keys: List<Text> = ["a", "s", "d", "f", "g"]
 

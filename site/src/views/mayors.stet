@@ -1,4 +1,5 @@
 // The three mayors as people. How each one plays is in the rules.
+import ../rules/favor { Favor }
 import ../rules/rival { Mayor }
 
 pub table full_name(mayor: Mayor) -> Str {
@@ -17,6 +18,17 @@ pub table reputation(mayor: Mayor) -> Str {
   :plumb => "Thinks that everyone loves the same pie, every week."
   :crake => "Knows every district's soft spot, and acts on hunches."
   :vane  => "Counts every seat, and saves his babies till last."
+}
+
+pub fn favors_owed(mayor: Mayor) -> Text {
+  favors = Favor.all.filter(favor => mayor.has(favor)).map(favor => "the {favor.noun}")
+  if favors.is_empty() { "Has no favors." } else { "Has {favors.join(" and ")}." }
+}
+
+// This goes by who the mayor is alone, so that it gives away nothing of when a card is hushed.
+pub fn hush_warning(mayor: Mayor) -> Text? {
+  if not mayor.has(:hush_up) { return none }
+  "{full_name(mayor)} can hush up a card. Calls made from this poll are true only of what it can see."
 }
 
 pub table last_word(mayor: Mayor, is_beaten: Bool) -> Str {

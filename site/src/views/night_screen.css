@@ -41,6 +41,7 @@ aside :global(.land:not(.won-you, .won-rival)) { fill: #8e96b3 }
 
 .exit-poll h2 { margin: 0; font-size: clamp(2rem, 4.5vw, 3.4rem); font-weight: 700 }
 .exit-poll p { max-width: 28rem; margin: 0.75rem 0 0; font-size: 1.2rem }
+.exit-poll .warning { color: var(--rival); font-size: 1rem; font-style: italic }
 .exit-poll > :global(.slip) { margin-top: 1rem }
 
 .fan { display: grid; margin-bottom: 3.5em; font-size: clamp(11px, 1.4vw, 18px) }

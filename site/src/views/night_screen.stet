@@ -6,6 +6,7 @@ import ../state
 import ./ballot_box { BallotBox, declaration }
 import ./cards { CardBack }
 import ./council { Council, ResultMap }
+import ./mayors { hush_warning }
 import ./private_poll { PrivatePollSlip }
 
 const pause = 750ms
@@ -102,6 +103,7 @@ view ExitPoll() {
       " and the mayor {seats_leaning(state.outlooks, :behind)},"
       " with {seats_leaning(state.outlooks, :unsure)} too close to call."
     </p>
+    if hush_warning(state.game.mayor) is some(warning) { <p class="warning">{warning}</p> }
     <PrivatePollSlip/>
   </div>
 }

@@ -3,10 +3,12 @@ import widgets/dialog
 import ../rules/briefing { campaign_weeks }
 import ../rules/campaign { hand_size }
 import ../rules/deck { Stunt, deck_size }
+import ../rules/favor { Favor }
 import ../rules/force { cards_per_week, soft_spot_bonus }
 import ../rules/island { majority, total_seats }
 import ../rules/poll { margin_of_error }
 import ./art { StuntArt }
+import ./favor_badge { FavorBadge, effect }
 import ./keys { KeyHelp }
 
 pub view RulesDialog(on.close) {
@@ -39,7 +41,7 @@ pub view RulesDialog(on.close) {
       </dd>
       <dt>"Polls"</dt>
       <dd>
-        "After each week, a poll gives both totals in every district, each off by up to {margin_of_error}. That's all that the mayor knows of you, too."
+        "After each week, a poll gives both totals in every district, each off by up to {margin_of_error}, without any hushed card. That's all that the mayor knows of you, too."
       </dd>
       <dt>"The count"</dt>
       <dd>"The larger exact total takes all of a district's seats."</dd>
@@ -47,9 +49,23 @@ pub view RulesDialog(on.close) {
       <dd>
         "A tie goes to whoever first played there in an earlier week. If that was the same week, or nobody came, the mayor keeps the district."
       </dd>
+      <dt>"Favors"</dt>
+      <dd>
+        "You have three, beside your hand. Each can be used once a campaign, and only one in any week. Until the week ends, one that's on a card can be moved or taken off. Crake has the band, and Vane has the band and the hush-up, and you won't be told when they use them."
+      </dd>
+      for favor in Favor.all {
+        <dt><FavorBadge favor={favor}/> " {favor.title}"</dt>
+        <dd>"{effect(favor)} {small_print(favor)}"</dd>
+      }
       <dt>"Keys"</dt>
       <dd><KeyHelp/></dd>
     </dl>
     <button class="big" on.click={on.close()}>"Got it"</button>
   </dialog.Dialog>
+}
+
+table small_print(favor: Favor) -> Str {
+  :band         => "It still counts as a repeat for later cards."
+  :hush_up      => "It goes stale and breaks ties as usual."
+  :private_poll => "They include any hushed card. You can take it from week 2, and once seen it's spent."
 }

@@ -74,6 +74,7 @@ legend { margin-bottom: 0.75rem; padding: 0; color: inherit; font: 700 1.35rem v
 .about b { font: 700 1.2rem var(--font-heading) }
 .level { color: var(--rival); font-weight: 700 }
 
+.owed { color: var(--hush); font-weight: 700 }
 .level small { font-weight: 400; color: var(--ink) }
 
 .buttons {

@@ -100,6 +100,7 @@ view Choice(mayor: Mayor, is_chosen: Bool, on.choose) {
       <b>{mayors.full_name(mayor)}</b>
       <span class="level">{mayors.difficulty(mayor)} <small>{record(mayor)}</small></span>
       <span>{mayors.reputation(mayor)}</span>
+      <span class="owed">{mayors.favors_owed(mayor)}</span>
     </span>
   </label>
 }

@@ -9,3 +9,8 @@ test "the campaign is against the mayor who was chosen, and the easiest is chose
   tab.click("Start the campaign")
   expect tab.is_visible("Newcomer takes on Cornelius Vane") and tab.is_visible("Week 1 of 5")
 }
+
+test "each mayor's favors are named" {
+  expect open_tab("/").texts(css(".owed"))
+    == ["Has no favors.", "Has the brass band.", "Has the brass band and the hush-up."]
+}

@@ -84,6 +84,7 @@ test "the map and the newspaper both give the latest poll" {
   expect tab.texts(css(".polled")) == ["≈0", "≈0", "≈3", "≈0", "≈12", "≈21", "≈18"]
   expect tab.texts(css(".poll td:nth-child(3)")) == ["18", "21", "12", "0", "3", "0", "0"]
   expect tab.texts(css(".poll td:nth-child(4)")) == ["+10", "+11", "0", "-1", "+3", "0", "-3"]
+  expect tab.texts(css(".poll th")) == ["District", "You", "Mayor", "Mayor's change"]
   expect tab.is_visible("Bunting shortage hits Old Crumpet")
   expect tab.has_text(css(".story"), "busy in Mount Smug")
 

@@ -7,7 +7,7 @@
   overflow-y: auto;
   background: #fbf8ef;
   box-shadow: 3px 3px 0 #e5dfcd, 4px 4px 12px #22283f55;
-  font: clamp(12.5px, min(2.1vh, 1.3vw), 17px) / 1.3 Georgia, "Liberation Serif", serif;
+  font: clamp(12.5px, min(1.95vh, 1.3vw), 17px) / 1.3 Georgia, "Liberation Serif", serif;
   animation: delivered 0.5s ease-out;
 }
 
@@ -65,6 +65,8 @@ h3 small {
   font-size: 0.93em;
 }
 
+.poll :global(th:last-child) { width: 4em; line-height: 1; white-space: normal }
+.poll :global(th) { vertical-align: bottom }
 .poll :global(td:nth-child(2)) { color: var(--you) }
 .poll :global(td:nth-child(3)) { color: var(--rival) }
 

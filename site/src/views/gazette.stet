@@ -85,7 +85,7 @@ view PollTable(polls: List<Poll>) {
     data_table.column("district", "District", sortable: false),
     data_table.column("you", "You", sortable: false, numeric: true),
     data_table.column("mayor", "Mayor", sortable: false, numeric: true),
-    data_table.column("change", "Change", sortable: false, numeric: true),
+    data_table.column("change", "Mayor's change", sortable: false, numeric: true),
   ]
   live table = data_table.table(@rows, row => row.district, @columns)
 

@@ -28,7 +28,10 @@ footer .big { flex: none; min-width: 15rem }
 
 aside { display: grid; align-content: space-between; gap: 0.9rem }
 aside :global(.sea-life) { display: none }
-aside :global(.land:not(.won-you, .won-rival)) { fill: #8e96b3 }
+
+/* A district is blank paper until it's counted. */
+aside :global(.land:not(.won-you, .won-rival)) { fill: #f4f1e4 }
+
 .link { justify-self: center; color: #c9cce0 }
 
 .exit-poll {

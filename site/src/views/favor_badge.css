@@ -7,6 +7,7 @@
   border: 1px solid;
   border-radius: 50%;
   color: var(--ink);
+  vertical-align: middle;
 }
 
 .badge-band { background: var(--gold) }

@@ -19,7 +19,7 @@
 .is-laid { outline: 2px dashed var(--paper); opacity: 0.6 }
 .is-spent { opacity: 0.25; filter: grayscale(1) }
 
-.favors :global(.floating-panel) {
+.favors :global(.floating-panel > *) {
   width: min(23rem, 100vw - 10px);
   max-width: none;
   padding: 0.75rem;

@@ -84,3 +84,12 @@ pub fn reasons(tab: BrowserTab) -> List<Text> {
   tab.press("escape")
   all
 }
+
+// Plays deal 173 against Cornelius Vane as far as week 5. His only card in Mount Smug is a baby
+// worth 12, which he hushed in week 4.
+pub fn reach_vanes_last_week() -> BrowserTab {
+  tab = open_tab("/?deal=173&mayor=vane")
+  tab.click("Start the campaign")
+  for _ in 0..4 { press_all(tab, "a 8 s 7 d 4 e") }
+  tab
+}

@@ -51,6 +51,38 @@ li { margin: 0; perspective: 30em }
 @keyframes flip { from { transform: rotateY(90deg) scale(1.15) } }
 .wasted > :global(.face) { filter: grayscale(0.85) brightness(0.8); transition: filter 0.5s }
 
+.ribbon {
+  position: absolute;
+  inset: -1.15em -0.1em auto;
+  display: flex;
+  align-items: center;
+  gap: 0.3em;
+  border-radius: 1em;
+  background: var(--gold);
+  color: var(--ink);
+  font-size: 0.85em;
+  font-weight: 700;
+  white-space: nowrap;
+}
+
+.hushed {
+  z-index: 1;
+  border-radius: 0.6em;
+  box-shadow: 0 0 1.2em 0.25em #5fe0d0;
+  animation: exposed 1.5s ease-in-out;
+}
+
+.hushed .ribbon {
+  background: var(--hush);
+  color: #fff;
+  animation: stamp 0.3s 0.5s backwards ease-in;
+}
+
+@keyframes exposed {
+  from { transform: rotateY(90deg) scale(1.15) }
+  30%, 75% { transform: scale(1.45) rotate(-4deg); box-shadow: 0 0 5em 2em #5fe0d0aa }
+}
+
 .note {
   position: absolute;
   top: 0.45em;

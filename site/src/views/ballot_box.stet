@@ -4,6 +4,7 @@ import ../rules/force { Move, Play, fresh_force }
 import ../rules/sides { Side }
 import ../state
 import ./cards { CardBack, CardFace }
+import ./favor_badge { FavorBadge }
 import ./landmarks { Landmark }
 
 // `face_up` has the cards that have been turned so far.
@@ -51,12 +52,18 @@ view TurnedCard(play: Play, fate: Fate?) {
     fresh_force(Move { card: play.card, district: play.district }, state.briefing.soft_spots)
   live is_wasted = fate is some(:overkill | :lost_cause)
 
-  <span class="turned" class.wasted={@is_wasted}>
+  <span class="turned" class.wasted={@is_wasted} class.hushed={play.is_hushed()}>
     <CardFace card={play.card} force={play.force}/>
     if play.force < @fresh {
       <span class="note">"stale"</span>
     } else if @fresh > play.card.stunt.force {
       <span class="note loved">"♥ loved"</span>
+    }
+    if play.favor is some(favor) {
+      <span class="ribbon">
+        <FavorBadge favor={favor}/>
+        if play.is_hushed() { "Hushed up" } else { {favor.title} }
+      </span>
     }
     if @is_wasted {
       <span class="stamp">

@@ -9,6 +9,7 @@
   gap: 1.5rem 2.5rem;
   min-height: calc(100dvh - var(--masthead));
   padding: 1.25rem 2rem;
+  overflow-x: clip;
   background: radial-gradient(ellipse at 35% 0, #2f3a66, #141830 70%);
   color: var(--paper);
 }
@@ -64,6 +65,7 @@ aside :global(.land:not(.won-you, .won-rival)) { fill: #f4f1e4 }
   footer {
     position: sticky;
     bottom: 0;
+    z-index: 2;
     flex-direction: column;
     gap: 0.4rem;
     padding: 0.6rem;

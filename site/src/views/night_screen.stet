@@ -1,5 +1,7 @@
 // Election night, when the ballot boxes are opened one at a time.
 import ../rules/contest { Contest, seats }
+import ../rules/deck { drawer }
+import ../rules/force { Play }
 import ../rules/island { District, majority }
 import ../rules/outlook { seats_leaning }
 import ../state
@@ -10,6 +12,7 @@ import ./mayors { hush_warning }
 import ./private_poll { PrivatePollSlip }
 
 const pause = 750ms
+const dramatic_pause = 2500ms
 
 pub view NightScreen() {
   // How many of the open box's cards are face up. It's none once the district has been declared.
@@ -26,7 +29,7 @@ pub view NightScreen() {
     contest = @opened.last() else return
     for count in 0..=contest.in_order().size {
       @turned = count
-      await sleep(pause)
+      await sleep(if stir(contest.in_order(), count) is none { pause } else { dramatic_pause })
     }
 
     @turned = none
@@ -58,7 +61,11 @@ pub view NightScreen() {
       }
       <footer>
         <p role="status">
-          if @turned is none { {announcement(@declared)} }
+          if @turned is some(count) {
+            {stir(@opened.last()?.in_order() else [], count) else ""}
+          } else {
+            {announcement(@declared)}
+          }
         </p>
         <button class="big" autofocus on.click={go_on()}>
           if @turned is not none {
@@ -77,6 +84,20 @@ pub view NightScreen() {
       <button class="link" on.click={state.finish()}>"Skip to the result"</button>
     </aside>
   </main>
+}
+
+// What's said just before a hushed card is turned over, and just after.
+fn stir(plays: [Play], face_up: Int) -> Text? {
+  if plays.get(face_up - 1) is some(play) and play.is_hushed() {
+    whose = if drawer(play.card.number) == :you { "Your" } else { "The mayor's" }
+    return "Hushed up! {whose} week {play.week} {play.card.stunt.noun} comes out, and counts for {play.force}."
+  }
+
+  if plays.get(face_up) is some(next) and next.is_hushed() {
+    return "Wait. The newspaper never saw this next card…"
+  }
+
+  none
 }
 
 fn announcement(declared: [Contest]) -> Text {

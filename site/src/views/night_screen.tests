@@ -1,5 +1,5 @@
-import test_tabs { BrowserTab, css, wait }
-import ../playing { play_campaign, start_first_deal }
+import test_tabs { BrowserTab, css, open_tab, wait }
+import ../playing { play_campaign, press_all, reach_vanes_last_week, start_first_deal }
 import ../rules/contest { contests }
 import ../rules/sides { Both }
 
@@ -82,4 +82,39 @@ test "a majority that comes early isn't called again" {
   all = contests(Both { you: [], rival: [] })
   calls = List.filled_by(7, i => announcement(all[..i + 1]).contains("majority"))
   expect calls == [false, false, false, false, true, false, false]
+}
+
+test "Vane's hushed baby shows only in the private poll's total, until the count makes much of it" {
+  tab = reach_vanes_last_week()
+  expect tab.texts(css(".poll td:nth-child(3)"))[3].to_int() is some(0..=5)
+  tab.press("p")
+  tab.click("Take it")
+  expect tab.texts(css("#tag-smug .polled")) == ["12"] and tab.count(css(".map .favor-badge")) == 0
+  press_all(tab, "a 8 s 7 d 4 e")
+  count(tab, ["The Nubbin", "Soggy Bottom", "Gull's End"])
+  tab.click("Count Mount Smug")
+  wait(2s)
+  expect said(tab) == "Wait. The newspaper never saw this next card…"
+    and tab.count(css(".ribbon")) == 0
+  wait(2s)
+  expect said(tab) == "Hushed up! The mayor's week 4 baby kiss comes out, and counts for 12."
+  wait(2s)
+  expect said(tab) == "The mayor holds Mount Smug, 12 to 0."
+  expect tab.texts(css(".tally-rival .hushed .ribbon")) == ["Hushed up"]
+}
+
+test "the night marks both sides' favors on their cards" {
+  tab = open_tab("/?deal=4242&mayor=vane")
+  tab.click("Start the campaign")
+  for ending in ["h e", "e", "e", "e", "b e"] { press_all(tab, "a 8 s 7 d 4 {ending}") }
+  var yours = List<Text>(), theirs = List<Text>()
+  for district in District.all {
+    count(tab, [district.title])
+    wait(10s)
+    yours += tab.texts(css(".tally-you .ribbon")).map(mark => "{mark} in {district.title}")
+    theirs += tab.texts(css(".tally-rival .ribbon"))
+  }
+
+  expect yours == ["Hushed up in Gull's End", "Brass band in Gull's End"]
+  expect theirs.sorted() == ["Brass band", "Hushed up"]
 }

@@ -7,8 +7,18 @@ text { fill: var(--faint-ink); font: 5.8px var(--font-sans); text-anchor: middle
 .level { text-anchor: end }
 .rule { stroke: #22283f26; stroke-width: 0.5 }
 
-.side-you { color: var(--you) }
-.side-rival { color: var(--rival) }
+.side-you, .gap-you { color: var(--you) }
+.side-rival, .gap-rival { color: var(--rival) }
+
+.gap {
+  fill: currentColor;
+  fill-opacity: 0.18;
+  stroke: currentColor;
+  stroke-width: 0.6;
+  stroke-dasharray: 1.5 1.5;
+}
+
+p { margin: 0; font-size: 0.9rem; font-style: italic }
 
 polyline {
   fill: none;
@@ -25,6 +35,8 @@ circle { fill: #fbf8ef; stroke: var(--rival); stroke-width: 0.9 }
 .key { display: grid; align-content: center; gap: 0.5rem; margin: 0; padding: 0; list-style: none }
 .key li { display: flex; align-items: center; gap: 0.6rem; margin: 0 }
 .key i { flex: none; width: 1.4rem; height: 4px; border-radius: 2px; background: currentColor }
+
+.key .shade { height: 0.9rem; border: 1px dashed; background: #22283f22 }
 
 .key .dot {
   width: 0.7rem;

@@ -5,6 +5,7 @@ import ../rules/contest { Contest, seats }
 import ../rules/sides { Side }
 import ../state
 import ./council { Council, ResultMap }
+import ./favor_badge { mention }
 import ./mayors { Portrait }
 import ./private_poll { PrivatePollSlip }
 import ./race_charts { RaceCharts }
@@ -82,6 +83,8 @@ fn waste(count: [Contest]) -> Text {
 fn hindsight(has_won: Bool) -> Text {
   (whose, who) = if has_won { ("the mayor's", "the mayor") } else { ("your", "you") }
   miss = state.game.near_miss() else return "No one card, played elsewhere, would have saved {who}."
-  "Had {whose} week {miss.week()} {miss.move.card.stunt.noun} gone to {miss.better.title} instead of "
+  card = miss.move.card.stunt.noun
+  favor = if miss.move.favor is none { "" } else { "{mention(miss.move.favor)}," }
+  "Had {whose} week {miss.week()} {card}{favor} gone to {miss.better.title} instead of "
     + "{miss.move.district.title}, and all else stayed put, {who} would have won {miss.seats} seats."
 }

@@ -1,5 +1,7 @@
 import test_tabs { BrowserTab, css, role, wait }
-import ../playing { play_campaign, start_deal, start_first_deal, win_campaign }
+import ../playing {
+  play_campaign, press_all, reach_vanes_last_week, start_deal, start_first_deal, win_campaign,
+}
 
 with test_tabs
 
@@ -134,4 +136,42 @@ test "a replay deals the same hand again" {
 test "the headline changes sides at eighteen seats" {
   expect headline(17, "Vane") == "Vane clings on by a whisker"
   expect headline(18, "Vane") == "You are mayor, by a whisker!"
+}
+
+test "the paper marks each favor, and a chart shades what a hush-up kept from the polls" {
+  tab = reach_vanes_last_week()
+  press_all(tab, "a 8 s 7 d 4 h e")
+  tab.click("Skip to the result")
+  expect tab.count(css(`.token[aria-label="Week 4 baby kiss, worth 12, hushed up, wasted"]`)) == 1
+  expect tab.count(css(".results .side-you .badge-hush_up")) == 1
+  expect tab.count(css(".results .side-rival .favor-badge")) == 2
+  expect tab.count(css("polygon")) == 2 and tab.count(css("#race-gull polygon.gap-you")) == 1
+
+  // The scale ends at 50, so the baby's 12 is 19 units up from 80.
+  expect tab.texts(css("#race-smug .level")) == ["0", "25", "50"]
+  expect tab.attribute(css("#race-smug .side-rival"), "points")
+    == "0,80 20,80 40,80 60,80 80,61 100,61"
+  expect tab.attribute(css("#race-smug .gap"), "points") == "60,80 80,61 100,61 100,80 80,80"
+  expect tab.texts(css("#race-smug p")) == ["The mayor hushed up 12 from week 4."]
+
+  // Neither that week's poll nor the exit poll gave him more than 5.
+  for week in [4, 5] {
+    expect tab.attribute(css("#race-smug circle:nth-of-type({week})"), "cy")?.to_int()
+      is some(72..=80)
+  }
+}
+
+test "in hindsight, a card moves with its band" {
+  tab = start_deal(24)
+  for _ in 0..4 { press_all(tab, "a 8 s 7 d 4 e") }
+  press_all(tab, "a 8 s 7 d 2 b e")
+  tab.click("Skip to the result")
+
+  // Port Grumble loves pies, but has had three of yours, so a fourth would be worth 3 without it.
+  expect tab.texts(css(".results tr:first-child .sum")) == ["25", "33"]
+  expect tab.count(css(".results tr:first-child .side-you .tint-pie")) == 3
+  expect tab.has_text(
+    css("#hindsight"),
+    "Had your week 5 pie contest, with the brass band, gone to Port Grumble",
+  )
 }

@@ -22,6 +22,8 @@
   text-align: center;
 }
 
+.token > :global(.favor-badge) { position: absolute; z-index: 1; top: -0.6em; left: -0.4em }
+
 .when {
   display: block;
   color: var(--faint-ink);

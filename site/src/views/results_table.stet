@@ -5,6 +5,7 @@ import ../rules/contest { Contest }
 import ../rules/force { Play }
 import ../rules/sides { Side }
 import ./art { StuntArt }
+import ./favor_badge { FavorBadge, mention }
 
 data ResultRow { position: Int, district: Text, seats: Text, winner: Text }
 ResultRow is fields.Fields
@@ -57,7 +58,7 @@ view Cards(contest: Contest, side: Side) {
 }
 
 view Token(play: Play, is_wasted: Bool) {
-  live about = "Week {play.week} {play.card.stunt.noun}, worth {play.force}"
+  live about = "Week {play.week} {play.card.stunt.noun}, worth {play.force}{mention(play.favor)}"
   live label = if is_wasted { "{@about}, wasted" } else { @about }
 
   <span
@@ -70,5 +71,6 @@ view Token(play: Play, is_wasted: Bool) {
   >
     <StuntArt stunt={play.card.stunt}/>
     {play.force}
+    if play.favor is some(favor) { <FavorBadge favor={favor}/> }
   </span>
 }

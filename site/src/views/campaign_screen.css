@@ -27,6 +27,8 @@
 
 @media (max-width: 900px) {
   .campaign { display: flex; flex-direction: column; height: auto; padding: 0; overflow-x: clip }
-  .board { container-type: normal; margin: 1rem 0.25rem 2rem }
-  .board > :global(.map) { width: 100% }
+  .board { position: relative; container-type: normal; margin: 0.5rem 0.25rem 2rem }
+
+  /* The tray, with a card raised out of it, takes up the rest. */
+  .board > :global(.map) { --room: calc(100svh - var(--masthead) - 11.25rem); width: 100% }
 }

@@ -2,7 +2,7 @@
 import ../rules/briefing { campaign_weeks }
 import ../state
 import ./district_tag { DistrictTag }
-import ./gazette { Gazette }
+import ./gazette { Gazette, GazetteHint }
 import ./hand { Tray }
 import ./map { IslandMap }
 import ./supplies { BabyCounter, DeckPanel }
@@ -13,6 +13,7 @@ pub view CampaignScreen() {
       <IslandMap is_upright_on_phones on.choose={state.lay_in(value)}>
         view marker(district) { <DistrictTag outlook={state.outlooks[Int(district)]}/> }
       </IslandMap>
+      <GazetteHint/>
     </div>
     <Tray/>
     <Gazette key={state.briefing.week()}/>

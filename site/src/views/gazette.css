@@ -110,7 +110,28 @@ h3 small {
   line-height: 1;
 }
 
+.hint { display: none }
+
 @media (max-width: 900px) {
+  .hint {
+    position: absolute;
+    right: 0.6rem;
+    bottom: 0;
+    display: grid;
+    gap: 0;
+    padding: 0.35rem 0.7rem;
+    border-radius: 0;
+    background: #fbf8ef;
+    box-shadow: 2px 2px 0 #e5dfcd, 3px 3px 8px #22283f55;
+    color: var(--ink);
+    font: 0.85rem / 1.2 Georgia, "Liberation Serif", serif;
+    text-align: center;
+    rotate: -3deg;
+    cursor: pointer;
+  }
+
+  .hint b { border-bottom: 3px double; font-variant: small-caps; letter-spacing: 0.04em }
+
   .gazette {
     order: 1;
     align-self: center;

@@ -12,7 +12,7 @@ import ./mayors { Portrait }
 pub view Gazette() {
   live polls = state.briefing.polls
 
-  <aside class="gazette" aria-label="The newspaper">
+  <aside class="gazette" id="gazette" aria-label="The newspaper">
     <p class="paper-name">"The Daily Dither"</p>
     if @polls.is_empty() {
       <FirstEdition/>
@@ -25,6 +25,14 @@ pub view Gazette() {
       <Forecast/>
     }
   </aside>
+}
+
+// On a narrow screen the newspaper is below the hand, so a corner of it is left out on the map.
+pub view GazetteHint() {
+  <button class="plain hint" on.click={Window.scroll_to("gazette")}>
+    <b>"The Daily Dither "</b>
+    if state.briefing.polls.is_empty() { "Read it below ↓" } else { "New poll below ↓" }
+  </button>
 }
 
 view FirstEdition() {

@@ -57,15 +57,17 @@
 
 /* On a phone, the island stands on its end. Swapping x and y keeps every border as it was. */
 @media (max-width: 640px) {
-  .upright { aspect-ratio: 3 / 5 }
+  /* It's squashed a little if that's what it takes to fit the room that it's given. */
+  .upright { container-type: size; aspect-ratio: auto; height: clamp(136vw, var(--room), 163vw) }
 
   .upright .chart {
-    width: calc(100% * 5 / 3);
+    width: 100cqh;
+    height: 100cqw;
     max-width: none;
     transform: matrix(0, 1, 1, 0, 0, 0);
     transform-origin: 0 0;
   }
 
   .upright .sea-life { display: none }
-  .upright .marker { left: var(--y); top: var(--x); font-size: 3cqw }
+  .upright .marker { --landmark-width: 6em; left: var(--y); top: var(--x); font-size: 3cqw }
 }

@@ -11,7 +11,7 @@ pub view IslandMap(
   on.choose: District,
 ) {
   <div class="map" class.upright={is_upright_on_phones}>
-    <svg class="chart" viewBox="0 0 1000 600" aria-hidden="true">
+    <svg class="chart" viewBox="0 0 1000 600" preserveAspectRatio="none" aria-hidden="true">
       <Sea/>
       for district in District.all { <path class="shallows" d={geography.outline(district)}/> }
       for district in District.all { <path class="beach" d={geography.outline(district)}/> }

@@ -1,0 +1,34 @@
+import test_tabs { css, wait }
+import ../playing { press_all, start_first_deal }
+
+with test_tabs
+
+test "at 390 by 780, the hand covers no district, whatever the tray has to say" {
+  set_time_limit(120s)
+  tab = start_first_deal()
+  tab.resize(390, 780)
+  for keys in ["escape", "b", "p", "a 2 s", "3 d 2 f", "h b", "e a"] {
+    press_all(tab, keys)
+    wait(1s)
+    expect tab.bounding_box(css(".masthead")).y == 0.0
+    hint = tab.bounding_box(css(".hint"))
+    markers = tab.bounding_boxes(css(".marker"))
+    expect not markers.any(marker => marker.overlaps(hint))
+    for cover in tab.bounding_boxes(css(".tray, .hand-card")) {
+      expect cover.y + cover.height <= 780.5 and not cover.overlaps(hint)
+      expect not markers.any(marker => marker.overlaps(cover))
+    }
+  }
+}
+
+test "a phone has a hint that leads down to the newspaper, which a wide screen doesn't need" {
+  tab = start_first_deal()
+  expect not tab.is_visible(css(".hint"))
+  tab.resize(390, 780)
+  wait(1s)
+  expect tab.bounding_box(css(".hint")).y < 600.0 and tab.bounding_box(css(".gazette")).y > 700.0
+  tab.click(css(".hint"))
+  wait(1s)
+  paper = tab.bounding_box(css(".gazette"))
+  expect paper.y >= 0.0 and paper.y + paper.height <= 780.0
+}

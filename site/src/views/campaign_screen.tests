@@ -32,3 +32,17 @@ test "a phone has a hint that leads down to the newspaper, which a wide screen d
   paper = tab.bounding_box(css(".gazette"))
   expect paper.y >= 0.0 and paper.y + paper.height <= 780.0
 }
+
+test "the hand and its buttons stay inside the tray at any width" {
+  set_time_limit(120s)
+  tab = start_first_deal()
+  for _ in 0..4 { press_all(tab, "a 8 s 7 d 4 e") }
+  for width in [360, 641, 901, 1024, 1201, 1920] {
+    tab.resize(width, 780)
+    wait(1s)
+    tray = tab.bounding_box(css(".tray"))
+    for button in tab.bounding_boxes(css(".tray button")) {
+      expect button.x >= tray.x and button.x + button.width <= tray.x + tray.width
+    }
+  }
+}

@@ -83,6 +83,14 @@
 .prompt { grid-column: 1 / -1; min-height: 2.6em; margin: 0; font-size: 0.95rem; line-height: 1.3 }
 .nudge { color: var(--gold); font-weight: 600 }
 
+/* With the newspaper beside it, a small window's tray has room for only one button across. */
+@media (min-width: 901px) and (max-width: 1200px) {
+  .tray { gap: 0.75rem; padding: 0.5rem }
+  .controls { grid-template-columns: 1fr; gap: 0.3rem }
+  .controls .big { padding-block: 0.4rem; font-size: 1rem }
+  .prompt { font-size: 0.8rem }
+}
+
 @media (max-width: 900px) {
   .tray {
     position: sticky;

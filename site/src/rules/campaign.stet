@@ -144,6 +144,12 @@ fn unplayed(side: Side, moves: [Move], weeks_done: Size) -> List<CardNumber> {
 
 fn Campaign.private_poll(self) -> PrivatePoll? {
   claim result?.week == @private_poll_week
+  claim if result is some(poll) {
+    every district: District {
+      poll.total(district)
+        == support(score(@moves.rival[..3 * poll.week - 3], @soft_spots), district)
+    }
+  }
 
   week = try @private_poll_week
   plays = score(@moves.rival[..(week - 1) * cards_per_week], @soft_spots)
@@ -287,15 +293,34 @@ pub proof fn nobody_can_peek(side: Side, a: Campaign, b: Campaign) {
 }
 
 // From the cards that were really played to the figures for the map: your totals are exact, and a
-// district is called ahead or behind only if it is.
+// district is called ahead or behind only if it is. The one exception is a lead in the newspaper's
+// poll, which a card that the mayor has hushed may undo.
 pub proof fn the_map_is_true(campaign: Campaign, plan: [Move], outlook: Outlook) {
   require outlooks(campaign.briefing(:you), plan).has(outlook)
 
   spec yours = support(score(campaign.moves.you + plan, campaign.soft_spots), outlook.district)
   spec theirs = support(score(campaign.moves.rival, campaign.soft_spots), outlook.district)
+  spec seen = public_support(score(campaign.moves.rival, campaign.soft_spots), outlook.district)
+  spec has_hushed = any move in campaign.moves.rival { move.favor is some(:hush_up) }
   claim outlook.yours == yours
-  claim if outlook.lean() == :ahead { yours > theirs }
+  claim if outlook.lean() == :ahead { yours > seen and (has_hushed or yours > theirs) }
   claim if outlook.lean() == :behind { yours < theirs }
+
+  // In the private poll's week, only level totals are too close to call.
+  claim if campaign.private_poll_week == campaign.polls.size + 1 {
+    outlook.exact == theirs
+      and (outlook.lean() == :ahead) == (yours > theirs)
+      and (outlook.lean() == :behind) == (yours < theirs)
+  }
+
+  force.only_a_hush_up_hides(score(campaign.moves.rival, campaign.soft_spots), outlook.district)
+  prove has_hushed or seen == theirs
+  prove identical(
+    campaign.moves.rival[..campaign.polls.size * cards_per_week],
+    campaign.moves.rival[..],
+  )
+  prove if outlook.polled is some(figure) { is_fair(figure, seen) } else { theirs == 0 }
+  prove outlook.exact is none or outlook.exact == theirs
 }
 
 // What a briefing says is still to come is just what's left in the deck for that candidate.

@@ -5,6 +5,8 @@ import ./deck { Card, Stunt }
 import ./favor { CardFavor }
 import ./island { District, borders, district_count }
 
+part proofs/force
+
 pub const cards_per_week = 3
 pub const soft_spot_bonus = 4
 
@@ -131,4 +133,23 @@ pub fn public_support(plays: [Play], district: District) -> Int {
   })
 
   plays.filter(play => play.district == district and not play.is_hushed()).sum(play => play.force)
+}
+
+pub proof fn only_a_hush_up_hides(plays: [Play], district: District) {
+  claim 0 <= public_support(plays, district) <= support(plays, district)
+  claim public_support(plays, district) == support(plays, district)
+    or any play in plays { play.is_hushed() }
+
+  if plays.size > 0 { only_a_hush_up_hides(plays[1..], district) }
+}
+
+// Whichever cards have favors, each one that has no band is worth just what it would have been. So
+// a hushed card counts in full, and no favor keeps a card from making later ones stale.
+pub proof fn only_a_band_changes_force(a: [Move], b: [Move], at: Int, soft_spots: SoftSpots) {
+  require a.size == b.size and 0 <= at < a.size
+  require every i, move in a { move.card == b[i].card and move.district == b[i].district }
+  require a[at].favor is not some(:band) and b[at].favor is not some(:band)
+  claim score(a, soft_spots)[at].force == score(b, soft_spots)[at].force
+
+  repeats_ignore_favors(a[at], b[at], a[..at], b[..at])
 }

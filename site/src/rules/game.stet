@@ -258,3 +258,23 @@ pub fn Game.finish(edit self) -> Bool {
   @is_finished = true
   true
 }
+
+// Nobody uses a favor twice, or two in one week, counting the cards that are only laid out. Nor
+// does a mayor use one that they don't have.
+pub proof fn favors_are_limited(game: Game, side: Side) {
+  spec briefing = game.campaign.briefing(side)
+  spec moves = briefing.moves + (if side == :you { game.plan } else { [] })
+  claim every i, a in moves {
+    every j, b in moves {
+      i == j or a.favor is none or b.favor is none or (a.favor != b.favor and i / 3 != j / 3)
+    }
+  }
+
+  claim if briefing.private_poll is some(poll) {
+    side == :you and every i, move in moves { move.favor is none or i / 3 + 1 != poll.week }
+  }
+
+  claim side == :you or every move in moves {
+    (game.mayor, move.favor) is (_, none) | (:crake, some(:band)) | (:vane, some(:band | :hush_up))
+  }
+}

@@ -82,7 +82,10 @@ fn gap(contest: Contest, side: Side, hushed: Play, top: Int) -> Text {
   totals = weekly_totals(contest, side)
   var points = List<Text>()
   for week in hushed.week - 1..=campaign_weeks { points.push(point(week, totals[week], top)) }
-  for week in reverse hushed.week..=campaign_weeks { points.push(point(week, totals[week] - hushed.force, top)) }
+  for week in reverse hushed.week..=campaign_weeks {
+    points.push(point(week, totals[week] - hushed.force, top))
+  }
+
   points.join(" ")
 }
 

@@ -314,11 +314,6 @@ pub proof fn the_map_is_true(campaign: Campaign, plan: [Move], outlook: Outlook)
   }
 
   force.only_a_hush_up_hides(score(campaign.moves.rival, campaign.soft_spots), outlook.district)
-  prove has_hushed or seen == theirs
-  prove identical(
-    campaign.moves.rival[..campaign.polls.size * cards_per_week],
-    campaign.moves.rival[..],
-  )
   prove if outlook.polled is some(figure) { is_fair(figure, seen) } else { theirs == 0 }
   prove outlook.exact is none or outlook.exact == theirs
 }

@@ -17,6 +17,10 @@ Choose one of three mayors. Each week, play three of your five cards: click a ca
 district, or drag it there. On a keyboard, A, S, D, F and G pick a card, a district's number of
 seats plays it there, Z takes it back and E ends the week.
 
+"Favors", beside the hand, shows which are left, says why one can't be used, and keeps the private
+poll's figures. B and H put the band or the hush-up on your last card, and further presses move it
+along and then take it off. P asks for the private poll.
+
 The game is saved in the browser as you go. After an election, "Challenge a friend" copies a link
 to the same deal. Your record against a mayor counts the first time that you play all five weeks of
 each deal, even if you leave the count for a new campaign. If another tab has moved the game on and
@@ -81,18 +85,28 @@ answer is drawn rightly, is only tested.
   Taking one back leaves the others in their districts, and in their order.
 - A week ends exactly when you've laid three cards, since every mayor always finds three legal ones.
   The cards that you laid are the ones that are played. A move that's refused changes nothing.
-- A card is worth just what "Force" and "Going stale" say. The proof takes the table of which
-  districts are next door as given. That it matches the map is only tested.
+- A card is worth just what "Force", "Going stale" and the band say. The proof takes the table of
+  which districts are next door as given. That it matches the map is only tested.
+
+**The favors**
+
+- No candidate uses a favor twice, or two in one week, and a mayor uses only those that they have.
+- You can use a favor exactly when the rules above allow it. Putting one on, moving it or taking it
+  off leaves your cards where they were, and no move takes back a private poll.
+- A hushed card is worth what it would have been anyway, and no favor changes another card's force.
+- The private poll gives the mayor's true totals at the end of the week before it was taken.
 
 **The polls and the mayor**
 
-- Every poll is within 5 of that week's truth, and never below zero. Your own totals are exact, and
-  a district is called ahead or behind only if your total really is above or below what the mayor
-  had when the poll was taken.
+- Every newspaper poll is within 5 of that week's total without any hushed card, and never below
+  zero. That no trace of a hushed card hides within that margin is only tested.
+- Your own totals are exact. A district is called behind only if you really are below what the mayor
+  had when the poll was taken. It's called ahead only if you're above all of that but a card that
+  the mayor has hushed. In the private poll's week, every call is exact.
 - The mayor's cards follow from the mayor's briefing and the week's dice, and from nothing else. The
-  briefing stays the same whatever you hold, wherever you've played and whatever is left in the
-  deck, so long as the polls do. The same is true of your briefing, and the count gives nothing
-  until the last week is over.
+  briefing stays the same whatever you hold, wherever you've played, whichever favors you've used
+  and whatever is left in the deck, so long as the newspaper's polls do. The same is true of your
+  briefing, apart from your private poll, and the count gives nothing until the last week is over.
 - The dice are made from the deal's number and the week alone. The mayor isn't given that number,
   and can't seed a generator or shuffle a deck to search for it. package.stet keeps the mayor's
   code from doing so at build time too. That's where the proof stops. There are only 99,999 deals,
@@ -108,9 +122,9 @@ answer is drawn rightly, is only tested.
 - All the loser's cards in a district are marked as wasted. The winner would still have won with
   only the cards that aren't, and would have lost without any one of those. That it's the weakest
   which are given up first is only tested.
-- When the paper names a card that would have changed the result, moving it gives the loser the
-  seats that are stated, 18 or more, and no later card would have done. When it names none, no one
-  card would have, in any district.
+- When the paper names a card that would have changed the result, moving it with its favor gives
+  the loser the seats that are stated, 18 or more, and no later card would have done. When it names
+  none, no one card would have, in any district.
 
 **The record**
 
@@ -120,9 +134,10 @@ answer is drawn rightly, is only tested.
 - A start, a move or a finish is refused, and changes nothing, unless the game that the player is
   said to have seen is the saved one. That the page passes the game on its screen is only tested.
 
-Starting a game, making a move, ending a week, finishing and finding the near miss never panic. That
-isn't proved of the code that works out the map's figures and the wasted cards, whose claims hold
-for calls that return. Only numbers far larger than a game can reach are known to make it panic.
+Starting a game, making a move, using a favor, ending a week, finishing and finding the near miss
+never panic. That isn't proved of the code that works out the map's figures and the wasted cards,
+whose claims hold for calls that return. Only numbers far larger than a game can reach are known to
+make it panic.
 
 ## What's checked at run time
 
@@ -131,13 +146,16 @@ is refused if:
 
 - its deck or its soft spots aren't those of its deal;
 - a card was played twice, or before it was drawn, or a card that's laid out isn't in your hand;
-- a poll is below zero, or more than 5 from that week's truth;
+- a poll is below zero, or more than 5 from that week's total without any hushed card;
+- a favor was used twice, or two in one week, or by a mayor who doesn't have it, or the private poll
+  is from week 1 or a week that's still to come;
 - a box is open before the last week is over, or a finished game isn't on the record.
 
 The title screen then says so. The record is kept, unless it can't be read either. At the next save,
 the text that was refused is copied to `career.replaced` in the browser's storage, or to
 `career.unread` if nothing was kept. Since a game has to match its deal, a change to the shuffle
 would refuse every saved game. Two saves from the first release are kept as tests, to catch that.
+A save from before there were favors opens as it was, with none spent on either side.
 
 Loading needn't check the mayor's choices, so a mayor can be tuned without ending the games that are
 under way. Nor does it check that a poll's error is the very one that the deal gives, or that the
@@ -146,7 +164,11 @@ wants to peek, or to cheat, can.
 
 ## What's only tested
 
-- That the mayor favors swing districts, and that the three mayors get harder.
+- That the mayor sends cards and favors to swing districts, and that the three mayors get harder. A
+  mayor holds a favor until it's worth enough, or until its last useful week, which is the fifth for
+  the band and the fourth for the hush-up.
+- That games against Plumb with no favors go just as they did before there were any.
+- That no two cards share a caption.
 - That the shuffle varies, and that polls are in fact noisy, with fresh errors each week that come
   from the deal alone.
 - That whole games agree with a plain referee, which was written from the rules above and shares no
@@ -168,6 +190,6 @@ wants to peek, or to cheat, can.
 | site/src/views | The screens and drawings, each with its style sheet beside it |
 | saved | The layout of a saved game, which `stet accept` records |
 
-The page uses Stet's look, data_table, dialog, toasts, tooltips, shortcuts and icons. From
+The page uses Stet's look, data_table, dialog, menus, toasts, tooltips, shortcuts and icons. From
 extra/sortable it uses only `dragging`. Its lists and boards put rows in order, while a card here
 is dropped on a shape on a map, and keeps its place in the hand until the week ends.

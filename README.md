@@ -54,7 +54,9 @@ You have three **favors**. Each can be used once a campaign, and only one in any
 - **The brass band** goes on a card laid this week, which then loses nothing to staleness. It still
   counts as a repeat for later cards.
 - **The hush-up** goes on a card laid this week. That card counts as usual for totals, staleness,
-  ties and waste, but the newspaper's polls, exit poll included, leave out its force for good.
+  ties and waste, but the newspaper's polls, exit poll included, leave out its force for good. The
+  map and the weekly seat forecast use your exact totals, so they count your own hushed card. The
+  exit poll's seats don't, and a second line gives them with it.
 - Until the week ends, a band or a hush-up can be moved or taken off, and taking its card back frees
   it. In hindsight, a card moves with its favor.
 - **The private poll**, from week 2, shows the mayor's exact totals at the end of last week, hushed
@@ -102,7 +104,8 @@ answer is drawn rightly, is only tested.
   zero. That no trace of a hushed card hides within that margin is only tested.
 - Your own totals are exact. A district is called behind only if you really are below what the mayor
   had when the poll was taken. It's called ahead only if you're above all of that but a card that
-  the mayor has hushed. In the private poll's week, every call is exact.
+  the mayor has hushed. In the private poll's week, every call is exact. The exit poll's calls
+  without your own hushed card are only tested.
 - The mayor's cards follow from the mayor's briefing and the week's dice, and from nothing else. The
   briefing stays the same whatever you hold, wherever you've played, whichever favors you've used
   and whatever is left in the deck, so long as the newspaper's polls do. The same is true of your

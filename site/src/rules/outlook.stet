@@ -1,7 +1,7 @@
 // How the race looks to the player: their own exact totals, against the mayor's latest poll.
 import ./briefing { Briefing }
 import ./deck { Stunt }
-import ./force { Move, Play, score, support }
+import ./force { Move, Play, public_support, score, support }
 import ./island { District }
 import ./poll { is_fair, margin_of_error }
 
@@ -52,6 +52,11 @@ pub fn Outlook.mayor_range(self) -> (Int, Int) {
   if @exact is some(total) { return (total, total) }
   figure = @polled else return (0, 0)
   (max(figure - margin_of_error, 0), figure + margin_of_error)
+}
+
+// How it would look to someone who didn't know of your hushed card.
+pub fn Outlook.in_public(self) -> Outlook {
+  Outlook { ..self, yours: public_support(@plays, @district) }
 }
 
 pub type Lean = ahead | unsure | behind

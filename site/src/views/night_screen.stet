@@ -3,7 +3,7 @@ import ../rules/contest { Contest, seats }
 import ../rules/deck { drawer }
 import ../rules/force { Play }
 import ../rules/island { District, majority }
-import ../rules/outlook { seats_leaning }
+import ../rules/outlook { Outlook, seats_leaning }
 import ../state
 import ./ballot_box { BallotBox, declaration }
 import ./cards { CardBack }
@@ -109,6 +109,12 @@ fn announcement(declared: [Contest]) -> Text {
   "{declaration(latest)} That's a majority for {if winner == :you { "you" } else { "the mayor" }}!"
 }
 
+fn seat_calls(outlooks: [Outlook]) -> Text {
+  "you {seats_leaning(outlooks, :ahead).with_noun("seat", "seats")}"
+    + " and the mayor {seats_leaning(outlooks, :behind)},"
+    + " with {seats_leaning(outlooks, :unsure)} too close to call"
+}
+
 view ExitPoll() {
   <div class="exit-poll">
     <div class="fan" aria-hidden="true">
@@ -119,11 +125,10 @@ view ExitPoll() {
       }
     </div>
     <h2>"The polls have closed"</h2>
-    <p>
-      "The exit poll gives you {seats_leaning(state.outlooks, :ahead).with_noun("seat", "seats")}"
-      " and the mayor {seats_leaning(state.outlooks, :behind)},"
-      " with {seats_leaning(state.outlooks, :unsure)} too close to call."
-    </p>
+    <p>"The exit poll gives {seat_calls(state.outlooks.map(outlook => outlook.in_public()))}."</p>
+    if state.briefing.spent_in(:hush_up) is not none {
+      <p>"Counting your hushed card gives {seat_calls(state.outlooks)}."</p>
+    }
     if hush_warning(state.game.mayor) is some(warning) { <p class="warning">{warning}</p> }
     <PrivatePollSlip/>
   </div>

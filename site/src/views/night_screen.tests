@@ -118,3 +118,15 @@ test "the night marks both sides' favors on their cards" {
   expect yours == ["Hushed up in Gull's End", "Brass band in Gull's End"]
   expect theirs.sorted() == ["Brass band", "Hushed up"]
 }
+
+test "the exit poll leaves out your own hushed card too, and you're told what that changes" {
+  tab = open_tab("/?deal=4242&mayor=vane")
+  tab.click("Start the campaign")
+  for middle in ["7 h", "7", "7", "7", "7 b"] { press_all(tab, "a 8 s {middle} d 4 e") }
+
+  // The mayor polls 19 in Old Crumpet, which has 7 seats. You have 31 there, of which 12 is hushed.
+  expect tab.texts(css(".exit-poll p"))[..2] == [
+    "The exit poll gives you 4 seats and the mayor 11, with 20 too close to call.",
+    "Counting your hushed card gives you 11 seats and the mayor 11, with 13 too close to call.",
+  ]
+}

@@ -21,6 +21,8 @@ seats plays it there, Z takes it back and E ends the week.
 poll's figures. B and H put the band or the hush-up on your last card, and further presses move it
 along and then take it off. P asks for the private poll.
 
+"Restart week", or X, starts the week over without asking, and says what it did or why it can't.
+
 The game is saved in the browser as you go. After an election, "Challenge a friend" copies a link
 to the same deal. Your record against a mayor counts the first time that you play all five weeks of
 each deal, even if you leave the count for a new campaign. If another tab has moved the game on and
@@ -46,6 +48,12 @@ this one hasn't heard, a press here changes nothing: the page says so, and catch
 - **The mayor** works out from the polls how likely each district is to decide the majority, and
   plays where a card adds most to that chance, give or take a whim. A mayor knows only the polls,
   the soft spots and their own cards and favors.
+- **Starting the week over** returns the cards that you've laid to their places in your hand, frees
+  a band or a hush-up that's on one, and puts down a card that you've picked up. You can do it as
+  often as you like, until the fifth week has been played. It never changes a week that has ended,
+  anyone's draws, the polls or the record, and plans that you cleared don't affect the mayor.
+  **It doesn't give back a private poll,** since you've seen the figures. That's still the week's
+  one favor, and the map and the forecast still go by it.
 - **Giving up** before the fifth week is played doesn't count on your record. A deal counts once
   against each mayor.
 
@@ -56,7 +64,7 @@ You have three **favors**. Each can be used once a campaign, and only one in any
 - **The hush-up** goes on a card laid this week. That card counts as usual for totals, staleness,
   ties and waste, but the newspaper's polls, exit poll included, leave out its force for good. The
   map and the weekly seat forecast use your exact totals, so they count your own hushed card. The
-  exit poll's seats don't, and a second line gives them with it.
+  exit poll's seats don't, and a second line gives them with it, or says that it changes no call.
 - Until the week ends, a band or a hush-up can be moved or taken off, and taking its card back frees
   it. In hindsight, a card moves with its favor.
 - **The private poll**, from week 2, shows the mayor's exact totals at the end of last week, hushed

@@ -81,6 +81,7 @@ pub type Step =
   | put_favor(favor: CardFavor, card_number: Int)
   | take_off_favor
   | take_private_poll
+  | start_week_over
   | end_week
   | open_box
 
@@ -91,6 +92,7 @@ spec fn Step.is_allowed(self, game: Game) -> Bool {
     :put_favor(favor, number) => game.may_put_favor(favor, number)
     :take_off_favor => any move in game.plan { move.favor is not none }
     :take_private_poll => game.may_take_private_poll()
+    :start_week_over => game.stage() == :campaigning
     :end_week => game.plan.size == 3
     :open_box => game.stage() == :election_night and game.boxes_opened < 7
   }
@@ -108,7 +110,7 @@ spec fn Step.is_done(self, before: Game, after: Game) -> Bool {
     })
     :take_off_favor => before.plan.map(move => Move { ..move, favor: none })
     :take_private_poll => before.plan
-    :end_week | :open_box => []
+    :start_week_over | :end_week | :open_box => []
   }
 
   played = if self is :end_week { before.plan } else { [] }
@@ -143,6 +145,7 @@ pub fn Career.play(edit self, step: Step, seen: Game?) -> Bool {
     :put_favor(favor, card_number) => game.put_favor(favor, card_number)
     :take_off_favor => game.take_off_favor()
     :take_private_poll => game.take_private_poll()
+    :start_week_over => game.start_week_over()
     :end_week => game.end_week()
     :open_box => game.open_box()
   }

@@ -135,6 +135,17 @@ pub fn Game.take_off_favor(edit self) -> Bool {
   true
 }
 
+// Takes back every card that's laid out, and so frees a favor that's on one. A private poll has
+// been seen, and stays spent. Returns false once the last week has been played.
+pub fn Game.start_week_over(edit self) -> Bool {
+  claim result == (old @stage() == :campaigning)
+  claim identical(self, Game { ..old self, plan: [] })
+
+  if @campaign.is_over() { return false }
+  @plan = []
+  true
+}
+
 pub spec fn Game.may_take_private_poll(self) -> Bool {
   @stage() == :campaigning and @briefing().may_use(:private_poll, @plan)
 }

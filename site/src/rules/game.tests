@@ -75,6 +75,42 @@ test "it's too late for a private poll once the last week has been played" {
   expect not game.take_private_poll()
 }
 
+test "starting the week over frees its cards and their favor, but not one from an earlier week" {
+  var game = Game(1, :vane)
+  expect lay(edit game, 0) and lay(edit game, 1) and lay(edit game, 2)
+  expect game.put_favor(:hush_up, 0) and game.end_week()
+  at_first = copy game
+  expect lay(edit game, 0) and lay(edit game, 1) and game.put_favor(:band, 6)
+  expect game.start_week_over() and game == at_first
+  expect game.start_week_over() and game == at_first
+  expect lay(edit game, 0) and not game.put_favor(:hush_up, 6) and game.put_favor(:band, 6)
+}
+
+test "starting the week over doesn't give back the private poll, or make room for another favor" {
+  var game = Game(1, :crake)
+  play_week(edit game, [:smug, :smug, :smug])
+  expect lay(edit game, 0) and game.take_private_poll()
+  seen = game.briefing().private_poll
+  expect game.start_week_over() and game.plan.is_empty() and game.briefing().private_poll == seen
+  expect lay(edit game, 0) and not game.put_favor(:band, 6) and not game.take_private_poll()
+}
+
+test "a game with plans that were tried and cleared ends as one without them" (
+  deal: Deal,
+  mayor: Mayor,
+  trials: [([District; 3], CardFavor); 5],
+) {
+  var plain = Game(deal, mayor), tried = Game(deal, mayor)
+  for (districts, favor) in trials {
+    for i, district in districts { expect lay(edit tried, 4 - i, district: district) }
+    expect tried.put_favor(favor, tried.plan[0].card.number) and tried.start_week_over()
+    play_week(edit plain, [:grumble, :crumpet, :gull])
+    play_week(edit tried, [:grumble, :crumpet, :gull])
+  }
+
+  expect not tried.start_week_over() and tried == plain
+}
+
 test "where you go this week can't change where the mayor goes" (
   deal: Deal,
   mayor: Mayor,

@@ -150,6 +150,15 @@ test "the rules explain each favor" {
   }
 }
 
+test "the rules explain starting the week over, and give its key" {
+  tab = open_tab("/")
+  tab.click("How to play")
+  rules = tab.texts(css("dialog dd")).join(" ")
+  for words in ["“Restart week” takes back", "poll stays spent.", "X starts the week over"] {
+    expect rules.contains(words)
+  }
+}
+
 test "against Vane alone, every poll comes with a warning, whether or not he's hushed a card yet" {
   mayor = each("plumb", "crake", "vane")
   warning =

@@ -34,7 +34,7 @@ pub var held: Card? = none
 // The district that the held card is being dragged over.
 pub var aimed_at: District? = none
 
-// What to tell someone whose last press did nothing.
+// What to tell someone whose last press did nothing, or started the week over.
 pub var nudge: Text? = none
 
 // A link can name a deal and a mayor, so that a friend can try the same election.
@@ -70,9 +70,11 @@ fn report_refusal() { toasts.show(out_of_date, kind: :warning) }
 
 fn play(step: Step) { play_as_seen(step, copy @career.game) }
 
-fn play_as_seen(step: Step, seen: Game?) {
+fn play_as_seen(step: Step, seen: Game?) -> ignorable Bool {
   put_down()
-  if not @saved.change(it => it.play(step, seen)) { report_refusal() }
+  is_played = @saved.change(it => it.play(step, seen))
+  if not is_played { report_refusal() }
+  is_played
 }
 
 pub fn destination(card: Card) -> District? {
@@ -150,6 +152,21 @@ pub action take_private_poll() {
     decline: "Not yet",
   )
   if is_sure { play_as_seen(:take_private_poll, seen) }
+}
+
+// The step is played even with nothing to undo here, so that a tab that's behind finds out.
+pub fn start_week_over() {
+  has_begun = not @game.plan.is_empty() or @held is not none
+  if play_as_seen(:start_week_over, copy @career.game) {
+    @nudge = fresh_start(has_begun, @briefing.fresh_private_poll() is not none)
+  }
+}
+
+table fresh_start(has_begun: Bool, has_polled: Bool) -> Str {
+  true  | false => "You've started the week over."
+  true  | true  => "Week started over. The private poll stays spent."
+  false | false => "There's nothing to undo this week."
+  false | true  => "Nothing to undo. The private poll stays spent."
 }
 
 pub fn end_week() { play(:end_week) }

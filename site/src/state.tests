@@ -101,6 +101,7 @@ test "whatever is pressed in a tab that's behind, it says so and leaves the save
     (Scene.one_laid, "Port Grumble"),
     (Scene.one_laid, "Take back the pie contest worth 8"),
     (Scene.three_laid, "End the week"),
+    (Scene.three_laid, "Restart week"),
     (Scene.night, "Count The Nubbin"),
     (Scene.night, "Skip to the result"),
     (Scene.morning, "Run again"),

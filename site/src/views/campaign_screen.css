@@ -30,5 +30,5 @@
   .board { position: relative; container-type: normal; margin: 0.5rem 0.25rem 2rem }
 
   /* The tray, with a card raised out of it, takes up the rest. */
-  .board > :global(.map) { --room: calc(100svh - var(--masthead) - 11.25rem); width: 100% }
+  .board > :global(.map) { --room: calc(100svh - var(--masthead) - 12rem); width: 100% }
 }

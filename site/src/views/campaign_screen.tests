@@ -7,7 +7,7 @@ test "at 390 by 780, the hand covers no district, whatever the tray has to say" 
   set_time_limit(120s)
   tab = start_first_deal()
   tab.resize(390, 780)
-  for keys in ["escape", "b", "p", "a 2 s", "3 d 2 f", "h b", "e a"] {
+  for keys in ["escape", "b", "p", "a 2 s", "3 d 2 f", "h b", "x", "x", "a 2 s 3 d 2 e a", "x"] {
     press_all(tab, keys)
     wait(1s)
     expect tab.bounding_box(css(".masthead")).y == 0.0
@@ -31,6 +31,22 @@ test "a phone has a hint that leads down to the newspaper, which a wide screen d
   wait(1s)
   paper = tab.bounding_box(css(".gazette"))
   expect paper.y >= 0.0 and paper.y + paper.height <= 780.0
+}
+
+test "the button that restarts the week is large enough, and well away from the one that ends it" {
+  set_time_limit(120s)
+  tab = start_first_deal()
+  for (width, height) in [
+    (360, 740), (390, 780), (667, 375), (901, 650), (1201, 650), (1920, 1080),
+  ] {
+    tab.resize(width, height)
+    wait(1s)
+    (restart, end) = (tab.bounding_box("Restart week"), tab.bounding_box("End the week"))
+    expect restart.width >= 44.0 and restart.height >= 40.0
+    expect restart.y + restart.height <= F64(height)
+    expect end.x - (restart.x + restart.width) >= 40.0
+      or end.y - (restart.y + restart.height) >= 40.0
+  }
 }
 
 test "the hand and its buttons stay inside the tray at any width" {

@@ -2,8 +2,8 @@
   display: flex;
   align-items: center;
   justify-content: center;
-  gap: 1.5rem;
-  padding: 0.75rem 1.25rem;
+  gap: 1rem;
+  padding: 0.75rem;
   border-radius: 1rem 1rem 0 0;
   background: var(--ink);
   color: var(--paper);
@@ -78,17 +78,37 @@
 .address b { font-family: var(--font-heading) }
 .address small { font-size: 0.8em; color: var(--faint-ink) }
 
-.controls { display: grid; grid-template-columns: auto 1fr; gap: 0.5rem; flex: 0 1 16rem }
+/* At every size, something stands between the button that restarts the week and the one that ends it. */
+.controls { display: grid; grid-template-columns: auto auto 1fr; gap: 0.5rem; flex: 0 1 20rem }
 .controls .big { padding-inline: 0.6rem }
 .prompt { grid-column: 1 / -1; min-height: 2.6em; margin: 0; font-size: 0.95rem; line-height: 1.3 }
 .nudge { color: var(--gold); font-weight: 600 }
 
-/* With the newspaper beside it, a small window's tray has room for only one button across. */
+.restart {
+  display: grid;
+  place-content: center;
+  justify-items: center;
+  gap: 0.1rem;
+  width: 3.4rem;
+  height: auto;
+  padding: 0.15rem;
+  border: 1px solid #ffffff55;
+  border-radius: 0.6rem;
+  color: var(--paper);
+  font: 700 0.8rem / 0.95 var(--font-heading);
+  text-align: center;
+  white-space: normal;
+  cursor: pointer;
+}
+
+.restart:hover { background: #fff2 }
+
+/* With the newspaper beside it, a small window's tray has no room for three buttons across. */
 @media (min-width: 901px) and (max-width: 1200px) {
   .tray { gap: 0.75rem; padding: 0.5rem }
-  .controls { grid-template-columns: 1fr; gap: 0.3rem }
-  .controls .big { padding-block: 0.4rem; font-size: 1rem }
-  .prompt { font-size: 0.8rem }
+  .controls { grid-template-columns: auto 1fr; gap: 0.3rem; flex-basis: 16rem }
+  .controls .big { grid-column: 1 / -1; padding-block: 0.4rem; font-size: 1rem }
+  .prompt { grid-row: 2; font-size: 0.8rem }
 }
 
 @media (max-width: 900px) {
@@ -97,8 +117,8 @@
     bottom: 0;
     z-index: 2;
     flex-direction: column;
-    gap: 0.6rem;
-    padding: 0.5rem 0.75rem;
+    gap: 0.45rem;
+    padding: 0.5rem 0.75rem 0.4rem;
   }
 
   .hand { gap: 0.35em; font-size: min(2.7vw, 14px) }
@@ -106,25 +126,26 @@
   .controls {
     flex: none;
     grid-template-columns: 1fr auto auto;
-    align-items: center;
+    row-gap: 0.2rem;
     width: min(100%, 32rem);
   }
 
   .controls .big { font-size: 1rem }
+  .prompt { min-height: 0; font-size: min(0.8rem, 3.3vw); line-height: 1.2; text-align: center }
 
-  .prompt {
-    grid-column: auto;
-    display: grid;
-    align-content: center;
-    min-height: 3.6em;
-    font-size: 0.8rem;
-    line-height: 1.2;
+  .restart {
+    grid-auto-flow: column;
+    align-items: center;
+    justify-self: start;
+    gap: 0.3rem;
+    width: auto;
+    padding-inline: 0.5rem;
   }
 }
 
 /* A phone on its side has no height to spare. */
 @media (max-width: 900px) and (max-height: 500px) {
-  .tray { flex-direction: row; padding-block: 0.3rem }
+  .tray { flex-direction: row; gap: 0.6rem; padding-block: 0.3rem }
   .hand { font-size: 9px }
   .controls { flex: 1 }
 }

@@ -1,5 +1,7 @@
-// The tray along the bottom, with your hand, your favors and the button that ends the week.
+// The tray along the bottom, with your hand, your favors and the buttons that restart and end the
+// week.
 import browser
+import icons { Icon }
 import extra/sortable/dragging { Point }
 import ../rules/briefing { campaign_weeks }
 import ../rules/deck { Card }
@@ -19,9 +21,13 @@ pub view Tray() {
     on.cancel: state.put_down(),
   )
 
-  fn aim() { state.aim_at(district_under(@drag.pointer)) }
+  // A key can put the card down in the middle of a drag.
+  fn aim() {
+    if state.held is not none { state.aim_at(district_under(@drag.pointer)) }
+  }
 
   fn drop() {
+    if state.held is none { return }
     if district_under(@drag.pointer) is some(district) {
       state.lay_in(district)
     } else {
@@ -52,6 +58,10 @@ pub view Tray() {
       <p class="prompt" class.nudge={state.nudge is not none} role="status">
         {state.nudge else prompt()}
       </p>
+      <button class="plain restart" on.click={state.start_week_over()}>
+        <Icon name={icons.undo_2}/>
+        "Restart week"
+      </button>
       <Favors/>
       <button class="big" disabled={not state.is_week_full} on.click={end_week()}>
         if @is_last_week { "Go to the count" } else { "End the week" }

@@ -31,6 +31,16 @@ test "a card that's dropped off the island, or let go with Escape, goes back to 
   expect totals(tab) == "0 0 0 0 0 0 0" and tab.count(css(".aimed, .in-flight, .offer")) == 0
 }
 
+test "starting the week over in the middle of a drag puts the card down for good" {
+  tab = start_first_deal()
+  lift_first_card(tab)
+  tab.press("x")
+  tab.point_at(css("#tag-smug"), 30.0, 30.0)
+  expect tab.count(css(".aimed, .in-flight, .offer")) == 0
+  tab.pointer_up()
+  expect totals(tab) == "0 0 0 0 0 0 0" and playing.prompt(tab) == "You've started the week over."
+}
+
 test "a card that's already down can't be dragged to a second district" {
   tab = start_first_deal()
   lay(tab, 1, "The Nubbin")

@@ -11,6 +11,7 @@ type Command =
   | favor(CardFavor)
   | private_poll
   | undo
+  | start_week_over
   | put_down
   | end_week
 
@@ -28,6 +29,7 @@ fn commands() -> List<shortcuts.Command<Command>> {
       command(:favor(:hush_up), "Put on or move the hush-up", "h"),
       command(:private_poll, "Take the private poll", "p"),
       command(:undo, "Take back the last card", "z"),
+      command(:start_week_over, "Start the week over", "x"),
       command(:put_down, "Put the card down", "escape"),
       command(:end_week, "End the week", "e"),
     ]
@@ -44,6 +46,7 @@ pub fn press(event: KeyEvent) {
     :favor(favor) => state.pass_favor_along(favor)
     :private_poll => state.take_private_poll()
     :undo => if state.game.plan.last() is some(move) { state.take_back(move.card) }
+    :start_week_over => state.start_week_over()
     :put_down => state.put_down()
     :end_week => if state.is_week_full { hand.end_week() }
   }
@@ -55,7 +58,8 @@ pub view KeyHelp() {
   " to "
   <Key name="g"/>
   " along the home row, and play it by typing the district's seats. "
-  <Key name="z"/> " takes one back, and " <Key name="e"/> " ends the week. "
+  <Key name="z"/> " takes one back, " <Key name="x"/> " starts the week over, and "
+  <Key name="e"/> " ends it. "
   <Key name="b"/> " puts the band on your last card, and " <Key name="h"/>
   " the hush-up. Press again to move it along, and at last to take it off. "
   <Key name="p"/> " asks for the private poll."

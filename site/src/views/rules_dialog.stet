@@ -57,6 +57,10 @@ pub view RulesDialog(on.close) {
         <dt><FavorBadge favor={favor}/> " {favor.title}"</dt>
         <dd>"{effect(favor)} {small_print(favor)}"</dd>
       }
+      <dt>"Starting over"</dt>
+      <dd>
+        "“Restart week” takes back all the cards that you've laid this week, and a band or a hush-up that's on one, as often as you like. A private poll stays spent."
+      </dd>
       <dt>"Keys"</dt>
       <dd><KeyHelp/></dd>
     </dl>

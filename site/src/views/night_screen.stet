@@ -116,6 +116,9 @@ fn seat_calls(outlooks: [Outlook]) -> Text {
 }
 
 view ExitPoll() {
+  live in_public = seat_calls(state.outlooks.map(outlook => outlook.in_public()))
+  live in_full = seat_calls(state.outlooks)
+
   <div class="exit-poll">
     <div class="fan" aria-hidden="true">
       for i in 0..6 {
@@ -125,9 +128,14 @@ view ExitPoll() {
       }
     </div>
     <h2>"The polls have closed"</h2>
-    <p>"The exit poll gives {seat_calls(state.outlooks.map(outlook => outlook.in_public()))}."</p>
+    <p>"The exit poll gives {@in_public}."</p>
     if state.briefing.spent_in(:hush_up) is not none {
-      <p>"Counting your hushed card gives {seat_calls(state.outlooks)}."</p>
+      // The card is in one district, so the seats are the same only if every call is.
+      if @in_full == @in_public {
+        <p>"Your hushed card changes no call."</p>
+      } else {
+        <p>"Counting your hushed card gives {@in_full}."</p>
+      }
     }
     if hush_warning(state.game.mayor) is some(warning) { <p class="warning">{warning}</p> }
     <PrivatePollSlip/>

@@ -27,6 +27,7 @@ test "the night opens with the exit poll, and with no cards or seats showing" {
   expect tab.is_visible(
     "The exit poll gives you 8 seats and the mayor 14, with 13 too close to call."
   )
+  expect tab.count(css(".exit-poll p")) == 1
   expect seat_totals(tab) == ["0", "0"] and tab.count(css(".face")) == 0
   expect tab.is_focused("Count The Nubbin")
 }
@@ -128,5 +129,23 @@ test "the exit poll leaves out your own hushed card too, and you're told what th
   expect tab.texts(css(".exit-poll p"))[..2] == [
     "The exit poll gives you 4 seats and the mayor 11, with 20 too close to call.",
     "Counting your hushed card gives you 11 seats and the mayor 11, with 13 too close to call.",
+  ]
+}
+
+// Plays deal 4242 against Cornelius Vane to the count, with the same keys each week, and spends the
+// hush-up, the private poll and the band.
+fn spend_every_favor(tab: BrowserTab, week: Str) {
+  tab.click("Start the campaign")
+  press_all(tab, "{week} h e p")
+  tab.click("Take it")
+  for ending in ["e", "e", "e", "b e"] { press_all(tab, "{week} {ending}") }
+}
+
+test "the exit poll's seats are given once if your hushed card changes no call" {
+  tab = open_tab("/?deal=4242&mayor=vane")
+  spend_every_favor(tab, "a 6 s 7 d 6")
+  expect tab.texts(css(".exit-poll p:not(.warning)")) == [
+    "The exit poll gives you 6 seats and the mayor 20, with 9 too close to call.",
+    "Your hushed card changes no call.",
   ]
 }

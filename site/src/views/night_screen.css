@@ -59,6 +59,13 @@ aside :global(.land:not(.won-you, .won-rival)) { fill: #f4f1e4 }
 
 @keyframes fan { from { rotate: 0deg } }
 
+/* In a short window, the notes spread out and the cards shrink, to keep the button in view. */
+@media (min-width: 901px) and (max-height: 840px) {
+  .exit-poll h2 { font-size: min(4.5vw, 7vh) }
+  .exit-poll p { max-width: none; margin-top: 0.5rem }
+  .fan { font-size: min(1.4vw, 1.6vh) }
+}
+
 @media (max-width: 900px) {
   .night { grid-template-columns: minmax(0, 1fr); align-content: start; padding: 1rem 0.75rem }
 

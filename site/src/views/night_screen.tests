@@ -149,3 +149,23 @@ test "the exit poll's seats are given once if your hushed card changes no call" 
     "Your hushed card changes no call.",
   ]
 }
+
+test "at 1366 by 650, every note on the exit poll is in view, and so is the button below them" {
+  set_time_limit(120s)
+  (week, hush_note) = each(("a 6 s 7 d 6", "Your hushed"), ("a 8 d 4 s 7", "Counting your"))
+  tab = open_tab("/?deal=4242&mayor=vane")
+  tab.resize(1366, 650)
+  spend_every_favor(tab, week)
+  wait(2s)
+  expect tab.texts(css(".exit-poll p"))[1].starts_with(hush_note)
+  expect tab.bounding_box(css(".masthead")).y == 0.0
+  parts = tab.bounding_boxes(css(".masthead, .exit-poll > *, .stage .big"))
+  expect parts.size == 8
+  var bottom = 0.0
+  for part in parts {
+    expect part.y >= bottom
+    bottom = part.y + part.height
+  }
+
+  expect bottom <= 650.0
+}

@@ -95,6 +95,10 @@ answer is drawn rightly, is only tested.
   Taking one back leaves the others in their districts, and in their order.
 - A week ends exactly when you've laid three cards, since every mayor always finds three legal ones.
   The cards that you laid are the ones that are played. A move that's refused changes nothing.
+- You can start the week over exactly until the fifth has been played. That leaves no card laid, and
+  so no favor on one, and changes nothing else in the game or the record. Nor does laying cards or
+  moving a favor among them, so a plan that you've cleared leaves no trace for the mayor to go by.
+  Putting down a card that you've picked up, and what the page says, are only tested.
 - A card is worth just what "Force", "Going stale" and the band say. The proof takes the table of
   which districts are next door as given. That it matches the map is only tested.
 

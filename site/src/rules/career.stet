@@ -137,6 +137,12 @@ pub fn Career.play(edit self, step: Step, seen: Game?) -> Bool {
 
   claim if not result { identical(self, old self) }
 
+  // Trying a plan touches nothing else, so one that's been cleared leaves no trace: not in an
+  // earlier week, the deck, the polls or anything that the mayor goes by.
+  claim if result and step is not (:take_private_poll | :end_week | :open_box) {
+    old @game is some(before) and @game is some(after) and after.is_same_but_for_plan(before)
+  }
+
   if seen != @game { return false }
   edit game = @game else return false
   match step {

@@ -135,6 +135,10 @@ pub fn Game.take_off_favor(edit self) -> Bool {
   true
 }
 
+pub spec fn Game.is_same_but_for_plan(self, other: Game) -> Bool {
+  identical(self, Game { ..other, plan: @plan })
+}
+
 // Takes back every card that's laid out, and so frees a favor that's on one. A private poll has
 // been seen, and stays spent. Returns false once the last week has been played.
 pub fn Game.start_week_over(edit self) -> Bool {

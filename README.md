@@ -95,10 +95,10 @@ answer is drawn rightly, is only tested.
   Taking one back leaves the others in their districts, and in their order.
 - A week ends exactly when you've laid three cards, since every mayor always finds three legal ones.
   The cards that you laid are the ones that are played. A move that's refused changes nothing.
-- You can start the week over exactly until the fifth has been played. That leaves no card laid, and
-  so no favor on one, and changes nothing else in the game or the record. Nor does laying cards or
-  moving a favor among them, so a plan that you've cleared leaves no trace for the mayor to go by.
-  Putting down a card that you've picked up, and what the page says, are only tested.
+- You can start the week over at any time until the fifth has been played, and never after. It takes
+  back every card laid that week, with any favor that's on one, and changes nothing else in the game
+  or the record. A plan that you've cleared leaves no trace for the mayor to go by. That it also
+  puts down a card that you've picked up is only tested.
 - A card is worth just what "Force", "Going stale" and the band say. The proof takes the table of
   which districts are next door as given. That it matches the map is only tested.
 
@@ -114,40 +114,45 @@ answer is drawn rightly, is only tested.
 
 - Every newspaper poll is within 5 of that week's total without any hushed card, and never below
   zero. That no trace of a hushed card hides within that margin is only tested.
-- Your own totals are exact. A district is called behind only if you really are below what the mayor
-  had when the poll was taken. It's called ahead only if you're above all of that but a card that
-  the mayor has hushed. In the private poll's week, every call is exact. The exit poll's calls
-  without your own hushed card are only tested.
-- The mayor's cards follow from the mayor's briefing and the week's dice, and from nothing else. The
-  briefing stays the same whatever you hold, wherever you've played, whichever favors you've used
-  and whatever is left in the deck, so long as the newspaper's polls do. The same is true of your
-  briefing, apart from your private poll, and the count gives nothing until the last week is over.
-- The dice are made from the deal's number and the week alone. The mayor isn't given that number,
-  and can't seed a generator or shuffle a deck to search for it. package.stet keeps the mayor's
-  code from doing so at build time too. That's where the proof stops. There are only 99,999 deals,
-  so code that was written to cheat, with its own copy of the generator, could find the one that
-  fits. That a poll's errors carry no hint of your cards is only tested.
+- Your own totals are exact. The forecast calls a district the mayor's only if you really are below
+  what the mayor had when the poll was taken. It calls one yours only if you're above that, leaving
+  out any card that the mayor has hushed. In the private poll's week, every call is exact.
+  Three things are only tested: that a clear lead isn't left as "too close" in other weeks, adding
+  the calls up into seats, and the exit poll's calls without your own hushed card.
+- The mayor goes only by the newspaper's polls, the soft spots, their own cards and favors, and the
+  week's dice. Your hand, your cards, your favors and the rest of the deck make no difference unless
+  they change a poll. That a poll's errors carry no hint of your cards is only tested.
+- The mayor's cards and favors are kept from you in the same way. Until the last week is over, you
+  learn of them only through the newspaper's polls and your private poll.
+- The mayor's dice come from the deal's number and the week alone. The mayor isn't given that
+  number, and can't use the game's own shuffle or dice to search for it. package.stet forbids that
+  at build time too. But there are only 99,999 deals, so a mayor that was written to cheat, with its
+  own copy of the shuffle, could find the one that fits.
 
 **The count**
 
 - A district's totals are the sums of the cards played there. Its winner, and the reason given,
   follow from them and the tiebreak above.
-- A winner is reported exactly when the boxes that are open give someone 18 seats. There's always
-  one once all seven are open, and an early call is never overturned.
-- All the loser's cards in a district are marked as wasted. The winner would still have won with
-  only the cards that aren't, and would have lost without any one of those. That it's the weakest
-  which are given up first is only tested.
+- Someone always has 18 seats once all seven boxes are open, and an early 18 is never overturned.
+  The page works out the night's "That's a majority" and the morning's headline for itself, so those
+  are only tested.
+- All the loser's cards in a district are marked as wasted. The winner's unmarked cards, at the
+  force that they had, are enough to win by themselves, and wouldn't be with one fewer. That it's
+  the weakest which are marked first is only tested.
 - When the paper names a card that would have changed the result, moving it with its favor gives
   the loser the seats that are stated, 18 or more, and no later card would have done. When it names
-  none, no one card would have, in any district.
+  none, no one card would have, in any district. Both assume that every other card stays where it
+  was, though the other side might have answered the move.
 
 **The record**
 
-- The first time that a deal's election night against a mayor ends, by the morning paper or by a new
-  campaign, its winner goes on the record. A second time adds nothing, and nothing else that's done
-  in play changes the record. That the record comes back from a save is only tested.
-- A start, a move or a finish is refused, and changes nothing, unless the game that the player is
-  said to have seen is the saved one. That the page passes the game on its screen is only tested.
+- The winner goes on the record when you leave election night, for the morning paper or for a new
+  campaign. Playing the same deal against the same mayor again adds nothing, and nothing else in
+  play changes the record. That the record comes back from a save is only tested.
+- A start, a move or a finish that was meant for any game but the saved one is refused, and changes
+  nothing. It's the page that says which game was meant, and that's only tested. It's known to get
+  one case wrong: "Give it up" can discard a campaign that another tab began while the question was
+  open (see REVIEWS.md).
 
 Starting a game, making a move, using a favor, ending a week, finishing and finding the near miss
 never panic. That isn't proved of the code that works out the map's figures and the wasted cards,

@@ -67,6 +67,11 @@ pub fn press_all(tab: BrowserTab, keys: Str) {
   for key in keys.split(' ') { tab.press(key) }
 }
 
+// In deal 4242 against Barnaby Plumb, five of these weeks lose by 7 seats to 28.
+pub fn play_steadily(tab: BrowserTab, weeks: Int) {
+  for _ in 0..weeks { press_all(tab, "a 8 s 7 d 6 e") }
+}
+
 // Deal 4242, with a baby laid in Nether Wallow (16), a pie contest in Old Crumpet (12) and a
 // handshake in Port Grumble (8). Next week's first and last cards will be handshakes.
 pub fn lay_opening() -> BrowserTab {

@@ -1,0 +1,60 @@
+// The questions that the page asks before a step that can't be undone.
+import test_tabs { BrowserTab, css, open_tab, wait }
+import ./playing { lay_opening, play_steadily, press_all }
+
+with test_tabs
+
+const out_of_date = "That didn't go through. The game may have changed in another tab."
+
+fn saved(tab: BrowserTab) -> Text? { tab.stored(:local, "career") }
+
+fn ask_to_give_up(tab: BrowserTab) {
+  tab.click("Title screen")
+  tab.click("Start a new campaign")
+}
+
+// Deal 4242 in week 2, and a second tab that's asking whether to give it up.
+fn ask_in_a_second_tab() -> (BrowserTab, BrowserTab) {
+  playing = lay_opening()
+  playing.press("e")
+  asking = open_tab("/")
+  ask_to_give_up(asking)
+  (playing, asking)
+}
+
+test "giving up doesn't throw away a campaign that was begun while the question was open" {
+  (playing, asking) = ask_in_a_second_tab()
+  playing.visit("/?deal=7&mayor=vane")
+  playing.click("Start a new campaign")
+  playing.click("Give it up")
+  play_steadily(playing, 4)
+  against_vane = saved(playing)
+  asking.click("Give it up")
+  wait(1s)
+  expect saved(asking) == against_vane and playing.is_visible("Week 5 of 5")
+  expect asking.is_visible(out_of_date) and asking.is_visible("Carry on against Cornelius Vane")
+
+  asking.click("Start a new campaign")
+  asking.click("Give it up")
+  expect asking.is_visible("Week 1 of 5") and saved(asking) != against_vane
+}
+
+test "giving up doesn't put a loss on the record for weeks that were played since it was asked" {
+  (playing, asking) = ask_in_a_second_tab()
+  play_steadily(playing, 4)
+  asking.click("Give it up")
+  wait(1s)
+  expect asking.is_visible(out_of_date) and playing.is_visible("The polls have closed")
+  expect asking.texts(css(".level")) == ["Easy", "Medium", "Hard"]
+}
+
+test "giving up is refused if so much as a card has been laid, and goes through if none has" {
+  (playing, asking) = ask_in_a_second_tab()
+  has_laid = each(true, false)
+  if has_laid { press_all(playing, "a 8") }
+  asking.click("Give it up")
+  wait(1s)
+  expect asking.is_visible(out_of_date) == has_laid
+  expect playing.is_visible(if has_laid { "Week 2 of 5" } else { "Week 1 of 5" })
+  expect playing.count(css(".hand .laid")) == Int(has_laid)
+}

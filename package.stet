@@ -11,4 +11,8 @@ limits site
   only site/src/rules/career, site/src/state may use site/src/rules/game.Game.new
   only site/src/state may use site/src/rules/career.Career.begin
 
+  // An answer is about the game as it stood when the question appeared. The state keeps that for
+  // each question, so a view can't ask one of its own.
+  only site/src/state may use widgets/dialog.confirm
+
 ui site/

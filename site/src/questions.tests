@@ -1,6 +1,9 @@
 // The questions that the page asks before a step that can't be undone.
+import json
 import test_tabs { BrowserTab, css, open_tab, wait }
-import ./playing { lay_opening, play_steadily, press_all }
+import ./playing { lay_opening, open_save, play_steadily, press_all }
+import ./rules/career { Career }
+import ./rules/careers { Scene, play_to }
 
 with test_tabs
 
@@ -57,4 +60,50 @@ test "giving up is refused if so much as a card has been laid, and goes through 
   expect asking.is_visible(out_of_date) == has_laid
   expect playing.is_visible(if has_laid { "Week 2 of 5" } else { "Week 1 of 5" })
   expect playing.count(css(".hand .laid")) == Int(has_laid)
+}
+
+// Every question that the page has, and where it can be asked.
+table Question          | scene: Scene | yes: Str {
+  give_up_the_campaign  | :second_week | "Give it up"
+  give_up_the_count     | :night       | "Give it up"
+  take_the_private_poll | :second_week | "Take it"
+}
+
+// What another tab does meanwhile. It may well come back to the position that was asked about.
+type Errand = take_a_step | start_week_over | begin(Scene) | begin_against_vane(Scene)
+type Errands = List<Errand> where it.size <= 3
+
+fn run(errand: Errand, edit career: Career) {
+  match errand {
+    :take_a_step => careers.take_any_step(edit career)
+    :start_week_over => _ = career.play(:start_week_over, copy career.game)
+    :begin(scene) => play_to(edit career, scene, :plumb)
+    :begin_against_vane(scene) => play_to(edit career, scene, :vane)
+  }
+}
+
+fn expect_answer_fits_question(question: Question, meanwhile: [Errand], is_heard: Bool) {
+  var career = Career()
+  play_to(edit career, question.scene, :plumb)
+  asked_about = json.encode(career)
+  tab = open_save(asked_about)
+  if question == :take_the_private_poll { tab.press("p") } else { ask_to_give_up(tab) }
+  for errand in meanwhile { run(errand, edit career) }
+  newest = json.encode(career)
+  tab.store(:local, "career", newest, is_heard: is_heard)
+  wait(1s)
+  tab.click(question.yes)
+  wait(1s)
+  expect (saved(tab) == newest) == (newest != asked_about)
+  expect tab.is_visible(out_of_date) == (newest != asked_about)
+}
+
+test "a yes goes through only if all is as it was when it was asked" (meanwhile: Errands) {
+  set_time_limit(120s)
+  expect_answer_fits_question(each(Question.all), meanwhile, each(true, false))
+}
+
+test "a yes doesn't carry over to a replay that has come to the very same position" {
+  question = each(Question.all)
+  expect_answer_fits_question(question, [:begin(:morning), :begin(question.scene)], true)
 }

@@ -23,27 +23,44 @@ fn lay(edit career: Career, cards: Int) {
   for card in hand[..cards] { play(edit career, :lay(Move { card, district: :nubbin })) }
 }
 
+fn lose_a_week(edit career: Career) {
+  lay(edit career, 3)
+  play(edit career, :end_week)
+}
+
 // Sends every card to one district, which can't win.
 pub fn lose_five_weeks(edit career: Career) {
-  for _ in 0..5 {
-    lay(edit career, 3)
-    play(edit career, :end_week)
+  for _ in 0..5 { lose_a_week(edit career) }
+}
+
+// Lays a card, ends the week or opens a box, if there's any of that left to do.
+pub fn take_any_step(edit career: Career) {
+  game = copy career.game else return
+  lays: List<Step> = game.briefing().hand.map(card => :lay(Move { card, district: :nubbin }))
+  for step in lays + [Step.end_week, :open_box] {
+    if career.play(step, copy career.game) { return }
   }
 }
 
-pub type Scene = title | one_laid | three_laid | night | morning
+pub type Scene = title | one_laid | three_laid | second_week | night | morning
 
-// These all have the first deal, so that a move in one would be legal in another.
-pub fn save_at(scene: Scene, mayor: Mayor) -> Text {
-  var career = Career()
+// Begins the first deal, and plays it as far as the scene.
+pub fn play_to(edit career: Career, scene: Scene, mayor: Mayor) {
   if scene != :title { begin(edit career, 1, mayor) }
   match scene {
     :title => {}
     :one_laid => lay(edit career, 1)
     :three_laid => lay(edit career, 3)
+    :second_week => lose_a_week(edit career)
     :night | :morning => lose_five_weeks(edit career)
   }
 
   if scene == :morning { finish(edit career) }
+}
+
+// These all have the first deal, so that a move in one would be legal in another.
+pub fn save_at(scene: Scene, mayor: Mayor) -> Text {
+  var career = Career()
+  play_to(edit career, scene, mayor)
   json.encode(career)
 }

@@ -26,7 +26,8 @@ along and then take it off. P asks for the private poll.
 The game is saved in the browser as you go. After an election, "Challenge a friend" copies a link
 to the same deal. Your record against a mayor counts the first time that you play all five weeks of
 each deal, even if you leave the count for a new campaign. If another tab has moved the game on and
-this one hasn't heard, a press here changes nothing: the page says so, and catches up.
+this one hasn't heard, a press here changes nothing: the page says so, and catches up. The same goes
+for agreeing to a question, if the game or the record has changed since it appeared.
 
 ## The rules
 
@@ -149,10 +150,9 @@ answer is drawn rightly, is only tested.
 - The winner goes on the record when you leave election night, for the morning paper or for a new
   campaign. Playing the same deal against the same mayor again adds nothing, and nothing else in
   play changes the record. That the record comes back from a save is only tested.
-- A start, a move or a finish that was meant for any game but the saved one is refused, and changes
-  nothing. It's the page that says which game was meant, and that's only tested. It's known to get
-  one case wrong: "Give it up" can discard a campaign that another tab began while the question was
-  open (see REVIEWS.md).
+- A start, a move or a finish that was meant for any game and record but the saved ones is refused,
+  and changes nothing. It's the page that says which were meant. That an answer is meant for those
+  that stood when its question appeared is only tested.
 
 Starting a game, making a move, using a favor, ending a week, finishing and finding the near miss
 never panic. That isn't proved of the code that works out the map's figures and the wasted cards,

@@ -76,7 +76,7 @@ type Errands = List<Errand> where it.size <= 3
 fn run(errand: Errand, edit career: Career) {
   match errand {
     :take_a_step => careers.take_any_step(edit career)
-    :start_week_over => _ = career.play(:start_week_over, copy career.game)
+    :start_week_over => _ = career.play(:start_week_over, copy career)
     :begin(scene) => play_to(edit career, scene, :plumb)
     :begin_against_vane(scene) => play_to(edit career, scene, :vane)
   }
@@ -98,9 +98,13 @@ fn expect_answer_fits_question(question: Question, meanwhile: [Errand], is_heard
   expect tab.is_visible(out_of_date) == (newest != asked_about)
 }
 
-test "a yes goes through only if all is as it was when it was asked" (meanwhile: Errands) {
+test "a yes goes through only if all is as it was when it was asked" (
+  question: Question,
+  meanwhile: Errands,
+  is_heard: Bool,
+) {
   set_time_limit(120s)
-  expect_answer_fits_question(each(Question.all), meanwhile, each(true, false))
+  expect_answer_fits_question(question, meanwhile, is_heard)
 }
 
 test "a yes doesn't carry over to a replay that has come to the very same position" {

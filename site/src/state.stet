@@ -14,6 +14,7 @@ import ./rules/rival { Mayor }
 
 const no_room = "Three stunts fill a week. Take one back to make room."
 const out_of_date = "That didn't go through. The game may have changed in another tab."
+const votes_are_in = "The votes are in, so its result will still count."
 
 live saved = storage.slot("career", Career(), from_text: Career.load, on.outside_change: put_down())
 pub live career = @saved.value
@@ -41,15 +42,28 @@ pub var nudge: Text? = none
 pub live linked_deal: Deal? = Deal.of(router.query("deal")?.to_int() else 0)
 pub live linked_mayor = Mayor.from_name(router.query("mayor") else "")
 
+// Asks first, if a campaign is under way.
 pub fn start(mayor: Mayor) {
-  begin(@linked_deal else (1 + Random.below(last_deal)), mayor)
+  // The answer is about this game, and not one that another tab moves on to meanwhile.
+  seen = copy @career
+  if @can_resume {
+    is_sure = await dialog.confirm(
+      "Give up the campaign that you've started?",
+      detail: if @game.stage() == :election_night { votes_are_in } else { "" },
+      accept: "Give it up",
+      decline: "Keep it",
+      is_destructive: true,
+    )
+    if not is_sure { return }
+  }
+
+  begin(@linked_deal else (1 + Random.below(last_deal)), mayor, seen)
 }
 
-pub fn replay() { begin(@game.deal, @game.mayor) }
+pub fn replay() { begin(@game.deal, @game.mayor, copy @career) }
 
-fn begin(deal: Deal, mayor: Mayor) {
+fn begin(deal: Deal, mayor: Mayor, seen: Career) {
   put_down()
-  seen = copy @career.game
   if @saved.change(it => it.begin(deal, mayor, seen)) { resume() } else { report_refusal() }
 }
 
@@ -68,9 +82,9 @@ pub fn leave() {
 // It has caught up by now, and so may be on any screen.
 fn report_refusal() { toasts.show(out_of_date, kind: :warning) }
 
-fn play(step: Step) { play_as_seen(step, copy @career.game) }
+fn play(step: Step) { play_as_seen(step, copy @career) }
 
-fn play_as_seen(step: Step, seen: Game?) -> ignorable Bool {
+fn play_as_seen(step: Step, seen: Career) -> ignorable Bool {
   put_down()
   is_played = @saved.change(it => it.play(step, seen))
   if not is_played { report_refusal() }
@@ -144,7 +158,7 @@ pub action take_private_poll() {
   if @nudge is not none { return }
 
   // The answer is about this game, and not one that another tab moves on to meanwhile.
-  seen = copy @career.game
+  seen = copy @career
   is_sure = await dialog.confirm(
     "Take your private poll now?",
     detail: "You'll see the mayor's exact totals at the end of week {@briefing.polls.size}. Once seen it's spent, and it's your only favor this week.",
@@ -157,7 +171,7 @@ pub action take_private_poll() {
 // The step is played even with nothing to undo here, so that a tab that's behind finds out.
 pub fn start_week_over() {
   has_begun = not @game.plan.is_empty() or @held is not none
-  if play_as_seen(:start_week_over, copy @career.game) {
+  if play_as_seen(:start_week_over, copy @career) {
     @nudge = fresh_start(has_begun, @briefing.fresh_private_poll() is not none)
   }
 }
@@ -174,6 +188,6 @@ pub fn end_week() { play(:end_week) }
 pub fn open_box() { play(:open_box) }
 
 pub fn finish() {
-  seen = copy @career.game
+  seen = copy @career
   if not @saved.change(it => it.finish(seen)) { report_refusal() }
 }

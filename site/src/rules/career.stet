@@ -60,13 +60,14 @@ pub fn Career.load(text: Str) -> Career? {
 pub fn Career.has_lost_its_game(self) -> Bool { @game is none and not @outcomes.is_empty() }
 
 // Another tab may have moved the game on. So this, like each method that changes a career, is told
-// which game the player has `seen`, and returns false if that isn't the one that's here.
-pub fn Career.begin(edit self, deal: Deal, mayor: Mayor, seen: Game?) -> Bool {
+// what the player has `seen`, and returns false if that isn't what's here. The record is part of
+// that, since it's all that tells a game from its replay.
+pub fn Career.begin(edit self, deal: Deal, mayor: Mayor, seen: Career) -> Bool {
   claim never panics
-  claim result == (seen == old @game)
+  claim result == (seen == old self)
   claim if result { @game == Game(deal, mayor) } else { identical(self, old self) }
 
-  if seen != @game { return false }
+  if seen != self { return false }
 
   // Once the votes are in, the result stands, whether or not you stay to hear it.
   _ = @finish(seen)
@@ -128,9 +129,9 @@ spec fn Step.is_done(self, before: Game, after: Game) -> Bool {
 }
 
 // Returns false if the step is refused.
-pub fn Career.play(edit self, step: Step, seen: Game?) -> Bool {
+pub fn Career.play(edit self, step: Step, seen: Career) -> Bool {
   claim never panics
-  claim result == (seen == old @game and old @game is some(game) and step.is_allowed(game))
+  claim result == (seen == old self and old @game is some(game) and step.is_allowed(game))
   claim if result {
     old @game is some(before) and @game is some(after) and step.is_done(before, after)
   }
@@ -143,7 +144,7 @@ pub fn Career.play(edit self, step: Step, seen: Game?) -> Bool {
     old @game is some(before) and @game is some(after) and after.is_same_but_for_plan(before)
   }
 
-  if seen != @game { return false }
+  if seen != self { return false }
   edit game = @game else return false
   match step {
     :lay(move) => game.lay(move)
@@ -158,15 +159,15 @@ pub fn Career.play(edit self, step: Step, seen: Game?) -> Bool {
 }
 
 // Ends election night. Returns false if it's refused.
-pub fn Career.finish(edit self, seen: Game?) -> Bool {
+pub fn Career.finish(edit self, seen: Career) -> Bool {
   claim never panics
-  claim result == (seen == old @game and seen?.stage() == Stage.election_night)
+  claim result == (seen == old self and seen.game?.stage() == Stage.election_night)
   claim if result { @game?.stage() == Stage.morning_after } else { identical(self, old self) }
   claim @game?.deal == old @game?.deal and @game?.mayor == old @game?.mayor
   claim @game?.briefing() == old @game?.briefing()
   claim if result { @game?.winner() == old @game?.elected() }
 
-  if seen != @game { return false }
+  if seen != self { return false }
   edit game = @game else return false
   if not game.finish() { return false }
   winner = game.winner() else panic("every district has been counted")

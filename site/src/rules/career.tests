@@ -198,6 +198,6 @@ test "a game is a replay only if both the deal and the mayor are the same" {
   lose(edit career, 1, :vane)
   expect record(career) == [(1, 0), (0, 0), (0, 1)]
   lose(edit career, 2, :plumb)
-  expect not career.finish(copy career.game)
+  expect not career.finish(copy career)
   expect record(career) == [(1, 1), (0, 0), (0, 1)]
 }

@@ -6,15 +6,15 @@ import ./game { Deal }
 import ./rival { Mayor }
 
 pub fn begin(edit career: Career, deal: Deal, mayor: Mayor) {
-  if not career.begin(deal, mayor, copy career.game) { panic("the game was refused") }
+  if not career.begin(deal, mayor, copy career) { panic("the game was refused") }
 }
 
 fn play(edit career: Career, step: Step) {
-  if not career.play(step, copy career.game) { panic("the step was refused") }
+  if not career.play(step, copy career) { panic("the step was refused") }
 }
 
 pub fn finish(edit career: Career) {
-  if not career.finish(copy career.game) { panic("the count was refused") }
+  if not career.finish(copy career) { panic("the count was refused") }
 }
 
 // Lays the first cards of the hand in the Nubbin.
@@ -38,7 +38,7 @@ pub fn take_any_step(edit career: Career) {
   game = copy career.game else return
   lays: List<Step> = game.briefing().hand.map(card => :lay(Move { card, district: :nubbin }))
   for step in lays + [Step.end_week, :open_box] {
-    if career.play(step, copy career.game) { return }
+    if career.play(step, copy career) { return }
   }
 }
 

@@ -36,7 +36,7 @@ pub view ReportScreen() {
       <ResultMap declared={@count}/>
     </div>
     <div class="again">
-      <button class="big" on.click={state.start(@mayor)}>"Run again"</button>
+      <button class="big" on.click={await state.start(@mayor)}>"Run again"</button>
       <button on.click={state.replay()}>"Replay this deal"</button>
       <button on.click={state.leave()}>"Choose another mayor"</button>
       <button on.click={await copy_link()}>"Challenge a friend"</button>

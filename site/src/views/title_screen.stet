@@ -1,5 +1,4 @@
 // The first screen, where you choose whom to run against.
-import widgets/dialog
 import ../rules/deck { Card }
 import ../rules/rival { Mayor }
 import ../state
@@ -28,7 +27,7 @@ pub view TitleScreen(on.ask_for_rules) {
         for card in shown_cards { <span><CardFace card={card}/></span> }
       </div>
     </header>
-    <form on.submit={await start(@rival)}>
+    <form on.submit={await state.start(@rival)}>
       if state.is_save_refused {
         <p class="invitation" role="alert">
           "Your saved game couldn't be read, so the game and your record start afresh."
@@ -62,23 +61,6 @@ pub view TitleScreen(on.ask_for_rules) {
       </div>
     </form>
   </main>
-}
-
-const votes_are_in = "The votes are in, so its result will still count."
-
-fn start(mayor: Mayor) {
-  if state.can_resume {
-    is_sure = await dialog.confirm(
-      "Give up the campaign that you've started?",
-      detail: if state.game.stage() == :election_night { votes_are_in } else { "" },
-      accept: "Give it up",
-      decline: "Keep it",
-      is_destructive: true,
-    )
-    if not is_sure { return }
-  }
-
-  state.start(mayor)
 }
 
 fn record(mayor: Mayor) -> Text {

@@ -72,6 +72,16 @@ pub fn play_steadily(tab: BrowserTab, weeks: Int) {
   for _ in 0..weeks { press_all(tab, "a 8 s 7 d 6 e") }
 }
 
+// In the same deal, this wins by 18 seats to 17, with 18 cards in Port Grumble.
+pub fn play_crowded_game(tab: BrowserTab) {
+  for _ in 0..3 { press_all(tab, "a 8 s 8 d 7 e") }
+  for _ in 0..2 { press_all(tab, "a 6 s 5 d 4 e") }
+}
+
+pub fn count_every_box(tab: BrowserTab) {
+  while not tab.is_visible("Read the morning paper") { tab.click(css(".stage .big")) }
+}
+
 // Deal 4242, with a baby laid in Nether Wallow (16), a pie contest in Old Crumpet (12) and a
 // handshake in Port Grumble (8). Next week's first and last cards will be handshakes.
 pub fn lay_opening() -> BrowserTab {

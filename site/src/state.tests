@@ -1,6 +1,6 @@
 import test_tabs { BrowserTab, css, open_tab, wait }
 import ./playing {
-  lay, lay_by_key, open_save, pick, play_campaign, play_four_weeks, play_week, prompt, start_deal,
+  count_every_box, lay, lay_by_key, open_save, pick, play_campaign, play_four_weeks, play_week, prompt, start_deal,
   start_first_deal, win_campaign,
 }
 import ./rules/careers { Scene, save_at }
@@ -245,10 +245,6 @@ test "a result goes on the record against that mayor, but a replay doesn't" {
   tab.click("Skip to the result")
   tab.click("Choose another mayor")
   expect tab.texts(css(".level")) == ["Easy · You've won 1 of 2", "Medium", "Hard"]
-}
-
-fn count_every_box(tab: BrowserTab) {
-  while not tab.is_visible("Read the morning paper") { tab.click(css(".stage .big")) }
 }
 
 fn give_up_for(tab: BrowserTab, link: Str) {

@@ -1,9 +1,13 @@
 // Ways for tests to move a career on, as a player who can see its game would.
 import json
+import random
+import ./campaign { Campaign }
 import ./career { Career, Step }
+import ./favor { CardFavor }
 import ./force { Move }
 import ./game { Deal }
 import ./rival { Mayor }
+import ./sides { Both, Side }
 
 pub fn begin(edit career: Career, deal: Deal, mayor: Mayor) {
   if not career.begin(deal, mayor, copy career) { panic("the game was refused") }
@@ -63,4 +67,29 @@ pub fn save_at(scene: Scene, mayor: Mayor) -> Text {
   var career = Career()
   play_to(edit career, scene, mayor)
   json.encode(career)
+}
+
+// A save in which Nether Wallow has just been counted, with each side's first so many cards in it.
+// The rest went to Port Grumble. Each side's third card has the band, and its fourth is hushed up.
+// No mayor need ever have played like this, since a save isn't checked for that.
+pub fn save_with_piles(deal: Deal, piles: Both<Int>) -> Text {
+  var rng = random.stream(deal, 0)
+  var campaign = Campaign(edit rng)
+  for _ in 0..5 {
+    plans = Both { you: pile_on(campaign, :you, piles), rival: pile_on(campaign, :rival, piles) }
+    if not campaign.play_week(plans, edit rng) { panic("the week was refused") }
+  }
+
+  `{"game":{"mayor":"vane","boxes_opened":5,`
+    + "\"deal\":{deal},\"campaign\":{json.encode(campaign)}"
+    + `}}`
+}
+
+fn pile_on(campaign: Campaign, side: Side, piles: Both<Int>) -> List<Move> {
+  briefing = campaign.briefing(side)
+  List.filled_by(3, i => {
+    place = briefing.moves.size + i
+    favor: CardFavor? = match place { 2 => :band; 3 => :hush_up; else => none }
+    Move { card: briefing.hand[i], district: if place < piles.of(side) { :wallow } else { :grumble }, favor }
+  })
 }

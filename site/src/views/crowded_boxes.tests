@@ -1,6 +1,10 @@
 // Fitting a district's count into the window, however many cards it has.
-import test_tabs { BrowserTab, css, wait }
-import ../playing { count_every_box, play_crowded_game, play_steadily, press_all, start_deal }
+import test_tabs { BoundingBox, BrowserTab, css }
+import ../playing {
+  count_every_box, open_save, play_crowded_game, play_steadily, press_all, start_deal,
+}
+import ../rules/careers { save_with_piles }
+import ../rules/sides { Both }
 
 with test_tabs
 
@@ -11,8 +15,8 @@ fn cards(tab: BrowserTab) -> (Int, Int) {
 fn verdict(tab: BrowserTab) -> Text { tab.texts(css(".stage footer p")).join("") }
 
 fn expect_in_view(tab: BrowserTab, selector: Str, width: Int, height: Int) {
+  tab.set_reduced_motion(true)
   tab.resize(width, height)
-  wait(2s)
   for part in tab.bounding_boxes(css(selector)) {
     expect part.x >= 0.0 and part.x + part.width <= F64(width)
     expect part.y >= 0.0 and part.y + part.height <= F64(height)
@@ -50,4 +54,64 @@ test "so do 12 against 6, and 2 against 15, and a phone keeps the verdict and th
   }
 
   expect_in_view(tab, ".stage footer > *", 390, 780)
+}
+
+type Pile = Int where 0 <= it <= 15
+type Width = Int where 1024 <= it <= 2560
+type Height = Int where 650 <= it <= 1440
+
+// In this deal, 15 cards against 15 are a tie that settles the election, which is the longest
+// verdict that there is.
+fn open_piles(rival: Pile, you: Pile) -> BrowserTab {
+  tab = open_save(save_with_piles(7, Both { you, rival }))
+  expect cards(tab) == (rival, you)
+  tab
+}
+
+// A line of text has some air around its letters.
+fn ink(box: BoundingBox) -> BoundingBox {
+  BoundingBox { ..box, y: box.y + 1.5, height: box.height - 3.0 }
+}
+
+fn expect_readable(tab: BrowserTab, width: Int, height: Int) {
+  expect_in_view(tab, whole_count, width, height)
+  expect not tab.overflows_horizontally(css("html, .face"))
+  marks = tab.bounding_boxes(css(".title, .strength, .ribbon, .stamp b, .score, .stage footer > *"))
+  expect marks.all(mark => mark.height >= 10.0)
+  expect marks.all(mark => marks.count(other => ink(mark).overlaps(ink(other))) == 1)
+}
+
+test "however the cards were spread, each can be read in any window from 1024 by 650 up" (
+  rival: Pile,
+  you: Pile,
+  width: Width,
+  height: Height,
+) {
+  set_time_limit(120s)
+  if rival + you == 0 { return }
+  tab = open_piles(rival, you)
+  expect_readable(tab, 1024, 650)
+  expect_readable(tab, width, height)
+}
+
+test "all thirty cards fit one box, above the longest verdict" {
+  set_time_limit(120s)
+  tab = open_piles(15, 15)
+  expect verdict(tab).starts_with("A tie") and verdict(tab).ends_with("a majority for the mayor!")
+  for width in [1024, 1201, 1366, 1920] {
+    for height in [650, 721, 950] { expect_readable(tab, width, height) }
+  }
+
+  for (width, height) in [(360, 740), (844, 390), (932, 430), (1000, 600)] {
+    expect_in_view(tab, ".stage footer > *", width, height)
+  }
+}
+
+test "a small box keeps its large cards" {
+  set_time_limit(120s)
+  tab = open_piles(4, 4)
+  for (width, height, card_width) in [(1024, 650, 87), (1366, 768, 103), (1920, 950, 128)] {
+    expect_in_view(tab, whole_count, width, height)
+    expect tab.bounding_boxes(css(".face")).all(card => card.width >= F64(card_width))
+  }
 }

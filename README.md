@@ -23,6 +23,10 @@ along and then take it off. P asks for the private poll.
 
 "Restart week", or X, starts the week over without asking, and says what it did or why it can't.
 
+On election night, a district's whole count fits any window from 1024 by 650 up, at the usual font
+size. The cards shrink only if they have to, and the smallest lose their captions. In a smaller
+window they may scroll, and the verdict and the button stay in view.
+
 The game is saved in the browser as you go. After an election, "Challenge a friend" copies a link
 to the same deal. Your record against a mayor counts the first time that you play all five weeks of
 each deal, even if you leave the count for a new campaign. If another tab has moved the game on and
@@ -197,6 +201,7 @@ wants to peek, or to cheat, can.
 - That districts touch on the map just where the rules say that they do.
 - All that the page shows and does: totals, polls, bars, charts and headlines, clicking, tapping,
   dragging and keys, saving, links, two tabs at once, and fitting a phone.
+- That a count of any size fits the window, with the fonts that the tests' Chromium has.
 
 ## The code
 

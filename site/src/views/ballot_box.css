@@ -11,11 +11,12 @@ header > :global(.landmark) {
 h2 { margin: 0; font-size: clamp(1.6rem, 3.2vw, 2.6rem); font-weight: 700; line-height: 1 }
 h2 small { margin-left: 0.3em; color: var(--gold); font-size: 0.55em; white-space: nowrap }
 
+.tallies { display: contents }
+
 .tally {
   display: flex;
   align-items: center;
   gap: 1em;
-  min-height: 12.2em;
   padding: 0.9em 1em 0.5em;
   border: 2px solid transparent;
   border-radius: 1em;
@@ -43,8 +44,17 @@ h2 small { margin-left: 0.3em; color: var(--gold); font-size: 0.55em; white-spac
 .score b { font-size: 3.6em; line-height: 1 }
 .absent { margin: 0; color: #b9bccb; font: italic 1.3em var(--font-heading); white-space: nowrap }
 
-ul { display: flex; flex-wrap: wrap; gap: 0.55em; margin: 0; padding: 0; list-style: none }
-li { margin: 0; perspective: 30em }
+ul {
+  display: flex;
+  flex-wrap: wrap;
+  gap: 0.55em;
+  min-height: 10.35em;
+  margin: 0;
+  padding: 0;
+  list-style: none;
+}
+
+li { container-type: inline-size; width: 6.6em; height: 10.35em; margin: 0; perspective: 30em }
 .when { display: block; margin-top: 0.2em; color: #b9bccb; font-size: 0.9em; text-align: center }
 
 .turned { position: relative; display: block; animation: flip 0.35s ease-out }
@@ -114,6 +124,44 @@ li { margin: 0; perspective: 30em }
 .stamp b { font-size: 1.1em; text-transform: uppercase }
 .stamp small { color: inherit; font-size: 0.85em }
 @keyframes stamp { from { scale: 2.4; opacity: 0 } }
+
+/* The cards shrink if they have to, and are as large as two, three, four or five rows allow. With
+   its gap, a card takes 7.15 of its own ems across and 10.9 down. What's taken off first is the
+   score and the tallies' padding, which keep their size. */
+@media (min-width: 901px) {
+  ul {
+    --width: calc((100cqw - 8.5em) / 7.15);
+    --height: calc((var(--room-for-tallies) - 2.8em) / 10.9);
+    --largest: max(
+      min(var(--width) / var(--across-2-rows), var(--height) / 2),
+      min(var(--width) / var(--across-3-rows), var(--height) / 3),
+      min(var(--width) / var(--across-4-rows), var(--height) / 4),
+      min(var(--width) / var(--across-5-rows), var(--height) / 5)
+    );
+    font-size: min(1em, max(var(--largest), 0.55rem));
+  }
+
+  /* A small card gives up its ornaments, so that what matters can stay large enough to read. */
+  @container (width < 80px) {
+    .turned :global(:is(.caption, .favor-badge)) { display: none }
+
+    .turned :global(.title) {
+      align-content: center;
+      height: 2em;
+      font-size: 1.1em;
+      line-height: 0.95;
+      text-align: center;
+      white-space: normal;
+    }
+
+    .turned :global(.picture) { margin-bottom: 0.1em }
+    .turned :global(.strength) { font-size: 1.5em }
+    .when { font-size: 1em; line-height: 1 }
+    .ribbon { top: -0.95em; justify-content: center; font-size: 1.1em; line-height: 1.15 }
+    .note { right: 0.2em; padding-inline: 0.3em; font-size: 0.9em; line-height: 1.3 }
+    .stamp small { font-size: 1em }
+  }
+}
 
 @media (max-width: 640px) {
   .tally { gap: 0.5em; padding-inline: 0.5em; font-size: 10.5px }

@@ -1,4 +1,5 @@
 // Fitting a district's count into the window, however many cards it has.
+import random
 import test_tabs { BoundingBox, BrowserTab, css }
 import ../playing {
   count_every_box, open_save, play_crowded_game, play_steadily, press_all, start_deal,
@@ -15,7 +16,6 @@ fn cards(tab: BrowserTab) -> (Int, Int) {
 fn verdict(tab: BrowserTab) -> Text { tab.texts(css(".stage footer p")).join("") }
 
 fn expect_in_view(tab: BrowserTab, selector: Str, width: Int, height: Int) {
-  tab.set_reduced_motion(true)
   tab.resize(width, height)
   for part in tab.bounding_boxes(css(selector)) {
     expect part.x >= 0.0 and part.x + part.width <= F64(width)
@@ -29,6 +29,7 @@ const whole_count = ".masthead, .tally li, .ribbon, .score, .stage footer > *"
 test "the mayor's 9 cards against your 5 fit a small window" {
   set_time_limit(120s)
   tab = start_deal(4242)
+  tab.set_reduced_motion(true)
   play_steadily(tab, 5)
   count_every_box(tab)
   expect cards(tab) == (9, 5) and verdict(tab) == "The mayor holds Port Grumble, 39 to 31."
@@ -39,6 +40,7 @@ test "the mayor's 9 cards against your 5 fit a small window" {
 test "so do 12 against 6, and 2 against 15, and a phone keeps the verdict and the button in view" {
   set_time_limit(120s)
   tab = start_deal(4242)
+  tab.set_reduced_motion(true)
   if each(true, false) {
     play_crowded_game(tab)
     count_every_box(tab)
@@ -56,14 +58,13 @@ test "so do 12 against 6, and 2 against 15, and a phone keeps the verdict and th
   expect_in_view(tab, ".stage footer > *", 390, 780)
 }
 
-type Pile = Int where 0 <= it <= 15
-type Width = Int where 1024 <= it <= 2560
-type Height = Int where 650 <= it <= 1440
-
 // In this deal, 15 cards against 15 are a tie that settles the election, which is the longest
 // verdict that there is.
-fn open_piles(rival: Pile, you: Pile) -> BrowserTab {
-  tab = open_save(save_with_piles(7, Both { you, rival }))
+const deal_with_a_tie = 7
+
+fn open_piles(rival: Int, you: Int) -> BrowserTab {
+  tab = open_save(save_with_piles(deal_with_a_tie, Both { you, rival }))
+  tab.set_reduced_motion(true)
   expect cards(tab) == (rival, you)
   tab
 }
@@ -81,17 +82,18 @@ fn expect_readable(tab: BrowserTab, width: Int, height: Int) {
   expect marks.all(mark => marks.count(other => ink(mark).overlaps(ink(other))) == 1)
 }
 
-test "however the cards were spread, each can be read in any window from 1024 by 650 up" (
-  rival: Pile,
-  you: Pile,
-  width: Width,
-  height: Height,
-) {
+// The two sides are laid out alike, so the mayor is given the larger pile.
+test "however the cards were spread, each can be read in any window from 1024 by 650 up" {
   set_time_limit(120s)
-  if rival + you == 0 { return }
-  tab = open_piles(rival, you)
-  expect_readable(tab, 1024, 650)
-  expect_readable(tab, width, height)
+  rival = each(1..=15)
+  tab = open_piles(rival, 0)
+  var rng = random.new(rival)
+  for you in 0..=rival {
+    tab.store(:local, "career", save_with_piles(deal_with_a_tie, Both { you, rival }))
+    expect cards(tab) == (rival, you)
+    expect_readable(tab, 1024, 650)
+    expect_readable(tab, 1024 + rng.below(1000), 650 + rng.below(500))
+  }
 }
 
 test "all thirty cards fit one box, above the longest verdict" {

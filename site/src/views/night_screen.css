@@ -3,18 +3,31 @@
   --you: #ff8a5c;
   --rival: #ab98f5;
   --shallows: #27385a;
+  --edge: 1.25rem;
+  --spacing-down: 0.9rem;
+  --verdict-size: clamp(1.05rem, min(1.6vw, 2.6vh), 1.35rem);
+  /* The height that's left once the district's name and three lines of verdict have theirs. */
+  --room-for-tallies: calc(
+    100dvh - var(--masthead) - 2 * var(--edge) - 3 * var(--spacing-down)
+      - 3.5rem - 3.6 * var(--verdict-size)
+  );
   display: grid;
-  grid-template-columns: minmax(0, 62rem) minmax(17rem, 25rem);
+  grid-template-columns: minmax(0, 62rem) clamp(17rem, 30vw, 25rem);
   place-content: center;
   gap: 1.5rem 2.5rem;
   min-height: calc(100dvh - var(--masthead));
-  padding: 1.25rem 2rem;
+  padding: var(--edge) 2rem;
   overflow-x: clip;
   background: radial-gradient(ellipse at 35% 0, #2f3a66, #141830 70%);
   color: var(--paper);
 }
 
-.stage { display: grid; align-content: space-between; gap: 0.9rem }
+.stage {
+  container-type: inline-size;
+  display: grid;
+  align-content: space-between;
+  gap: var(--spacing-down);
+}
 
 footer {
   display: flex;
@@ -24,7 +37,7 @@ footer {
   min-height: 3.6rem;
 }
 
-footer p { margin: 0; font: 700 1.35rem / 1.2 var(--font-heading) }
+footer p { margin: 0; font: 700 var(--verdict-size) / 1.2 var(--font-heading) }
 footer .big { flex: none; min-width: 15rem }
 
 aside { display: grid; align-content: space-between; gap: 0.9rem }
@@ -59,6 +72,14 @@ aside :global(.land:not(.won-you, .won-rival)) { fill: #f4f1e4 }
 
 @keyframes fan { from { rotate: 0deg } }
 
+@media (min-width: 901px) and (max-width: 1200px) {
+  .night { column-gap: 1.25rem; padding-inline: 1rem }
+}
+
+@media (min-width: 901px) and (max-height: 720px) {
+  .night { --edge: 0.6rem; --spacing-down: 0.5rem }
+}
+
 /* In a short window, the notes spread out and the cards shrink, to keep the button in view. */
 @media (min-width: 901px) and (max-height: 840px) {
   .exit-poll h2 { font-size: min(4.5vw, 7vh) }
@@ -66,20 +87,21 @@ aside :global(.land:not(.won-you, .won-rival)) { fill: #f4f1e4 }
   .fan { font-size: min(1.4vw, 1.6vh) }
 }
 
-@media (max-width: 900px) {
-  .night { grid-template-columns: minmax(0, 1fr); align-content: start; padding: 1rem 0.75rem }
-
+/* In a smaller window the cards may scroll, beneath the verdict and the button. */
+@media (width < 64em), (height < 40.625em) {
   footer {
     position: sticky;
     bottom: 0;
     z-index: 2;
-    flex-direction: column;
-    gap: 0.4rem;
     padding: 0.6rem;
     border-radius: 1rem;
     background: #141830e6;
-    text-align: center;
   }
+}
 
+@media (max-width: 900px) {
+  .night { grid-template-columns: minmax(0, 1fr); align-content: start; padding: 1rem 0.75rem }
+
+  footer { flex-direction: column; gap: 0.4rem; text-align: center }
   footer p { min-height: 2.4em; font-size: 1.15rem }
 }

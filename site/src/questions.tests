@@ -1,7 +1,9 @@
 // The questions that the page asks before a step that can't be undone.
 import json
 import test_tabs { BrowserTab, css, open_tab, wait }
-import ./playing { lay_opening, open_save, play_steadily, press_all }
+import ./playing {
+  count_every_box, lay_opening, open_save, play_crowded_game, play_steadily, press_all, start_deal,
+}
 import ./rules/career { Career }
 import ./rules/careers { Scene, play_to }
 
@@ -60,6 +62,46 @@ test "giving up is refused if so much as a card has been laid, and goes through 
   expect asking.is_visible(out_of_date) == has_laid
   expect playing.is_visible(if has_laid { "Week 2 of 5" } else { "Week 1 of 5" })
   expect playing.count(css(".hand .laid")) == Int(has_laid)
+}
+
+const will_count = "The votes are in, so its result will still count."
+const has_counted = "This deal has already counted against this mayor, so your record won't change."
+
+fn promise(tab: BrowserTab) -> Text { tab.texts(css("dialog p")).join("") }
+
+fn lose_the_steady_game() -> BrowserTab {
+  tab = start_deal(4242)
+  play_steadily(tab, 5)
+  count_every_box(tab)
+  tab.click("Read the morning paper")
+  expect tab.texts(css(".council figcaption b")) == ["7", "28"]
+  tab
+}
+
+test "leaving a replay's count says that the deal has counted already, and adds nothing" {
+  tab = lose_the_steady_game()
+  tab.click("Replay this deal")
+  play_crowded_game(tab)
+  count_every_box(tab)
+  expect tab.texts(css(".council figcaption b")) == ["18", "17"]
+  ask_to_give_up(tab)
+  expect promise(tab) == has_counted
+  tab.click("Give it up")
+  tab.click("Title screen")
+  expect tab.texts(css(".level")) == ["Easy · You've won 0 of 1", "Medium", "Hard"]
+}
+
+test "the same deal against another mayor is promised to count, and does" {
+  tab = lose_the_steady_game()
+  tab.visit("/?deal=4242&mayor=vane")
+  tab.click("Start the campaign")
+  play_steadily(tab, 5)
+  ask_to_give_up(tab)
+  expect promise(tab) == will_count
+  tab.click("Give it up")
+  tab.click("Title screen")
+  expect tab.texts(css(".level"))
+    == ["Easy · You've won 0 of 1", "Medium", "Hard · You've won 0 of 1"]
 }
 
 // Every question that the page has, and where it can be asked.

@@ -6,6 +6,7 @@ import ./playing {
 }
 import ./rules/career { Career }
 import ./rules/careers { Scene, play_to }
+import ./rules/rival { Mayor }
 
 with test_tabs
 
@@ -102,6 +103,21 @@ test "the same deal against another mayor is promised to count, and does" {
   tab.click("Title screen")
   expect tab.texts(css(".level"))
     == ["Easy · You've won 0 of 1", "Medium", "Hard · You've won 0 of 1"]
+}
+
+test "whatever has been played before, the record does what the question said that it would" {
+  var career = Career()
+  play_to(edit career, each(Scene.all), each(Mayor.plumb, Mayor.vane))
+  scene = each(Scene.second_week, Scene.night)
+  play_to(edit career, scene, :plumb)
+  tab = open_save(json.encode(career))
+  ask_to_give_up(tab)
+  (said, before) = (promise(tab), tab.texts(css(".level")))
+  tab.click("Give it up")
+  tab.click("Title screen")
+  is_added = tab.texts(css(".level")) != before
+  expect (said == will_count) == is_added
+  expect (said == has_counted) == (scene == :night and not is_added)
 }
 
 // Every question that the page has, and where it can be asked.

@@ -3,7 +3,7 @@ import router
 import storage
 import widgets/dialog
 import widgets/toasts
-import ./rules/career { Career, Step }
+import ./rules/career { Career, Promise, Step }
 import ./rules/deck { Card }
 import ./rules/favor { CardFavor, Favor }
 import ./rules/force { Move, cards_per_week }
@@ -14,7 +14,6 @@ import ./rules/rival { Mayor }
 
 const no_room = "Three stunts fill a week. Take one back to make room."
 const out_of_date = "That didn't go through. The game may have changed in another tab."
-const votes_are_in = "The votes are in, so its result will still count."
 
 live saved = storage.slot("career", Career(), from_text: Career.load, on.outside_change: put_down())
 pub live career = @saved.value
@@ -49,7 +48,7 @@ pub fn start(mayor: Mayor) {
   if @can_resume {
     is_sure = await dialog.confirm(
       "Give up the campaign that you've started?",
-      detail: if @game.stage() == :election_night { votes_are_in } else { "" },
+      detail: wording(seen.promise()),
       accept: "Give it up",
       decline: "Keep it",
       is_destructive: true,
@@ -58,6 +57,12 @@ pub fn start(mayor: Mayor) {
   }
 
   begin(@linked_deal else (1 + Random.below(last_deal)), mayor, seen)
+}
+
+table wording(promise: Promise) -> Str {
+  :nothing => ""
+  :will_count => "The votes are in, so its result will still count."
+  :has_counted => "This deal has already counted against this mayor, so your record won't change."
 }
 
 pub fn replay() { begin(@game.deal, @game.mayor, copy @career) }

@@ -59,6 +59,18 @@ pub fn Career.load(text: Str) -> Career? {
 // Play never leaves a record without a game.
 pub fn Career.has_lost_its_game(self) -> Bool { @game is none and not @outcomes.is_empty() }
 
+// What the player is told of the record, before leaving the game for a new one.
+pub type Promise = nothing | will_count | has_counted
+
+pub fn Career.promise(self) -> Promise {
+  claim (result == :nothing) == (@game?.stage() != Stage.election_night)
+  claim if result == :has_counted {
+    any outcome in @outcomes { outcome.deal == @game?.deal and outcome.mayor == @game?.mayor }
+  }
+
+  if @game?.stage() == Stage.election_night { :will_count } else { :nothing }
+}
+
 // Another tab may have moved the game on. So this, like each method that changes a career, is told
 // what the player has `seen`, and returns false if that isn't what's here. The record is part of
 // that, since it's all that tells a game from its replay.
@@ -66,6 +78,10 @@ pub fn Career.begin(edit self, deal: Deal, mayor: Mayor, seen: Career) -> Bool {
   claim never panics
   claim result == (seen == old self)
   claim if result { @game == Game(deal, mayor) } else { identical(self, old self) }
+
+  // The record gains a result if one was promised, and otherwise stays as the player saw it.
+  claim if result and seen.promise() == :will_count { @outcomes.size == seen.outcomes.size + 1 }
+  claim if result and seen.promise() != :will_count { @outcomes == seen.outcomes }
 
   if seen != self { return false }
 

@@ -60,7 +60,8 @@ for agreeing to a question, if the game or the record has changed since it appea
   **It doesn't give back a private poll,** since you've seen the figures. That's still the week's
   one favor, and the map and the forecast still go by it.
 - **Giving up** before the fifth week is played doesn't count on your record. A deal counts once
-  against each mayor.
+  against each mayor. On election night, the question says whether this result will still count, or
+  the deal has counted already.
 
 You have three **favors**. Each can be used once a campaign, and only one in any week.
 
@@ -154,6 +155,9 @@ answer is drawn rightly, is only tested.
 - The winner goes on the record when you leave election night, for the morning paper or for a new
   campaign. Playing the same deal against the same mayor again adds nothing, and nothing else in
   play changes the record. That the record comes back from a save is only tested.
+- Giving up adds a result exactly when the question promised one, and a deal is said to have counted
+  only if it's on the record against that mayor. That the question's words are those of the right
+  promise is only tested.
 - A start, a move or a finish that was meant for any game and record but the saved ones is refused,
   and changes nothing. It's the page that says which were meant. That an answer is meant for those
   that stood when its question appeared is only tested.

@@ -159,6 +159,18 @@ test "the rules explain starting the week over, and give its key" {
   }
 }
 
+test "the rules say what goes on the record" {
+  tab = open_tab("/")
+  tab.click("How to play")
+  for words in [
+    "A deal counts once against each mayor",
+    "all 5 weeks",
+    "A replay after that adds nothing",
+  ] {
+    expect tab.has_text(css("dialog"), words)
+  }
+}
+
 test "against Vane alone, every poll comes with a warning, whether or not he's hushed a card yet" {
   mayor = each("plumb", "crake", "vane")
   warning =

@@ -68,7 +68,13 @@ pub fn Career.promise(self) -> Promise {
     any outcome in @outcomes { outcome.deal == @game?.deal and outcome.mayor == @game?.mayor }
   }
 
-  if @game?.stage() == Stage.election_night { :will_count } else { :nothing }
+  game = @game else return :nothing
+  if game.stage() != :election_night { return :nothing }
+  if has_counted(game, @outcomes) { :has_counted } else { :will_count }
+}
+
+fn has_counted(game: Game, outcomes: [Outcome]) -> Bool {
+  outcomes.any(it => it.deal == game.deal and it.mayor == game.mayor)
 }
 
 // Another tab may have moved the game on. So this, like each method that changes a career, is told
@@ -187,8 +193,7 @@ pub fn Career.finish(edit self, seen: Career) -> Bool {
   edit game = @game else return false
   if not game.finish() { return false }
   winner = game.winner() else panic("every district has been counted")
-  is_replay = @outcomes.any(it => it.deal == game.deal and it.mayor == game.mayor)
-  if not is_replay {
+  if not has_counted(game, @outcomes) {
     @outcomes.push(Outcome { deal: game.deal, mayor: game.mayor, winner })
   }
 

@@ -61,6 +61,10 @@ pub view RulesDialog(on.close) {
       <dd>
         "“Restart week” takes back all the cards that you've laid this week, and a band or a hush-up that's on one, as often as you like. A private poll stays spent."
       </dd>
+      <dt>"Your record"</dt>
+      <dd>
+        "A deal counts once against each mayor, the first time that you play all {campaign_weeks} weeks of it, even if you then leave the count for a new campaign. A replay after that adds nothing, and nor does a campaign that you give up sooner."
+      </dd>
       <dt>"Keys"</dt>
       <dd><KeyHelp/></dd>
     </dl>

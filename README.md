@@ -9,7 +9,7 @@ and whether one card would have changed it all.
     stet release        # writes the site to site/dist, to be served at the top of a site
 
 It's written in Stet, whose pages are experimental. It has been tried only in Chromium, and needs
-Node 22.15 or later to run or test.
+Node 22.15 or later to run or test. The script in site/test needs Python 3.10 too.
 
 ## How to play
 
@@ -26,6 +26,10 @@ along and then take it off. P asks for the private poll.
 On election night, a district's whole count fits any window from 1024 by 650 up, at the usual font
 size. The cards shrink only if they have to, and the smallest lose their captions. In a smaller
 window they may scroll, and the verdict and the button stay in view.
+
+With a browser font from 16 to 24 pixels, in a window from 390 wide, the hand, the hint and the
+three buttons are whole and uncovered. With a larger font than usual the page may scroll down, but
+never sideways, and a phone leaves the game's name out of the bar during the campaign.
 
 The game is saved in the browser as you go. After an election, "Challenge a friend" copies a link
 to the same deal. Your record against a mayor counts the first time that you play all five weeks of
@@ -205,7 +209,8 @@ wants to peek, or to cheat, can.
 - That districts touch on the map just where the rules say that they do.
 - All that the page shows and does: totals, polls, bars, charts and headlines, clicking, tapping,
   dragging and keys, saving, links, two tabs at once, and fitting a phone.
-- That a count of any size fits the window, with the fonts that the tests' Chromium has.
+- That a count of any size fits the window, and that every screen takes a large font. Both are tried
+  only with the typefaces that the tests' Chromium has.
 
 ## The code
 
@@ -217,6 +222,7 @@ wants to peek, or to cheat, can.
 | site/src/rules/saves | Two saves from the first release, which have to keep loading |
 | site/src/state.stet | The saved game, and the card that's been picked up |
 | site/src/views | The screens and drawings, each with its style sheet beside it |
+| site/test | A script that tries the built site with large fonts, which a page test can't set |
 | saved | The layout of a saved game, which `stet accept` records |
 
 The page uses Stet's look, data_table, dialog, menus, toasts, tooltips, shortcuts and icons. From

@@ -27,9 +27,11 @@ h1, h2, h3 { font-family: var(--font-heading); font-weight: 700 }
 
 .masthead {
   display: flex;
+  flex-wrap: wrap;
   align-items: center;
-  gap: 1.25rem;
-  height: var(--masthead);
+  justify-content: end;
+  column-gap: 1.25rem;
+  min-height: var(--masthead);
   padding-inline: 1.25rem;
   background: var(--ink);
   color: var(--paper);
@@ -51,10 +53,16 @@ h1, h2, h3 { font-family: var(--font-heading); font-weight: 700 }
 
 .masthead button:hover { background: #fff2 }
 
-@media (max-width: 640px) {
-  .masthead { gap: 0.7rem; padding-inline: 0.75rem }
-  .masthead h1 { width: 6.2rem; font-size: 0.9rem; line-height: 1; white-space: normal }
+@media (max-width: 40em) {
+  .masthead { column-gap: 0.7rem; padding-inline: 0.75rem }
+  .masthead h1 { flex: 1; max-width: 6.2rem; font-size: 0.9rem; line-height: 1; white-space: normal }
   .masthead button { width: 2.1rem }
+}
+
+/* On a phone with a large font, the game's name gives way to the week and the babies. */
+@media (max-width: 22em) {
+  .masthead:has(.week) { justify-content: space-between }
+  .masthead:has(.week) h1 { position: absolute; clip-path: inset(50%) }
 }
 
 /* At the bottom, a toast would cover the button that moves the game on. */
@@ -62,6 +70,7 @@ h1, h2, h3 { font-family: var(--font-heading); font-weight: 700 }
 
 /* The one button that moves the game on. */
 button.big {
+  max-width: 100%;
   height: auto;
   padding: 0.65rem 1.3rem;
   border: 2px solid var(--ink);
@@ -69,6 +78,7 @@ button.big {
   background: var(--gold);
   color: var(--ink);
   font: 700 1.1rem / 1.2 var(--font-heading);
+  white-space: normal;
   cursor: pointer;
 }
 

@@ -165,5 +165,5 @@ li { container-type: inline-size; width: 6.6em; height: 10.35em; margin: 0; pers
 
 @media (max-width: 640px) {
   .tally { gap: 0.5em; padding-inline: 0.5em; font-size: 10.5px }
-  header > :global(.landmark) { font-size: 0.6rem }
+  header > :global(.landmark) { font-size: 9.6px }
 }

@@ -1,6 +1,6 @@
 .campaign {
   display: grid;
-  grid-template: "board paper" minmax(0, 1fr) "tray deck" auto / minmax(0, 1fr) clamp(17rem, 24vw, 22rem);
+  grid-template: "board paper" minmax(0, 1fr) "tray deck" auto / minmax(0, 1fr) clamp(272px, 24vw, 22rem);
   column-gap: 1.25rem;
   height: max(100dvh - var(--masthead), 520px);
   max-width: 1900px;
@@ -21,8 +21,17 @@
 
 .week { margin: 0; font: 700 1.1rem var(--font-heading); white-space: nowrap }
 
-@media (max-width: 640px) {
+@media (max-width: 40em) {
   .week { font-size: 0.95rem }
+}
+
+/* With a large font, the tray needs the whole width, so the deck is a scroll away beneath it. */
+@media (min-width: 901px) and (max-width: 50em) {
+  .campaign {
+    grid-template-areas: "board paper" "tray tray" "deck deck";
+    grid-template-rows: minmax(0, 1fr) auto 7rem;
+    height: calc(max(100dvh - var(--masthead), 520px) + 7rem);
+  }
 }
 
 @media (max-width: 900px) {

@@ -124,7 +124,7 @@ h3 small {
     background: #fbf8ef;
     box-shadow: 2px 2px 0 #e5dfcd, 3px 3px 8px #22283f55;
     color: var(--ink);
-    font: 0.85rem / 1.2 Georgia, "Liberation Serif", serif;
+    font: min(0.85rem, 4.3vw) / 1.2 Georgia, "Liberation Serif", serif;
     text-align: center;
     rotate: -3deg;
     cursor: pointer;

@@ -1,5 +1,8 @@
+/* The controls go below the hand if they don't fit beside it. */
 .tray {
+  grid-area: tray;
   display: flex;
+  flex-wrap: wrap;
   align-items: center;
   justify-content: center;
   gap: 1rem;
@@ -79,7 +82,14 @@
 .address small { font-size: 0.8em; color: var(--faint-ink) }
 
 /* At every size, something stands between the button that restarts the week and the one that ends it. */
-.controls { display: grid; grid-template-columns: auto auto 1fr; gap: 0.5rem; flex: 0 1 20rem }
+.controls {
+  display: grid;
+  grid-template-columns: auto auto 1fr;
+  gap: 0.5rem;
+  flex: 1;
+  max-width: 20rem;
+}
+
 .controls .big { padding-inline: 0.6rem }
 .prompt { grid-column: 1 / -1; min-height: 2.6em; margin: 0; font-size: 0.95rem; line-height: 1.3 }
 .nudge { color: var(--gold); font-weight: 600 }
@@ -103,10 +113,11 @@
 
 .restart:hover { background: #fff2 }
 
-/* With the newspaper beside it, a small window's tray has no room for three buttons across. */
-@media (min-width: 901px) and (max-width: 1200px) {
+/* With the newspaper beside it, a small window's tray has no room for three buttons across. The
+   limit is in ems, since a large font makes any window smaller. */
+@media (min-width: 901px) and (max-width: 75em) {
   .tray { gap: 0.75rem; padding: 0.5rem }
-  .controls { grid-template-columns: auto 1fr; gap: 0.3rem; flex-basis: 16rem }
+  .controls { grid-template-columns: auto 1fr; gap: 0.3rem; max-width: 16rem }
   .controls .big { grid-column: 1 / -1; padding-block: 0.4rem; font-size: 1rem }
   .prompt { grid-row: 2; font-size: 0.8rem }
 }
@@ -116,7 +127,7 @@
     position: sticky;
     bottom: 0;
     z-index: 2;
-    flex-direction: column;
+    flex-flow: column;
     gap: 0.45rem;
     padding: 0.5rem 0.75rem 0.4rem;
   }
@@ -127,7 +138,8 @@
     flex: none;
     grid-template-columns: 1fr auto auto;
     row-gap: 0.2rem;
-    width: min(100%, 32rem);
+    width: 100%;
+    max-width: 32rem;
   }
 
   .controls .big { font-size: 1rem }
@@ -143,9 +155,14 @@
   }
 }
 
+/* A phone with a large font has no width to spare. */
+@media (max-width: 22em) {
+  .restart { grid-auto-flow: row; gap: 0.1rem; padding-inline: 0.3rem }
+}
+
 /* A phone on its side has no height to spare. */
 @media (max-width: 900px) and (max-height: 500px) {
-  .tray { flex-direction: row; gap: 0.6rem; padding-block: 0.3rem }
+  .tray { flex-flow: row wrap; gap: 0.6rem; padding-block: 0.3rem }
   .hand { font-size: 9px }
   .controls { flex: 1 }
 }

@@ -12,7 +12,7 @@
       - 3.5rem - 3.6 * var(--verdict-size)
   );
   display: grid;
-  grid-template-columns: minmax(0, 62rem) clamp(17rem, 30vw, 25rem);
+  grid-template-columns: minmax(0, 62rem) clamp(272px, 30vw, 25rem);
   place-content: center;
   gap: 1.5rem 2.5rem;
   min-height: calc(100dvh - var(--masthead));
@@ -31,14 +31,15 @@
 
 footer {
   display: flex;
+  flex-wrap: wrap;
   align-items: center;
-  justify-content: space-between;
-  gap: 1.5rem;
+  justify-content: center;
+  gap: 0.4rem 1.5rem;
   min-height: 3.6rem;
 }
 
-footer p { margin: 0; font: 700 var(--verdict-size) / 1.2 var(--font-heading) }
-footer .big { flex: none; min-width: 15rem }
+footer p { flex: 1 1 12rem; margin: 0; font: 700 var(--verdict-size) / 1.2 var(--font-heading) }
+footer .big { min-width: min(15rem, 100%) }
 
 aside { display: grid; align-content: space-between; gap: 0.9rem }
 aside :global(.sea-life) { display: none }
@@ -102,6 +103,6 @@ aside :global(.land:not(.won-you, .won-rival)) { fill: #f4f1e4 }
 @media (max-width: 900px) {
   .night { grid-template-columns: minmax(0, 1fr); align-content: start; padding: 1rem 0.75rem }
 
-  footer { flex-direction: column; gap: 0.4rem; text-align: center }
-  footer p { min-height: 2.4em; font-size: 1.15rem }
+  footer { text-align: center }
+  footer p { flex-basis: 100%; min-height: 2.4em; font-size: 1.15rem }
 }

@@ -18,7 +18,7 @@ p { margin: 0; font-size: 0.9rem }
   translate: calc(var(--layer) * 3px - 2px) calc(var(--layer) * -3px - 2px);
 }
 
-ul { display: flex; gap: 0.8rem; margin: 0.2rem 0 0; padding: 0; list-style: none }
+ul { display: flex; flex-wrap: wrap; gap: 0 0.8rem; margin: 0.2rem 0 0; padding: 0; list-style: none }
 
 li {
   display: grid;
@@ -35,11 +35,15 @@ li {
 .words { margin-right: 0.3rem }
 .baby { width: 1.8rem; transition: opacity 0.4s, filter 0.4s }
 
+@media (min-width: 901px) and (max-width: 50em) {
+  .deck { justify-content: center }
+}
+
 @media (max-width: 900px) {
   .deck { order: 2; align-self: center }
 }
 
-@media (max-width: 640px) {
+@media (max-width: 40em) {
   .words { position: absolute; clip-path: inset(50%) }
-  .baby { width: 1.5rem }
+  .baby { width: 24px }
 }

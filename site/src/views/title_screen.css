@@ -10,7 +10,14 @@
 }
 
 header { display: grid; grid-template-columns: auto 1fr; align-items: center; gap: 1rem }
-h1 { margin: 0; font-size: clamp(2.8rem, 6.6vw, 5.3rem); line-height: 0.95; white-space: nowrap }
+
+h1 {
+  margin: 0;
+  font-size: clamp(min(2.8rem, 12.5vw), 6.6vw, 5.3rem);
+  line-height: 0.95;
+  white-space: nowrap;
+}
+
 h1 span { display: block; color: var(--you); text-shadow: 0.04em 0.04em 0 var(--paper) }
 header p { max-width: 30rem; margin: 1.2rem 0 0; font-size: 1.2rem; line-height: 1.4 }
 
@@ -87,7 +94,7 @@ legend { margin-bottom: 0.75rem; padding: 0; color: inherit; font: 700 1.35rem v
 
 .buttons .big { padding: 0.8rem 2rem; font-size: 1.3rem }
 
-@media (max-width: 900px) {
+@media (max-width: 900px), (max-width: 42em) {
   header, fieldset { grid-template-columns: 1fr; gap: 0.75rem }
   header { justify-items: center; text-align: center }
   header p { margin-top: 0.6rem; font-size: 1rem }

@@ -1,4 +1,4 @@
-#!/usr/bin/env -S python3 -B
+#!/usr/bin/env python3
 """Tries the page with a larger font in the browser's settings, which a page test can't change."""
 import sys
 from chromium import open_tab
@@ -14,7 +14,7 @@ WINDOWS = [
 
 HAND = ".hand-card, .prompt, .restart, .favors > button, .controls .big"
 CAMPAIGN = f"{HAND}, .masthead button, .week"
-NIGHT = ".masthead button, .stage footer > *, .night .link"
+NIGHT = ".masthead button, .stage header, .stage footer > *, .night .link"
 STILLNESS = {"name": "prefers-reduced-motion", "value": "reduce"}
 
 # Names each match that isn't whole and uncovered, even once the page is scrolled down to it.

@@ -9,7 +9,7 @@ and whether one card would have changed it all.
     stet release        # writes the site to site/dist, to be served at the top of a site
 
 It's written in Stet, whose pages are experimental. It has been tried only in Chromium, and needs
-Node 22.15 or later to run or test. The script in site/test needs Python 3.10 too.
+Node 22.15 or later to run or test. The scripts in site/test need Python 3.10 too.
 
 ## How to play
 
@@ -25,7 +25,8 @@ along and then take it off. P asks for the private poll.
 
 On election night, a district's whole count fits any window from 1024 by 650 up, at the usual font
 size. The cards shrink only if they have to, and the smallest lose their captions. In a smaller
-window they may scroll, and the verdict and the button stay in view.
+window they may scroll, and the verdict and the button stay in view. Nothing that moves takes a
+press that's meant for a button.
 
 With a browser font from 16 to 24 pixels, in a window from 390 wide, the hand, the hint and the
 three buttons are whole and uncovered. With a larger font than usual the page may scroll down, but
@@ -211,6 +212,7 @@ wants to peek, or to cheat, can.
   dragging and keys, saving, links, two tabs at once, and fitting a phone.
 - That a count of any size fits the window, and that every screen takes a large font. Both are tried
   only with the typefaces that the tests' Chromium has.
+- That the buttons take their presses while election night's cards are moving.
 
 ## The code
 
@@ -222,7 +224,7 @@ wants to peek, or to cheat, can.
 | site/src/rules/saves | Two saves from the first release, which have to keep loading |
 | site/src/state.stet | The saved game, and the card that's been picked up |
 | site/src/views | The screens and drawings, each with its style sheet beside it |
-| site/test | A script that tries the built site with large fonts, which a page test can't set |
+| site/test | Scripts that try the built site with large fonts, and in the middle of an animation |
 | saved | The layout of a saved game, which `stet accept` records |
 
 The page uses Stet's look, data_table, dialog, menus, toasts, tooltips, shortcuts and icons. From

@@ -17,10 +17,14 @@
   gap: 1.5rem 2.5rem;
   min-height: calc(100dvh - var(--masthead));
   padding: var(--edge) 2rem;
-  overflow-x: clip;
+  overflow: clip;
   background: radial-gradient(ellipse at 35% 0, #2f3a66, #141830 70%);
   color: var(--paper);
 }
+
+/* A card that's turning can reach right across the window, unseen. The night's edge keeps it off
+   the masthead, and the buttons lie above it, so that it never takes a press. */
+button { position: relative; z-index: 1 }
 
 .stage {
   container-type: inline-size;

@@ -90,6 +90,14 @@ candidates share. It's stacked so that each draws 8 handshakes, 6 pies and 3 bab
 order, so that a lucky deal doesn't settle the election. And only your own stunts go stale on you,
 so you always know your exact totals.
 
+## Limits
+
+- **A deal can be scouted.** One that's given up before week 5 is played can still count later, and
+  a deal counts once against each mayor, with the same cards and the same errors in the polls.
+- **Presses in two tabs within a few milliseconds may overwrite each other,** since a browser has no
+  lock on its storage.
+- **The letter keys need a Latin keyboard layout.**
+
 ## What's proved
 
 `stet prove` shows these for every deal, every mayor and every way of playing. The proofs are about

@@ -60,8 +60,8 @@ pub fn start(mayor: Mayor) {
 }
 
 table wording(promise: Promise) -> Str {
-  :nothing => ""
-  :will_count => "The votes are in, so its result will still count."
+  :nothing     => ""
+  :will_count  => "The votes are in, so its result will still count."
   :has_counted => "This deal has already counted against this mayor, so your record won't change."
 }
 

@@ -1,7 +1,7 @@
 import test_tabs { BrowserTab, css, open_tab, wait }
 import ./playing {
-  count_every_box, lay, lay_by_key, open_save, pick, play_campaign, play_four_weeks, play_week, prompt, start_deal,
-  start_first_deal, win_campaign,
+  count_every_box, lay, lay_by_key, open_save, pick, play_campaign, play_four_weeks, play_week,
+  prompt, start_deal, start_first_deal, win_campaign,
 }
 import ./rules/careers { Scene, save_at }
 

@@ -65,7 +65,9 @@ pub type Promise = nothing | will_count | has_counted
 pub fn Career.promise(self) -> Promise {
   claim (result == :nothing) == (@game?.stage() != Stage.election_night)
   claim if result == :has_counted {
-    any outcome in @outcomes { outcome.deal == @game?.deal and outcome.mayor == @game?.mayor }
+    any outcome in @outcomes {
+      outcome.deal == @game?.deal and outcome.mayor == @game?.mayor
+    }
   }
 
   game = @game else return :nothing

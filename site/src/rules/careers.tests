@@ -89,7 +89,16 @@ fn pile_on(campaign: Campaign, side: Side, piles: Both<Int>) -> List<Move> {
   briefing = campaign.briefing(side)
   List.filled_by(3, i => {
     place = briefing.moves.size + i
-    favor: CardFavor? = match place { 2 => :band; 3 => :hush_up; else => none }
-    Move { card: briefing.hand[i], district: if place < piles.of(side) { :wallow } else { :grumble }, favor }
+    favor: CardFavor? = match place {
+      2 => :band
+      3 => :hush_up
+      else => none
+    }
+
+    Move {
+      card: briefing.hand[i],
+      district: if place < piles.of(side) { :wallow } else { :grumble },
+      favor,
+    }
   })
 }

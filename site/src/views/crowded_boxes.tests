@@ -117,3 +117,13 @@ test "a small box keeps its large cards" {
     expect tab.bounding_boxes(css(".face")).all(card => card.width >= F64(card_width))
   }
 }
+
+test "in a small window, the button stays under the pointer from one box to the next" {
+  set_time_limit(120s)
+  tab = open_piles(1, 1)
+  tab.resize(1024, 650)
+  before = tab.bounding_box(css(".stage .big"))
+  tab.store(:local, "career", save_with_piles(deal_with_a_tie, Both { you: 15, rival: 15 }))
+  expect cards(tab) == (15, 15)
+  expect (tab.bounding_box(css(".stage .big")).y - before.y).abs() < before.height / 2.0
+}

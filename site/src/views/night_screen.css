@@ -79,6 +79,9 @@ aside :global(.land:not(.won-you, .won-rival)) { fill: #f4f1e4 }
 
 @media (min-width: 901px) and (max-width: 1200px) {
   .night { column-gap: 1.25rem; padding-inline: 1rem }
+
+  /* The map is too small here to hold the stage open, which keeps the button still between boxes. */
+  .stage { min-height: 544px }
 }
 
 @media (min-width: 901px) and (max-height: 720px) {

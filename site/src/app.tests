@@ -1,6 +1,6 @@
 import test_tabs { css, open_tab, wait }
 import ./playing { lay, open_save, pick, play_campaign, play_week, prompt, start_first_deal }
-import ./rules/careers { Scene, save_at }
+import ./rules/helpers { Scene, save_at }
 
 with test_tabs
 

@@ -5,7 +5,7 @@ import ./playing {
   count_every_box, lay_opening, open_save, play_crowded_game, play_steadily, press_all, start_deal,
 }
 import ./rules/career { Career }
-import ./rules/careers { Scene, play_to }
+import ./rules/helpers { Scene, play_to }
 import ./rules/rival { Mayor }
 
 with test_tabs
@@ -133,7 +133,7 @@ type Errands = List<Errand> where it.size <= 3
 
 fn run(errand: Errand, edit career: Career) {
   match errand {
-    :take_a_step => careers.take_any_step(edit career)
+    :take_a_step => helpers.take_any_step(edit career)
     :start_week_over => _ = career.play(:start_week_over, copy career)
     :begin(scene) => play_to(edit career, scene, :plumb)
     :begin_against_vane(scene) => play_to(edit career, scene, :vane)

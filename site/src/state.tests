@@ -3,7 +3,7 @@ import ./playing {
   count_every_box, lay, lay_by_key, open_save, pick, play_campaign, play_four_weeks, play_week,
   prompt, start_deal, start_first_deal, win_campaign,
 }
-import ./rules/careers { Scene, save_at }
+import ./rules/helpers { Scene, save_at }
 
 with test_tabs
 

@@ -1,5 +1,5 @@
 import json
-import ./careers { Scene, save_at }
+import ./helpers { Scene, save_at }
 import ./contest { seats }
 import ./island { District }
 import ./rival { Mayor }
@@ -175,9 +175,9 @@ test "a save that play has reached loads whole" {
 }
 
 fn lose(edit career: Career, deal: Deal, mayor: Mayor) {
-  careers.begin(edit career, deal, mayor)
-  careers.lose_five_weeks(edit career)
-  careers.finish(edit career)
+  helpers.begin(edit career, deal, mayor)
+  helpers.lose_five_weeks(edit career)
+  helpers.finish(edit career)
 }
 
 fn record(career: Career) -> List<(Int, Int)> {
@@ -187,7 +187,7 @@ fn record(career: Career) -> List<(Int, Int)> {
 test "a campaign that's given up counts only if its last week had been played" {
   scene = each(Scene.all)
   var career = load(save_at(scene, :crake)) else panic("the save was refused")
-  careers.begin(edit career, 2, :plumb)
+  helpers.begin(edit career, 2, :plumb)
   expect record(career) == [(0, 0), (0, Int(scene is :night | :morning)), (0, 0)]
 }
 

@@ -4,7 +4,7 @@ import test_tabs { BoundingBox, BrowserTab, css }
 import ../playing {
   count_every_box, open_save, play_crowded_game, play_steadily, press_all, start_deal,
 }
-import ../rules/careers { save_with_piles }
+import ../rules/helpers { save_with_piles }
 import ../rules/sides { Both }
 
 with test_tabs

@@ -1,7 +1,7 @@
 // Starting the week over, from the tray's button and from its key.
 import test_tabs { BrowserTab, css, open_blank_tab, open_tab, wait }
 import ../playing { lay_opening, open_save, press_all, prompt, reasons, start_deal }
-import ../rules/careers { Scene, save_at }
+import ../rules/helpers { Scene, save_at }
 
 with test_tabs
 

@@ -1,6 +1,10 @@
 import test_tabs { css, open_tab, wait }
-import ./playing { lay, open_save, pick, play_campaign, play_week, prompt, start_first_deal }
+import ./page_helpers {
+  forecast, lay, open_save, pick, play_campaign, play_week, poll_column, polled, prompt, start_deal,
+  start_first_deal, text_of, totals,
+}
 import ./rules/helpers { Scene, save_at }
+import ./rules/rival { Mayor }
 
 with test_tabs
 
@@ -56,7 +60,7 @@ test "a held card shows what it would add in each district, and then adds just t
     == ["+8", "+8", "+9 stale", "+6 stale", "+9 stale", "+8", "+6 stale"]
   tab.click("Gull's End")
   lay(tab, 3, "Port Grumble")
-  expect tab.texts(css(".your-total")) == ["0", "0", "9", "0", "0", "0", "24"]
+  expect totals(tab) == "0 0 9 0 0 0 24"
   expect tab.texts(css("#pile-grumble li")) == ["12", "12"]
   expect tab.attribute(css("#tag-grumble .yours"), "style") == "width: 75%;"
 }
@@ -66,7 +70,7 @@ test "taking a card back from the map freshens the one that came after it" {
   lay(tab, 1, "Port Grumble")
   lay(tab, 2, "Gull's End")
   tab.click("Take back the pie contest worth 12")
-  expect tab.texts(css(".your-total")) == ["0", "0", "12", "0", "0", "0", "0"]
+  expect totals(tab) == "0 0 12 0 0 0 0"
 }
 
 test "each district wears its soft spot" {
@@ -78,28 +82,28 @@ test "each district wears its soft spot" {
 
 test "the map and the newspaper both give the latest poll" {
   tab = start_first_deal()
-  expect tab.texts(css(".polled")) == List.filled(7, "?")
+  expect polled(tab) == "? ? ? ? ? ? ?"
   play_week(tab, ["Port Grumble", "Gull's End", "Old Crumpet"])
   play_week(tab, ["Mount Smug", "Mount Smug", "Mount Smug"])
-  expect tab.texts(css(".polled")) == ["≈0", "≈0", "≈3", "≈0", "≈12", "≈21", "≈18"]
-  expect tab.texts(css(".poll td:nth-child(3)")) == ["18", "21", "12", "0", "3", "0", "0"]
-  expect tab.texts(css(".poll td:nth-child(4)")) == ["+10", "+11", "0", "-1", "+3", "0", "-3"]
+  expect polled(tab) == "≈0 ≈0 ≈3 ≈0 ≈12 ≈21 ≈18"
+  expect poll_column(tab, 3) == ["18", "21", "12", "0", "3", "0", "0"]
+  expect poll_column(tab, 4) == ["+10", "+11", "0", "-1", "+3", "0", "-3"]
   expect tab.texts(css(".poll th")) == ["District", "You", "Mayor", "Mayor's change"]
   expect tab.is_visible("Bunting shortage hits Old Crumpet")
   expect tab.has_text(css(".story"), "busy in Mount Smug")
 
   // The paper is up to five out about you too, while the map has your exact totals.
-  expect tab.texts(css(".poll td:nth-child(2)")) == ["9", "11", "0", "19", "5", "0", "5"]
-  expect tab.texts(css(".your-total")) == ["0", "0", "9", "21", "0", "16", "12"]
+  expect poll_column(tab, 2) == ["9", "11", "0", "19", "5", "0", "5"]
+  expect totals(tab) == "0 0 9 21 0 16 12"
 
   // Old Crumpet's 21 could be anything from 16 to 26, on a scale of 32.
   expect tab.attribute(css("#tag-crumpet .certain"), "style") == "width: 50%;"
   expect tab.attribute(css("#tag-crumpet .possible"), "style") == "width: 81%;"
 
   // One handshake brings Port Grumble's eight seats within the margin of error.
-  expect tab.texts(css(".forecast-key li")) == ["Yours 9", "Too close 12", "Mayor's 14"]
+  expect forecast(tab) == ["Yours 9", "Too close 12", "Mayor's 14"]
   lay(tab, 1, "Port Grumble")
-  expect tab.texts(css(".forecast-key li")) == ["Yours 9", "Too close 20", "Mayor's 6"]
+  expect forecast(tab) == ["Yours 9", "Too close 20", "Mayor's 6"]
   widths = ["ahead", "unsure", "behind"].map(
     lean => tab.attribute(css(".forecast .lean-{lean}"), "style") else ""
   )
@@ -153,7 +157,7 @@ test "the rules explain each favor" {
 test "the rules explain starting the week over, and give its key" {
   tab = open_tab("/")
   tab.click("How to play")
-  rules = tab.texts(css("dialog dd")).join(" ")
+  rules = text_of(tab, "dialog dd")
   for words in ["“Restart week” takes back", "poll stays spent.", "X starts the week over"] {
     expect rules.contains(words)
   }
@@ -172,14 +176,13 @@ test "the rules say what goes on the record" {
 }
 
 test "against Vane alone, every poll comes with a warning, whether or not he's hushed a card yet" {
-  mayor = each("plumb", "crake", "vane")
+  mayor = each(Mayor.all)
   warning =
     "Cornelius Vane can hush up a card. Calls made from this poll are true only of what it can see."
-  tab = open_tab("/?deal=1&mayor={mayor}")
-  tab.click("Start the campaign")
+  tab = start_deal(1, mayor: mayor)
   for _ in 0..5 {
     play_week(tab, ["Port Grumble", "Gull's End", "Old Crumpet"])
-    expect tab.is_visible(warning) == (mayor == "vane")
+    expect tab.is_visible(warning) == (mayor == :vane)
     expect tab.count(css(".favor-badge")) == tab.count(css(".badges .is-left"))
   }
 }

@@ -1,23 +1,17 @@
 // The questions that the page asks before a step that can't be undone.
 import json
 import test_tabs { BrowserTab, css, open_tab, wait }
-import ./playing {
-  count_every_box, lay_opening, open_save, play_crowded_game, play_steadily, press_all, start_deal,
+import ./page_helpers {
+  ask_to_give_up, count_every_box, lay_opening, open_save, play_crowded_game, play_steadily,
+  press_all, records, saved, seat_totals, start_deal, text_of,
 }
 import ./rules/career { Career }
-import ./rules/helpers { Scene, play_to }
+import ./rules/helpers { Scene, play_to, take_any_step }
 import ./rules/rival { Mayor }
 
 with test_tabs
 
 const out_of_date = "That didn't go through. The game may have changed in another tab."
-
-fn saved(tab: BrowserTab) -> Text? { tab.stored(:local, "career") }
-
-fn ask_to_give_up(tab: BrowserTab) {
-  tab.click("Title screen")
-  tab.click("Start a new campaign")
-}
 
 // Deal 4242 in week 2, and a second tab that's asking whether to give it up.
 fn ask_in_a_second_tab() -> (BrowserTab, BrowserTab) {
@@ -51,7 +45,7 @@ test "giving up doesn't put a loss on the record for weeks that were played sinc
   asking.click("Give it up")
   wait(1s)
   expect asking.is_visible(out_of_date) and playing.is_visible("The polls have closed")
-  expect asking.texts(css(".level")) == ["Easy", "Medium", "Hard"]
+  expect records(asking) == ["Easy", "Medium", "Hard"]
 }
 
 test "giving up is refused if so much as a card has been laid, and goes through if none has" {
@@ -68,14 +62,14 @@ test "giving up is refused if so much as a card has been laid, and goes through 
 const will_count = "The votes are in, so its result will still count."
 const has_counted = "This deal has already counted against this mayor, so your record won't change."
 
-fn promise(tab: BrowserTab) -> Text { tab.texts(css("dialog p")).join("") }
+fn promise(tab: BrowserTab) -> Text { text_of(tab, "dialog p") }
 
 fn lose_the_steady_game() -> BrowserTab {
   tab = start_deal(4242)
   play_steadily(tab, 5)
   count_every_box(tab)
   tab.click("Read the morning paper")
-  expect tab.texts(css(".council figcaption b")) == ["7", "28"]
+  expect seat_totals(tab) == ["7", "28"]
   tab
 }
 
@@ -84,12 +78,12 @@ test "leaving a replay's count says that the deal has counted already, and adds 
   tab.click("Replay this deal")
   play_crowded_game(tab)
   count_every_box(tab)
-  expect tab.texts(css(".council figcaption b")) == ["18", "17"]
+  expect seat_totals(tab) == ["18", "17"]
   ask_to_give_up(tab)
   expect promise(tab) == has_counted
   tab.click("Give it up")
   tab.click("Title screen")
-  expect tab.texts(css(".level")) == ["Easy · You've won 0 of 1", "Medium", "Hard"]
+  expect records(tab) == ["Easy · You've won 0 of 1", "Medium", "Hard"]
 }
 
 test "the same deal against another mayor is promised to count, and does" {
@@ -101,8 +95,7 @@ test "the same deal against another mayor is promised to count, and does" {
   expect promise(tab) == will_count
   tab.click("Give it up")
   tab.click("Title screen")
-  expect tab.texts(css(".level"))
-    == ["Easy · You've won 0 of 1", "Medium", "Hard · You've won 0 of 1"]
+  expect records(tab) == ["Easy · You've won 0 of 1", "Medium", "Hard · You've won 0 of 1"]
 }
 
 test "whatever has been played before, the record does what the question said that it would" {
@@ -112,10 +105,10 @@ test "whatever has been played before, the record does what the question said th
   play_to(edit career, scene, :plumb)
   tab = open_save(json.encode(career))
   ask_to_give_up(tab)
-  (said, before) = (promise(tab), tab.texts(css(".level")))
+  (said, before) = (promise(tab), records(tab))
   tab.click("Give it up")
   tab.click("Title screen")
-  is_added = tab.texts(css(".level")) != before
+  is_added = records(tab) != before
   expect (said == will_count) == is_added
   expect (said == has_counted) == (scene == :night and not is_added)
 }
@@ -133,7 +126,7 @@ type Errands = List<Errand> where it.size <= 3
 
 fn run(errand: Errand, edit career: Career) {
   match errand {
-    :take_a_step => helpers.take_any_step(edit career)
+    :take_a_step => take_any_step(edit career)
     :start_week_over => _ = career.play(:start_week_over, copy career)
     :begin(scene) => play_to(edit career, scene, :plumb)
     :begin_against_vane(scene) => play_to(edit career, scene, :vane)

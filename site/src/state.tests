@@ -1,7 +1,8 @@
 import test_tabs { BrowserTab, css, open_tab, wait }
-import ./playing {
-  count_every_box, lay, lay_by_key, open_save, pick, play_campaign, play_four_weeks, play_week,
-  prompt, start_deal, start_first_deal, win_campaign,
+import ./page_helpers {
+  ask_to_give_up, count_every_box, lay, lay_by_key, open_save, pick, play_campaign, play_four_weeks,
+  play_week, polled, prompt, reasons, records, saved, start_deal, start_first_deal, totals,
+  win_campaign,
 }
 import ./rules/helpers { Scene, save_at }
 
@@ -32,7 +33,7 @@ test "a card that's held in one tab can't be played again after another tab has 
   wait(1s)
   other.click("The Nubbin")
   expect prompt(other) == "Pick a card from your hand first."
-  expect other.texts(css(".your-total")) == ["0", "0", "9", "0", "0", "16", "12"]
+  expect totals(other) == "0 0 9 0 0 16 12"
 }
 
 // Saves a game without the tab's hearing of it, as happens when a tab is frozen.
@@ -42,7 +43,7 @@ test "a tab that's behind says so when its week is refused, and catches up" {
   tab = start_first_deal()
   lay_by_key(tab, 1, "Port Grumble")
   lay_by_key(tab, 2, "Gull's End")
-  two_laid = tab.stored(:local, "career")
+  two_laid = saved(tab)
   lay_by_key(tab, 3, "Old Crumpet")
   save_unheard(tab, two_laid)
   tab.click("End the week")
@@ -58,24 +59,22 @@ test "a tab that's behind says so when its week is refused, and catches up" {
 test "a tab that's behind can't play a card again, or take back one that's been played" {
   ahead = start_first_deal()
   play_week(ahead, ["Port Grumble", "Gull's End", "Old Crumpet"])
-  tab = open_tab("/?deal=1", browser: "behind")
-  tab.click("Start the campaign")
+  tab = start_deal(1, browser: "behind")
   lay_by_key(tab, 1, "The Nubbin")
-  save_unheard(tab, ahead.stored(:local, "career"))
+  save_unheard(tab, saved(ahead))
   if each(true, false) { lay_by_key(tab, 2, "The Nubbin") } else { tab.press("z") }
   wait(1s)
   expect tab.is_visible("That didn't go through. The game may have changed in another tab.")
-  expect tab.texts(css(".your-total")) == ["0", "0", "9", "0", "0", "16", "12"]
+  expect totals(tab) == "0 0 9 0 0 16 12"
 }
 
 test "a tab that's left on an old result can't throw away the campaign that came after it" {
   ahead = start_deal(5)
   play_four_weeks(ahead)
-  tab = open_tab("/?deal=1", browser: "behind")
-  tab.click("Start the campaign")
+  tab = start_deal(1, browser: "behind")
   play_campaign(tab)
   tab.click("Skip to the result")
-  save_unheard(tab, ahead.stored(:local, "career"))
+  save_unheard(tab, saved(ahead))
   tab.click("Run again")
   wait(1s)
   expect tab.is_visible("Week 5 of 5")
@@ -84,7 +83,7 @@ test "a tab that's left on an old result can't throw away the campaign that came
 test "a tab that's behind can't end a week whose cards it isn't showing" {
   tab = start_first_deal()
   for place in 1..=3 { lay_by_key(tab, place, "The Nubbin") }
-  all_in_the_nubbin = tab.stored(:local, "career")
+  all_in_the_nubbin = saved(tab)
   for _ in 0..3 { tab.press("z") }
   for place in 1..=3 { lay_by_key(tab, place, "Port Grumble") }
   save_unheard(tab, all_in_the_nubbin)
@@ -113,7 +112,7 @@ test "whatever is pressed in a tab that's behind, it says so and leaves the save
   save_unheard(tab, newest)
   tab.click(button)
   wait(1s)
-  expect tab.stored(:local, "career") == newest
+  expect saved(tab) == newest
   expect tab.is_visible(out_of_date)
 }
 
@@ -139,9 +138,8 @@ test "on a phone, the message covers neither the hand nor its button, and then g
 test "a refusal isn't carried into the next campaign" {
   ahead = start_first_deal()
   play_campaign(ahead)
-  tab = open_tab("/?deal=1", browser: "behind")
-  tab.click("Start the campaign")
-  save_unheard(tab, ahead.stored(:local, "career"))
+  tab = start_deal(1, browser: "behind")
+  save_unheard(tab, saved(ahead))
   lay_by_key(tab, 1, "The Nubbin")
   tab.click("Skip to the result")
   tab.click("Run again")
@@ -151,7 +149,7 @@ test "a refusal isn't carried into the next campaign" {
 test "a save in which a card was played twice is refused" {
   tab = start_first_deal()
   play_week(tab, ["Port Grumble", "Gull's End", "Old Crumpet"])
-  text = tab.stored(:local, "career") else panic("nothing was saved")
+  text = saved(tab) else panic("nothing was saved")
   expect text.contains(`"number":2,`)
   tab.store(:local, "career", text.replace(`"number":2,`, `"number":0,`))
   tab.reload()
@@ -184,18 +182,18 @@ test "a save that no play could reach is refused, and the player is told and can
   expect tab.stored(:local, "career.replaced") == save.replace(piece, changed)
   tab.reload()
   tab.click("Title screen")
-  expect tab.texts(css(".level")) == ["Easy · You've won 1 of 1", "Medium", "Hard"]
+  expect records(tab) == ["Easy · You've won 1 of 1", "Medium", "Hard"]
 }
 
 test "a game that was saved before there were favors opens as it was, with three to spend" {
   tab = open_save(save)
   expect tab.is_visible("Week 3 of 5") and tab.count(css(".badges .is-left")) == 3
-  expect playing.reasons(tab) == ["", "", ""]
+  expect reasons(tab) == ["", "", ""]
   expect tab.texts(css(".hand .strength")) == ["8", "4", "8", "4"]
-  expect tab.texts(css(".your-total")) == ["9", "0", "12", "18", "0", "16", "8"]
-  expect tab.texts(css(".polled")) == ["≈0", "≈11", "≈0", "≈5", "≈0", "≈6", "≈25"]
+  expect totals(tab) == "9 0 12 18 0 16 8"
+  expect polled(tab) == "≈0 ≈11 ≈0 ≈5 ≈0 ≈6 ≈25"
   tab.click("Title screen")
-  expect tab.texts(css(".level")) == ["Easy · You've won 1 of 1", "Medium", "Hard"]
+  expect records(tab) == ["Easy · You've won 1 of 1", "Medium", "Hard"]
 }
 
 test "a save whose record can't be read either is refused whole, and the player is told" {
@@ -211,19 +209,17 @@ test "a save whose record can't be read either is refused whole, and the player 
 
 test "the record outlasts a game that a new release deals differently" {
   tab = open_save(save.replace(`"deal":77`, `"deal":78`))
-  expect tab.texts(css(".level")) == ["Easy · You've won 1 of 1", "Medium", "Hard"]
+  expect records(tab) == ["Easy · You've won 1 of 1", "Medium", "Hard"]
 }
 
 test "a campaign is given up only after asking" {
   tab = start_first_deal()
   play_week(tab, ["Port Grumble", "Gull's End", "Old Crumpet"])
-  tab.click("Title screen")
-  tab.click("Start a new campaign")
+  ask_to_give_up(tab)
   tab.click("Keep it")
   tab.click("Carry on against Barnaby Plumb")
   expect tab.is_visible("Week 2 of 5")
-  tab.click("Title screen")
-  tab.click("Start a new campaign")
+  ask_to_give_up(tab)
   expect not tab.has_text(css("dialog"), "The votes are in")
   tab.click("Give it up")
   expect tab.is_visible("Week 1 of 5")
@@ -238,13 +234,13 @@ test "a result goes on the record against that mayor, but a replay doesn't" {
   tab.click("Skip to the result")
   tab.reload()
   tab.click("Choose another mayor")
-  expect tab.texts(css(".level")) == ["Easy · You've won 1 of 1", "Medium", "Hard"]
+  expect records(tab) == ["Easy · You've won 1 of 1", "Medium", "Hard"]
 
   tab.click("Start the campaign")
   for _ in 0..5 { play_week(tab, ["The Nubbin", "The Nubbin", "The Nubbin"]) }
   tab.click("Skip to the result")
   tab.click("Choose another mayor")
-  expect tab.texts(css(".level")) == ["Easy · You've won 1 of 2", "Medium", "Hard"]
+  expect records(tab) == ["Easy · You've won 1 of 2", "Medium", "Hard"]
 }
 
 fn give_up_for(tab: BrowserTab, link: Str) {
@@ -260,7 +256,7 @@ test "a win that's been declared stays on the record, though the morning paper w
   count_every_box(tab)
   give_up_for(tab, "/?deal=2")
   tab.click("Title screen")
-  expect tab.texts(css(".level"))[0] == "Easy · You've won 1 of 1"
+  expect records(tab)[0] == "Easy · You've won 1 of 1"
 }
 
 test "a defeat can't be turned into a win by leaving the count, and playing the deal again" {
@@ -271,7 +267,7 @@ test "a defeat can't be turned into a win by leaving the count, and playing the 
   win_campaign(tab)
   tab.click("Skip to the result")
   tab.click("Choose another mayor")
-  expect tab.texts(css(".level"))[0] == "Easy · You've won 0 of 1"
+  expect records(tab)[0] == "Easy · You've won 0 of 1"
 }
 
 test "the game can be played when nothing can be saved" {
@@ -283,8 +279,7 @@ test "the game can be played when nothing can be saved" {
 }
 
 test "a friend who follows the link gets the same cards and the same mayor" {
-  tab = open_tab("/?deal=77&mayor=vane")
-  tab.click("Start the campaign")
+  tab = start_deal(77, mayor: :vane)
   hand = tab.texts(css(".hand li"))
   play_campaign(tab)
   tab.click("Skip to the result")

@@ -1,5 +1,5 @@
 import test_tabs { css, wait }
-import ../playing { press_all, start_first_deal }
+import ../page_helpers { press_all, start_first_deal }
 
 with test_tabs
 

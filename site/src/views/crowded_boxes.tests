@@ -1,8 +1,8 @@
 // Fitting a district's count into the window, however many cards it has.
 import random
 import test_tabs { BoundingBox, BrowserTab, css }
-import ../playing {
-  count_every_box, open_save, play_crowded_game, play_steadily, press_all, start_deal,
+import ../page_helpers {
+  count_every_box, open_save, play_crowded_game, play_steadily, press_all, start_deal, verdict,
 }
 import ../rules/helpers { save_with_piles }
 import ../rules/sides { Both }
@@ -12,8 +12,6 @@ with test_tabs
 fn cards(tab: BrowserTab) -> (Int, Int) {
   (tab.count(css(".tally-rival .face")), tab.count(css(".tally-you .face")))
 }
-
-fn verdict(tab: BrowserTab) -> Text { tab.texts(css(".stage footer p")).join("") }
 
 fn expect_in_view(tab: BrowserTab, selector: Str, width: Int, height: Int) {
   tab.resize(width, height)

@@ -1,5 +1,7 @@
-import test_tabs { BrowserTab, css, open_blank_tab, wait }
-import ../playing { lay_opening, press_all, prompt, reasons }
+import test_tabs { BrowserTab, css, wait }
+import ../page_helpers {
+  forecast, lay_opening, poll_column, press_all, prompt, reasons, start_on_a_touch_screen,
+}
 
 with test_tabs
 
@@ -7,10 +9,6 @@ with test_tabs
 fn choose(tab: BrowserTab, favor: Favor, place: Int) {
   tab.click("Favors")
   tab.click(css("#favor-{favor.name} button:nth-child({place})"))
-}
-
-fn poll_column(tab: BrowserTab, place: Int) -> Text {
-  tab.texts(css(".poll td:nth-child({place})")).join(" ")
 }
 
 fn grumble(tab: BrowserTab) -> Text {
@@ -24,9 +22,10 @@ test "hushing the baby keeps it out of the poll, and changes no other figure" {
   tab.click("End the week")
   (figure, place) = if is_hushed { (1, "Old Crumpet") } else { (17, "Nether Wallow") }
   expect tab.texts(css("#tag-wallow .your-total")) == ["16"]
-  expect poll_column(tab, 2) == "9 10 {figure} 2 0 0 1" and poll_column(tab, 3) == "10 5 5 0 10 0 0"
+  expect poll_column(tab, 2) == ["9", "10", "{figure}", "2", "0", "0", "1"]
+  expect poll_column(tab, 3) == ["10", "5", "5", "0", "10", "0", "0"]
   expect tab.has_text(css(".story"), "busy in {place}")
-  expect tab.texts(css(".forecast-key li")) == ["Yours 13", "Too close 18", "Mayor's 4"]
+  expect forecast(tab) == ["Yours 13", "Too close 18", "Mayor's 4"]
 }
 
 test "the page shows which favors are left, and why one can't be used" {
@@ -49,7 +48,7 @@ test "the page shows which favors are left, and why one can't be used" {
     expect tab.count(css(".pile .favor-badge")) == 1
     expect tab.attribute(css("#pile-wallow .small-card"), "aria-label")
       == "A baby kiss worth 16, hushed up"
-    expect tab.texts(css(".poll td:nth-child(2)"))[2].to_int() is some(0..=5)
+    expect poll_column(tab, 2)[2].to_int() is some(0..=5)
     tab.press("e")
   }
 }
@@ -87,11 +86,7 @@ test "a key passes its favor along the cards, and then takes it off" {
 }
 
 test "a finger can call in a favor" {
-  tab = open_blank_tab()
-  tab.add_touch_screen()
-  tab.resize(390, 780)
-  tab.visit("/?deal=4242")
-  tab.tap("Start the campaign")
+  tab = start_on_a_touch_screen(4242, 390, 780)
   press_all(tab, "a 8 g 8")
   tab.tap("Favors")
   wait(1s)

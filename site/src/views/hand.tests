@@ -1,9 +1,7 @@
-import test_tabs { BrowserTab, css, open_blank_tab, wait }
-import ../playing { lay, start_first_deal }
+import test_tabs { BrowserTab, css, wait }
+import ../page_helpers { lay, start_first_deal, start_on_a_touch_screen, totals }
 
 with test_tabs
-
-fn totals(tab: BrowserTab) -> Text { tab.texts(css(".your-total")).join(" ") }
 
 fn lift_first_card(tab: BrowserTab) {
   tab.point_at(css(".hand li:nth-child(1)"), 40.0, 60.0)
@@ -17,7 +15,7 @@ test "a card can be dragged to a district" {
   lift_first_card(tab)
   expect tab.count(css("#tag-grumble.aimed")) == 1 and tab.count(css(".offer")) == 7
   tab.pointer_up()
-  expect totals(tab) == "0 0 0 0 0 0 12" and playing.prompt(tab) == "Pick two more cards."
+  expect totals(tab) == "0 0 0 0 0 0 12" and page_helpers.prompt(tab) == "Pick two more cards."
   expect tab.count(css(".aimed, .in-flight, .offer")) == 0
 }
 
@@ -38,7 +36,8 @@ test "starting the week over in the middle of a drag puts the card down for good
   tab.point_at(css("#tag-smug"), 30.0, 30.0)
   expect tab.count(css(".aimed, .in-flight, .offer")) == 0
   tab.pointer_up()
-  expect totals(tab) == "0 0 0 0 0 0 0" and playing.prompt(tab) == "You've started the week over."
+  expect totals(tab) == "0 0 0 0 0 0 0"
+    and page_helpers.prompt(tab) == "You've started the week over."
 }
 
 test "a card that's already down can't be dragged to a second district" {
@@ -49,11 +48,7 @@ test "a card that's already down can't be dragged to a second district" {
 }
 
 test "a finger can play a card with two taps" {
-  tab = open_blank_tab()
-  tab.add_touch_screen()
-  tab.resize(390, 800)
-  tab.visit("/?deal=1")
-  tab.tap("Start the campaign")
+  tab = start_on_a_touch_screen(1, 390, 800)
   wait(1s)
   tab.tap(css(".hand li:nth-child(3)"))
   tab.tap("Mount Smug")

@@ -1,5 +1,5 @@
 import test_tabs { css }
-import ../playing { play_campaign, press_all, prompt, start_first_deal }
+import ../page_helpers { play_campaign, press_all, prompt, start_first_deal, totals }
 
 with test_tabs
 
@@ -8,7 +8,7 @@ test "a week can be played from the keyboard, mistakes and all" {
   press_all(tab, "z e a 8 s escape 4")
   expect prompt(tab) == "Pick a card from your hand first."
   press_all(tab, "d 2 z g 7 f 3")
-  expect tab.texts(css(".your-total")) == ["0", "8", "0", "0", "0", "16", "12"]
+  expect totals(tab) == "0 8 0 0 0 16 12"
   press_all(tab, "e e")
   expect tab.is_visible("Week 2 of 5") and tab.is_focused(css("#hand"))
 }

@@ -1,5 +1,8 @@
-import test_tabs { BrowserTab, css, open_tab, wait }
-import ../playing { play_campaign, press_all, reach_vanes_last_week, start_first_deal }
+import test_tabs { BrowserTab, css, wait }
+import ../page_helpers {
+  play_campaign, poll_column, press_all, reach_vanes_last_week, seat_totals, start_deal,
+  start_first_deal, text_of, verdict,
+}
 import ../rules/contest { contests }
 import ../rules/sides { Both }
 
@@ -18,10 +21,6 @@ fn count(tab: BrowserTab, districts: [Str]) {
   }
 }
 
-fn seat_totals(tab: BrowserTab) -> List<Text> { tab.texts(css(".council figcaption b")) }
-
-fn said(tab: BrowserTab) -> Text { tab.texts(css(".stage footer p")).join("") }
-
 test "the night opens with the exit poll, and with no cards or seats showing" {
   tab = election_night()
   expect tab.is_visible(
@@ -38,13 +37,13 @@ test "cards turn one at a time, and nothing gives the result away before the las
   tab.click("Count Gull's End")
   wait(100ms)
   for scores in ["0 0", "0 9", "12 9", "12 11", "14 11"] {
-    expect tab.texts(css(".score b")).join(" ") == scores
-    expect seat_totals(tab) == ["5", "0"] and said(tab) == ""
+    expect text_of(tab, ".score b") == scores
+    expect seat_totals(tab) == ["5", "0"] and verdict(tab) == ""
     expect tab.count(css(".stamp, .tally.won, .won-rival")) == 0
     wait(750ms)
   }
 
-  expect said(tab) == "The mayor holds Gull's End, 14 to 11."
+  expect verdict(tab) == "The mayor holds Gull's End, 14 to 11."
   expect seat_totals(tab) == ["5", "4"] and tab.count(css(".land-gull.won-rival")) == 1
   expect tab.texts(css(".tally.won .score span")) == ["Mayor"]
   expect tab.texts(css(".tally-rival .stamp small")) == ["not needed"]
@@ -55,9 +54,9 @@ test "pressing again turns the rest over, and doesn't skip a district" {
   tab = election_night()
   tab.click("Count The Nubbin")
   tab.click("Turn them all over")
-  expect said(tab) == "You take The Nubbin, 4 to 0."
+  expect verdict(tab) == "You take The Nubbin, 4 to 0."
   wait(10s)
-  expect said(tab) == "You take The Nubbin, 4 to 0." and tab.is_visible("Count Soggy Bottom")
+  expect verdict(tab) == "You take The Nubbin, 4 to 0." and tab.is_visible("Count Soggy Bottom")
 }
 
 test "the night shows all thirty cards, and calls the majority once" {
@@ -66,7 +65,7 @@ test "the night shows all thirty cards, and calls the majority once" {
   for district in District.all {
     count(tab, [district.title])
     cards += tab.count(css(".stage .face"))
-    if said(tab).contains("majority") { calls.push(said(tab)) }
+    if verdict(tab).contains("majority") { calls.push(verdict(tab)) }
   }
 
   expect cards == 30
@@ -87,7 +86,7 @@ test "a majority that comes early isn't called again" {
 
 test "Vane's hushed baby shows only in the private poll's total, until the count makes much of it" {
   tab = reach_vanes_last_week()
-  expect tab.texts(css(".poll td:nth-child(3)"))[3].to_int() is some(0..=5)
+  expect poll_column(tab, 3)[3].to_int() is some(0..=5)
   tab.press("p")
   tab.click("Take it")
   expect tab.texts(css("#tag-smug .polled")) == ["12"] and tab.count(css(".map .favor-badge")) == 0
@@ -95,18 +94,17 @@ test "Vane's hushed baby shows only in the private poll's total, until the count
   count(tab, ["The Nubbin", "Soggy Bottom", "Gull's End"])
   tab.click("Count Mount Smug")
   wait(2s)
-  expect said(tab) == "Wait. The newspaper never saw this next card…"
+  expect verdict(tab) == "Wait. The newspaper never saw this next card…"
     and tab.count(css(".ribbon")) == 0
   wait(2s)
-  expect said(tab) == "Hushed up! The mayor's week 4 baby kiss comes out, and counts for 12."
+  expect verdict(tab) == "Hushed up! The mayor's week 4 baby kiss comes out, and counts for 12."
   wait(2s)
-  expect said(tab) == "The mayor holds Mount Smug, 12 to 0."
+  expect verdict(tab) == "The mayor holds Mount Smug, 12 to 0."
   expect tab.texts(css(".tally-rival .hushed .ribbon")) == ["Hushed up"]
 }
 
 test "the night marks both sides' favors on their cards" {
-  tab = open_tab("/?deal=4242&mayor=vane")
-  tab.click("Start the campaign")
+  tab = start_deal(4242, mayor: :vane)
   for ending in ["h e", "e", "e", "e", "b e"] { press_all(tab, "a 8 s 7 d 4 {ending}") }
   var yours = List<Text>(), theirs = List<Text>()
   for district in District.all {
@@ -121,8 +119,7 @@ test "the night marks both sides' favors on their cards" {
 }
 
 test "the exit poll leaves out your own hushed card too, and you're told what that changes" {
-  tab = open_tab("/?deal=4242&mayor=vane")
-  tab.click("Start the campaign")
+  tab = start_deal(4242, mayor: :vane)
   for middle in ["7 h", "7", "7", "7", "7 b"] { press_all(tab, "a 8 s {middle} d 4 e") }
 
   // The mayor polls 19 in Old Crumpet, which has 7 seats. You have 31 there, of which 12 is hushed.
@@ -132,17 +129,16 @@ test "the exit poll leaves out your own hushed card too, and you're told what th
   ]
 }
 
-// Plays deal 4242 against Cornelius Vane to the count, with the same keys each week, and spends the
-// hush-up, the private poll and the band.
+// Plays to the count with the same keys each week, and spends the hush-up, the private poll and the
+// band.
 fn spend_every_favor(tab: BrowserTab, week: Str) {
-  tab.click("Start the campaign")
   press_all(tab, "{week} h e p")
   tab.click("Take it")
   for ending in ["e", "e", "e", "b e"] { press_all(tab, "{week} {ending}") }
 }
 
 test "the exit poll's seats are given once if your hushed card changes no call" {
-  tab = open_tab("/?deal=4242&mayor=vane")
+  tab = start_deal(4242, mayor: :vane)
   spend_every_favor(tab, "a 6 s 7 d 6")
   expect tab.texts(css(".exit-poll p:not(.warning)")) == [
     "The exit poll gives you 6 seats and the mayor 20, with 9 too close to call.",
@@ -153,7 +149,7 @@ test "the exit poll's seats are given once if your hushed card changes no call" 
 test "at 1366 by 650, every note on the exit poll is in view, and so is the button below them" {
   set_time_limit(120s)
   (week, hush_note) = each(("a 6 s 7 d 6", "Your hushed"), ("a 8 d 4 s 7", "Counting your"))
-  tab = open_tab("/?deal=4242&mayor=vane")
+  tab = start_deal(4242, mayor: :vane)
   tab.resize(1366, 650)
   spend_every_favor(tab, week)
   wait(2s)

@@ -1,11 +1,9 @@
 import test_tabs { BrowserTab, css, open_tab, wait }
-import ../playing { lay_opening, press_all, prompt, reasons }
+import ../page_helpers { forecast, lay_opening, polled, press_all, prompt, reasons, saved }
 
 with test_tabs
 
 const slip = "Your private poll, week 2. The mayor's exact totals at the end of week 1."
-
-fn on_map(tab: BrowserTab) -> Text { tab.texts(css(".polled")).join(" ") }
 
 fn shows_slip(tab: BrowserTab) -> Bool {
   tab.is_visible(slip)
@@ -22,12 +20,12 @@ test "the private poll gives the map and the forecast exact totals, even after a
   tab.press("e")
   tab.click("Favors")
   tab.click("Take the private poll")
-  expect on_map(tab) == "≈0 ≈0 ≈10 ≈0 ≈5 ≈5 ≈10"
+  expect polled(tab) == "≈0 ≈0 ≈10 ≈0 ≈5 ≈5 ≈10"
   tab.click("Take it")
   taken = "One favor a week, and this week's is the private poll."
   for _ in 0..2 {
-    expect on_map(tab) == "0 0 12 0 8 0 12"
-    expect tab.texts(css(".forecast-key li")) == ["Yours 13", "Too close 10", "Mayor's 12"]
+    expect polled(tab) == "0 0 12 0 8 0 12"
+    expect forecast(tab) == ["Yours 13", "Too close 10", "Mayor's 12"]
     expect tab.is_visible("These seats go by your private poll.")
     for bar in ["certain", "possible"] {
       expect tab.attribute(css("#tag-wallow .{bar}"), "style") == "width: 25%;"
@@ -60,10 +58,10 @@ test "afterwards the map goes back to the newspaper, and the figures can be read
 test "declining the private poll shows nothing and spends nothing" {
   tab = lay_opening()
   tab.press("e")
-  before = (tab.screen(), tab.stored(:local, "career"))
+  before = (tab.screen(), saved(tab))
   tab.press("p")
   if each(true, false) { tab.click("Not yet") } else { tab.press("escape") }
-  expect (tab.screen(), tab.stored(:local, "career")) == before
+  expect (tab.screen(), saved(tab)) == before
 }
 
 test "a yes doesn't spend the poll in a week that another tab has moved on to" {

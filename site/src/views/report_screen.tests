@@ -1,12 +1,13 @@
 import test_tabs { BrowserTab, css, role, wait }
-import ../playing {
-  play_campaign, press_all, reach_vanes_last_week, start_deal, start_first_deal, win_campaign,
+import ../page_helpers {
+  play_campaign, press_all, reach_vanes_last_week, records, seat_totals, start_deal,
+  start_first_deal, text_of, win_campaign,
 }
 
 with test_tabs
 
 fn column(tab: BrowserTab, place: Int, part: Str) -> Text {
-  tab.texts(css(".results td:nth-child({place}) {part}")).join(" ")
+  text_of(tab, ".results td:nth-child({place}) {part}")
 }
 
 test "a defeat is reported with every total and every wasted card" {
@@ -14,7 +15,7 @@ test "a defeat is reported with every total and every wasted card" {
   play_campaign(tab)
   tab.click("Skip to the result")
   expect tab.is_visible("Four more years for Barnaby Plumb")
-  expect tab.texts(css(".council figcaption b")) == ["10", "25"]
+  expect seat_totals(tab) == ["10", "25"]
   expect column(tab, 3, ".sum") == "16 27 1 21 11 8 4"
   expect column(tab, 4, ".sum") == "25 29 17 0 14 0 0"
   expect column(tab, 5, "b") == "Mayor Mayor Mayor You Mayor You You"
@@ -37,7 +38,7 @@ test "a victory is reported, with the district that was won on the tiebreak" {
   tab.click("Skip to the result")
   expect tab.is_visible("You topple Barnaby Plumb!")
     and tab.has_text(css(".quote"), "May I keep the hat?")
-  expect tab.texts(css(".council figcaption b")) == ["22", "13"]
+  expect seat_totals(tab) == ["22", "13"]
   expect column(tab, 3, ".sum") == "27 17 1 21 14 8 4"
   expect column(tab, 5, "b") == "You Mayor Mayor You You, on a tie You You"
   expect tab.has_text(css("#hindsight"), "Had the mayor's week 4 baby kiss gone to Port Grumble")
@@ -50,10 +51,10 @@ test "an election that you win by 18 seats to 17 is reported and recorded as you
   tab.click("Skip to the result")
   expect column(tab, 3, ".sum") == "14 25 1 16 21 8 4"
   expect column(tab, 4, ".sum") == "30 24 8 3 0 15 0"
-  expect tab.texts(css(".council figcaption b")) == ["18", "17"]
+  expect seat_totals(tab) == ["18", "17"]
   expect tab.texts(css(".victory")) == ["You are mayor, by a whisker!"]
   tab.click("Choose another mayor")
-  expect tab.texts(css(".level"))[0] == "Easy · You've won 1 of 1"
+  expect records(tab)[0] == "Easy · You've won 1 of 1"
 }
 
 test "an election that you lose by 17 seats to 18 is reported and recorded as the mayor's" {
@@ -62,17 +63,17 @@ test "an election that you lose by 17 seats to 18 is reported and recorded as th
   tab.click("Skip to the result")
   expect column(tab, 3, ".sum") == "20 8 3 21 17 8 12"
   expect column(tab, 4, ".sum") == "7 14 12 9 0 18 23"
-  expect tab.texts(css(".council figcaption b")) == ["17", "18"]
+  expect seat_totals(tab) == ["17", "18"]
   expect tab.is_visible("Barnaby Plumb clings on by a whisker") and tab.count(css(".victory")) == 0
   tab.click("Choose another mayor")
-  expect tab.texts(css(".level"))[0] == "Easy · You've won 0 of 1"
+  expect records(tab)[0] == "Easy · You've won 0 of 1"
 }
 
 test "a defeat that no one card could have saved is reported as that" {
   tab = start_deal(31)
   play_campaign(tab)
   tab.click("Skip to the result")
-  expect tab.texts(css(".council figcaption b")) == ["10", "25"]
+  expect seat_totals(tab) == ["10", "25"]
   expect tab.texts(css("#hindsight"))
     == ["In hindsight. No one card, played elsewhere, would have saved you."]
 }
@@ -121,7 +122,7 @@ test "skipping while cards are turning still counts every district" {
   play_campaign(tab)
   tab.click("Count The Nubbin")
   tab.click("Skip to the result")
-  expect tab.texts(css(".council figcaption b")) == ["10", "25"]
+  expect seat_totals(tab) == ["10", "25"]
 }
 
 test "a replay deals the same hand again" {

@@ -1,6 +1,9 @@
 // Starting the week over, from the tray's button and from its key.
-import test_tabs { BrowserTab, css, open_blank_tab, open_tab, wait }
-import ../playing { lay_opening, open_save, press_all, prompt, reasons, start_deal }
+import test_tabs { css, wait }
+import ../page_helpers {
+  forecast, lay_opening, open_save, poll_column, polled, press_all, prompt, reasons, saved,
+  start_deal, start_on_a_touch_screen, totals,
+}
 import ../rules/helpers { Scene, save_at }
 
 with test_tabs
@@ -8,14 +11,6 @@ with test_tabs
 const started_over = "You've started the week over."
 const nothing_to_undo = "There's nothing to undo this week."
 const out_of_date = "That didn't go through. The game may have changed in another tab."
-
-fn totals(tab: BrowserTab) -> Text { tab.texts(css(".your-total")).join(" ") }
-
-fn forecast(tab: BrowserTab) -> Text { tab.texts(css(".forecast-key b")).join(" ") }
-
-fn polled_in_wallow(tab: BrowserTab) -> Text { tab.texts(css(".poll td:nth-child(2)"))[2] }
-
-fn saved(tab: BrowserTab) -> Text? { tab.stored(:local, "career") }
 
 test "one press returns the cards to their places, and a second finds nothing to undo" {
   tab = lay_opening()
@@ -39,11 +34,11 @@ test "a hush-up that was cleared is yours again, and the game goes on as if it h
   tab.click(css("#favor-hush_up button:nth-child(1)"))
   expect tab.count(css(".is-laid")) == 1
   press_all(tab, "x f 6 s 7 a 8 e")
-  expect polled_in_wallow(tab) == "17" and forecast(tab) == "13 18 4"
+  expect poll_column(tab, 2)[2] == "17"
+    and forecast(tab) == ["Yours 13", "Too close 18", "Mayor's 4"]
   expect tab.count(css(".badges .is-left")) == 3
 
-  plain = open_tab("/?deal=4242", browser: "plain")
-  plain.click("Start the campaign")
+  plain = start_deal(4242, browser: "plain")
   press_all(plain, "f 6 s 7 a 8 e")
   expect saved(tab) == saved(plain)
 }
@@ -51,11 +46,13 @@ test "a hush-up that was cleared is yours again, and the game goes on as if it h
 test "this week's band comes back and last week's hush-up doesn't, even after a reload" {
   tab = start_deal(4242)
   press_all(tab, "f 6 h s 7 a 8 e a 8 g 8 b d 5")
-  expect totals(tab) == "0 0 0 6 16 12 20" and forecast(tab) == "26 5 4"
+  expect totals(tab) == "0 0 0 6 16 12 20"
+    and forecast(tab) == ["Yours 26", "Too close 5", "Mayor's 4"]
   tab.press("x")
   for _ in 0..2 {
-    expect totals(tab) == "0 0 0 0 16 12 8" and forecast(tab) == "13 18 4"
-    expect tab.count(css(".is-left .badge-band")) == 1 and polled_in_wallow(tab) == "1"
+    expect totals(tab) == "0 0 0 0 16 12 8"
+      and forecast(tab) == ["Yours 13", "Too close 18", "Mayor's 4"]
+    expect tab.count(css(".is-left .badge-band")) == 1 and poll_column(tab, 2)[2] == "1"
     expect reasons(tab)[1] == "You used the hush-up in week 1."
     tab.reload()
   }
@@ -95,8 +92,10 @@ test "a private poll stays spent and on the map, and the page says so" {
     "Nothing to undo. The private poll stays spent.",
   ] {
     tab.press("x")
-    expect prompt(tab) == said and totals(tab) == "0 0 0 0 16 12 8" and forecast(tab) == "13 10 12"
-    expect tab.texts(css(".polled")).join(" ") == "0 0 12 0 8 0 12"
+    expect prompt(tab) == said
+      and totals(tab) == "0 0 0 0 16 12 8"
+      and forecast(tab) == ["Yours 13", "Too close 10", "Mayor's 12"]
+    expect polled(tab) == "0 0 12 0 8 0 12"
   }
 
   taken = "One favor a week, and this week's is the private poll."
@@ -108,8 +107,7 @@ test "a private poll stays spent and on the map, and the page says so" {
 test "a tab that's behind clears nothing, even if it shows nothing to undo, and catches up" {
   ahead = lay_opening()
   press_all(ahead, "e a 8")
-  tab = open_tab("/?deal=4242", browser: "behind")
-  tab.click("Start the campaign")
+  tab = start_deal(4242, browser: "behind")
   press_all(tab, each("f 6 s 7 a 8", "s", "escape"))
   tab.store(:local, "career", saved(ahead), is_heard: false)
   tab.click("Restart week")
@@ -120,11 +118,7 @@ test "a tab that's behind clears nothing, even if it shows nothing to undo, and 
 }
 
 test "a finger can start the week over" {
-  tab = open_blank_tab()
-  tab.add_touch_screen()
-  tab.resize(390, 780)
-  tab.visit("/?deal=4242")
-  tab.tap("Start the campaign")
+  tab = start_on_a_touch_screen(4242, 390, 780)
   press_all(tab, "f 6 s 7 a 8")
   tab.tap("Restart week")
   expect totals(tab) == "0 0 0 0 0 0 0" and prompt(tab) == started_over

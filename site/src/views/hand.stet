@@ -56,7 +56,7 @@ pub view Tray() {
     </ul>
     <div class="controls">
       <p class="prompt" class.nudge={state.nudge is not none} role="status">
-        {state.nudge else prompt()}
+        {state.nudge else next_step()}
       </p>
       <button class="plain restart" on.click={state.start_week_over()}>
         <Icon name={icons.undo_2}/>
@@ -92,7 +92,7 @@ pub fn end_week() {
   if state.game.stage() == :campaigning { Window.focus("hand") }
 }
 
-fn prompt() -> Text {
+fn next_step() -> Text {
   if state.held is some(card) { return "Now choose a district for the {card.stunt.noun}." }
   match cards_per_week - state.game.plan.size {
     0 => "All three are down. You can still take one back."

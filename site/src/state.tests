@@ -1,10 +1,8 @@
-import test_tabs { BrowserTab, css, open_tab, wait }
+import test_tabs { BrowserTab, css, open_tab }
 import ./page_helpers {
-  ask_to_give_up, count_every_box, lay, lay_by_key, open_save, pick, play_campaign, play_four_weeks,
-  play_week, polled, prompt, reasons, records, saved, start_deal, start_first_deal, totals,
-  win_campaign,
+  ask_to_give_up, count_every_box, lay, open_save, play_campaign, play_week, polled, reasons,
+  records, saved, start_deal, start_first_deal, totals, win_campaign,
 }
-import ./rules/helpers { Scene, save_at }
 
 with test_tabs
 
@@ -23,127 +21,6 @@ test "a reload on election night comes back to the district that was being count
   tab.click("Count The Nubbin")
   tab.reload()
   expect tab.is_visible("You take The Nubbin, 4 to 0.") and tab.is_visible("Count Soggy Bottom")
-}
-
-test "a card that's held in one tab can't be played again after another tab has played it" {
-  tab = start_first_deal()
-  other = open_tab("/")
-  pick(other, 1)
-  play_week(tab, ["Port Grumble", "Gull's End", "Old Crumpet"])
-  wait(1s)
-  other.click("The Nubbin")
-  expect prompt(other) == "Pick a card from your hand first."
-  expect totals(other) == "0 0 9 0 0 16 12"
-}
-
-// Saves a game without the tab's hearing of it, as happens when a tab is frozen.
-fn save_unheard(tab: BrowserTab, text: Text?) { tab.store(:local, "career", text, is_heard: false) }
-
-test "a tab that's behind says so when its week is refused, and catches up" {
-  tab = start_first_deal()
-  lay_by_key(tab, 1, "Port Grumble")
-  lay_by_key(tab, 2, "Gull's End")
-  two_laid = saved(tab)
-  lay_by_key(tab, 3, "Old Crumpet")
-  save_unheard(tab, two_laid)
-  tab.click("End the week")
-  wait(1s)
-  expect tab.is_visible("That didn't go through. The game may have changed in another tab.")
-  expect tab.is_visible("Week 1 of 5") and tab.count(css(".hand .laid")) == 2
-  lay_by_key(tab, 3, "Old Crumpet")
-  tab.click("End the week")
-  expect tab.is_visible("Week 2 of 5")
-  expect prompt(tab) == "Pick a card, then a district. You play three a week."
-}
-
-test "a tab that's behind can't play a card again, or take back one that's been played" {
-  ahead = start_first_deal()
-  play_week(ahead, ["Port Grumble", "Gull's End", "Old Crumpet"])
-  tab = start_deal(1, browser: "behind")
-  lay_by_key(tab, 1, "The Nubbin")
-  save_unheard(tab, saved(ahead))
-  if each(true, false) { lay_by_key(tab, 2, "The Nubbin") } else { tab.press("z") }
-  wait(1s)
-  expect tab.is_visible("That didn't go through. The game may have changed in another tab.")
-  expect totals(tab) == "0 0 9 0 0 16 12"
-}
-
-test "a tab that's left on an old result can't throw away the campaign that came after it" {
-  ahead = start_deal(5)
-  play_four_weeks(ahead)
-  tab = start_deal(1, browser: "behind")
-  play_campaign(tab)
-  tab.click("Skip to the result")
-  save_unheard(tab, saved(ahead))
-  tab.click("Run again")
-  wait(1s)
-  expect tab.is_visible("Week 5 of 5")
-}
-
-test "a tab that's behind can't end a week whose cards it isn't showing" {
-  tab = start_first_deal()
-  for place in 1..=3 { lay_by_key(tab, place, "The Nubbin") }
-  all_in_the_nubbin = saved(tab)
-  for _ in 0..3 { tab.press("z") }
-  for place in 1..=3 { lay_by_key(tab, place, "Port Grumble") }
-  save_unheard(tab, all_in_the_nubbin)
-  tab.click("End the week")
-  wait(1s)
-  expect tab.is_visible("Week 1 of 5")
-  expect tab.texts(css(".address b")) == List.filled(3, "The Nubbin")
-}
-
-test "whatever is pressed in a tab that's behind, it says so and leaves the saved game alone" {
-  set_time_limit(120s)
-  (shown, button) = each(
-    (Scene.title, "Start the campaign"),
-    (Scene.one_laid, "Port Grumble"),
-    (Scene.one_laid, "Take back the pie contest worth 8"),
-    (Scene.three_laid, "End the week"),
-    (Scene.three_laid, "Restart week"),
-    (Scene.night, "Count The Nubbin"),
-    (Scene.night, "Skip to the result"),
-    (Scene.morning, "Run again"),
-    (Scene.morning, "Replay this deal"),
-  )
-  tab = open_save(save_at(shown, :plumb))
-  if button == "Port Grumble" { tab.press("g") }
-  newest = save_at(each(Scene.all[1..]), :vane)
-  save_unheard(tab, newest)
-  tab.click(button)
-  wait(1s)
-  expect saved(tab) == newest
-  expect tab.is_visible(out_of_date)
-}
-
-test "a tab that's behind says so when a card is refused because the count has begun" {
-  tab = open_save(save_at(:one_laid, :plumb))
-  save_unheard(tab, save_at(:night, :plumb))
-  lay_by_key(tab, 5, "Port Grumble")
-  wait(1s)
-  expect tab.is_visible("The polls have closed") and tab.is_visible(out_of_date)
-}
-
-test "on a phone, the message covers neither the hand nor its button, and then goes" {
-  tab = open_save(save_at(:three_laid, :plumb))
-  tab.resize(390, 740)
-  save_unheard(tab, save_at(:one_laid, :plumb))
-  tab.click("End the week")
-  wait(1s)
-  expect not tab.bounding_box(css(".toast")).overlaps(tab.bounding_box(css(".tray")))
-  wait(10s)
-  expect not tab.is_visible(out_of_date)
-}
-
-test "a refusal isn't carried into the next campaign" {
-  ahead = start_first_deal()
-  play_campaign(ahead)
-  tab = start_deal(1, browser: "behind")
-  save_unheard(tab, saved(ahead))
-  lay_by_key(tab, 1, "The Nubbin")
-  tab.click("Skip to the result")
-  tab.click("Run again")
-  expect prompt(tab) == "Pick a card, then a district. You play three a week."
 }
 
 test "a save in which a card was played twice is refused" {

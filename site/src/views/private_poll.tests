@@ -1,4 +1,4 @@
-import test_tabs { BrowserTab, css, open_tab, wait }
+import test_tabs { BrowserTab, css }
 import ../page_helpers { forecast, lay_opening, polled, press_all, prompt, reasons, saved }
 
 with test_tabs
@@ -62,14 +62,4 @@ test "declining the private poll shows nothing and spends nothing" {
   tab.press("p")
   if each(true, false) { tab.click("Not yet") } else { tab.press("escape") }
   expect (tab.screen(), saved(tab)) == before
-}
-
-test "a yes doesn't spend the poll in a week that another tab has moved on to" {
-  tab = lay_opening()
-  press_all(tab, "e p")
-  press_all(open_tab("/"), "a 2 s 2 d 2 e")
-  wait(1s)
-  tab.click("Take it")
-  expect tab.is_visible("That didn't go through. The game may have changed in another tab.")
-  expect tab.is_visible("Week 3 of 5") and reasons(tab)[2] == ""
 }

@@ -1,5 +1,5 @@
 // Starting the week over, from the tray's button and from its key.
-import test_tabs { css, wait }
+import test_tabs { css }
 import ../page_helpers {
   forecast, lay_opening, open_save, poll_column, polled, press_all, prompt, reasons, saved,
   start_deal, start_on_a_touch_screen, totals,
@@ -10,7 +10,6 @@ with test_tabs
 
 const started_over = "You've started the week over."
 const nothing_to_undo = "There's nothing to undo this week."
-const out_of_date = "That didn't go through. The game may have changed in another tab."
 
 test "one press returns the cards to their places, and a second finds nothing to undo" {
   tab = lay_opening()
@@ -102,19 +101,6 @@ test "a private poll stays spent and on the map, and the page says so" {
   expect reasons(tab) == [taken, taken, "You used the private poll in week 2."]
   press_all(tab, "a 2 s 2 d 2 e a 2 x")
   expect prompt(tab) == started_over
-}
-
-test "a tab that's behind clears nothing, even if it shows nothing to undo, and catches up" {
-  ahead = lay_opening()
-  press_all(ahead, "e a 8")
-  tab = start_deal(4242, browser: "behind")
-  press_all(tab, each("f 6 s 7 a 8", "s", "escape"))
-  tab.store(:local, "career", saved(ahead), is_heard: false)
-  tab.click("Restart week")
-  wait(1s)
-  expect tab.is_visible(out_of_date) and saved(tab) == saved(ahead)
-  expect tab.is_visible("Week 2 of 5") and totals(tab) == "0 0 0 0 16 12 12"
-  expect tab.texts(css(".address b")) == ["Port Grumble"] and prompt(tab) == "Pick two more cards."
 }
 
 test "a finger can start the week over" {

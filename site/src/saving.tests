@@ -1,7 +1,8 @@
-import test_tabs { BrowserTab, css, open_tab }
+// Saving the game in the browser, and opening what was saved.
+import test_tabs { css, open_tab }
 import ./page_helpers {
-  ask_to_give_up, count_every_box, lay, open_save, play_campaign, play_week, polled, reasons,
-  records, saved, start_deal, start_first_deal, totals, win_campaign,
+  lay, open_save, play_campaign, play_week, polled, reasons, records, saved, start_first_deal,
+  totals,
 }
 
 with test_tabs
@@ -89,103 +90,10 @@ test "the record outlasts a game that a new release deals differently" {
   expect records(tab) == ["Easy · You've won 1 of 1", "Medium", "Hard"]
 }
 
-test "a campaign is given up only after asking" {
-  tab = start_first_deal()
-  play_week(tab, ["Port Grumble", "Gull's End", "Old Crumpet"])
-  ask_to_give_up(tab)
-  tab.click("Keep it")
-  tab.click("Carry on against Barnaby Plumb")
-  expect tab.is_visible("Week 2 of 5")
-  ask_to_give_up(tab)
-  expect not tab.has_text(css("dialog"), "The votes are in")
-  tab.click("Give it up")
-  expect tab.is_visible("Week 1 of 5")
-}
-
-test "a result goes on the record against that mayor, but a replay doesn't" {
-  tab = start_first_deal()
-  win_campaign(tab)
-  tab.click("Skip to the result")
-  tab.click("Replay this deal")
-  play_campaign(tab)
-  tab.click("Skip to the result")
-  tab.reload()
-  tab.click("Choose another mayor")
-  expect records(tab) == ["Easy · You've won 1 of 1", "Medium", "Hard"]
-
-  tab.click("Start the campaign")
-  for _ in 0..5 { play_week(tab, ["The Nubbin", "The Nubbin", "The Nubbin"]) }
-  tab.click("Skip to the result")
-  tab.click("Choose another mayor")
-  expect records(tab) == ["Easy · You've won 1 of 2", "Medium", "Hard"]
-}
-
-fn give_up_for(tab: BrowserTab, link: Str) {
-  tab.visit(link)
-  tab.click("Start a new campaign")
-  expect tab.has_text(css("dialog"), "The votes are in, so its result will still count.")
-  tab.click("Give it up")
-}
-
-test "a win that's been declared stays on the record, though the morning paper was never read" {
-  tab = start_first_deal()
-  win_campaign(tab)
-  count_every_box(tab)
-  give_up_for(tab, "/?deal=2")
-  tab.click("Title screen")
-  expect records(tab)[0] == "Easy · You've won 1 of 1"
-}
-
-test "a defeat can't be turned into a win by leaving the count, and playing the deal again" {
-  tab = start_first_deal()
-  play_campaign(tab)
-  count_every_box(tab)
-  give_up_for(tab, "/?deal=1")
-  win_campaign(tab)
-  tab.click("Skip to the result")
-  tab.click("Choose another mayor")
-  expect records(tab)[0] == "Easy · You've won 0 of 1"
-}
-
 test "the game can be played when nothing can be saved" {
   tab = open_tab("/")
   tab.set_storage_full(true)
   tab.click("Start the campaign")
   play_week(tab, ["Port Grumble", "Gull's End", "Old Crumpet"])
   expect tab.is_visible("Week 2 of 5")
-}
-
-test "a friend who follows the link gets the same cards and the same mayor" {
-  tab = start_deal(77, mayor: :vane)
-  hand = tab.texts(css(".hand li"))
-  play_campaign(tab)
-  tab.click("Skip to the result")
-  tab.click("Challenge a friend")
-  expect tab.is_visible("Copied a link to this deal.")
-  (_, query) = (tab.copied() else "").cut('?')
-
-  friend = open_tab("/?{query else ""}", browser: "friend")
-  friend.click("Start the campaign")
-  expect friend.texts(css(".hand li")) == hand
-  expect friend.is_visible("Newcomer takes on Cornelius Vane")
-
-  tab.click("Run again")
-  expect tab.is_visible("Newcomer takes on Cornelius Vane") and tab.texts(css(".hand li")) != hand
-}
-
-test "a link doesn't replace a campaign that's under way" {
-  tab = start_first_deal()
-  play_week(tab, ["Port Grumble", "Gull's End", "Old Crumpet"])
-  tab.visit("/?deal=2")
-  expect tab.has_text(css(".invitation"), "deal 2")
-  tab.click("Carry on against Barnaby Plumb")
-  expect tab.is_visible("Week 2 of 5")
-}
-
-test "a link that makes no sense is ignored" {
-  query = each("deal=0", "deal=pie", "deal=100000", "mayor=cat")
-  tab = open_tab("/?{query}")
-  expect tab.count(css(".invitation")) == 0
-  tab.click("Start the campaign")
-  expect tab.is_visible("Newcomer takes on Barnaby Plumb")
 }

@@ -37,3 +37,13 @@ test "a link that makes no sense is ignored" {
   tab.click("Start the campaign")
   expect tab.is_visible("Newcomer takes on Barnaby Plumb")
 }
+
+test "a link that names only a mayor chooses that mayor, who stays chosen after the game begins" {
+  tab = open_tab("/?mayor=crake")
+  expect tab.is_checked(css("#mayor-crake")) and tab.count(css(".invitation")) == 0
+  tab.click("Start the campaign")
+  expect tab.is_visible("Newcomer takes on Odette Crake")
+  tab.visit("/")
+  tab.click("Title screen")
+  expect tab.is_checked(css("#mayor-crake"))
+}

@@ -103,6 +103,11 @@ pub fn play_crowded_game(tab: BrowserTab) {
   for _ in 0..2 { press_all(tab, "a 6 s 5 d 4 e") }
 }
 
+// The keys for each week of a game that goes to every district.
+pub const roving_weeks: List<Text> = [
+  "a 8 s 7 d 6 e", "a 5 s 4 d 3 e", "a 8 s 7 d 6 e", "a 5 s 4 d 2 e", "a 8 s 7 d 6 e",
+]
+
 // Deal 4242, with a baby laid in Nether Wallow (16), a pie contest in Old Crumpet (12) and a
 // handshake in Port Grumble (8). Next week's first and last cards will be handshakes.
 pub fn lay_opening() -> BrowserTab {

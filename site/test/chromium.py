@@ -68,6 +68,9 @@ class Tab:
                 self.call("Input.dispatchKeyEvent", type=kind, key=key)
         self.settle()
 
+    def text(self, selector):
+        return self.run("selector => document.querySelector(selector)?.textContent", selector)
+
     def click(self, label):
         self.run("""label => [...document.querySelectorAll("button")]
             .find(it => (it.ariaLabel ?? it.textContent) == label).click()""", label)

@@ -41,10 +41,6 @@ GAMES = [
 ]
 
 
-def text(tab, selector):
-    return tab.run("selector => document.querySelector(selector)?.textContent", selector)
-
-
 def reach_the_count(tab, keys):
     tab.visit("/")
     tab.run("() => localStorage.clear()")
@@ -53,12 +49,12 @@ def reach_the_count(tab, keys):
     tab.call("Animation.setPlaybackRate", playbackRate=0)
     tab.click("Start the campaign")
     tab.press(keys)
-    assert text(tab, ".stage h2") == "The polls have closed"
+    assert tab.text(".stage h2") == "The polls have closed"
 
 
 def turn_over_the_next_box(tab):
-    tab.click(text(tab, ".stage .big"))
-    if text(tab, ".stage .big") == "Turn them all over":
+    tab.click(tab.text(".stage .big"))
+    if tab.text(".stage .big") == "Turn them all over":
         tab.click("Turn them all over")
     tab.run(HOLD)
 
@@ -68,14 +64,14 @@ def a_press_just_after_a_hushed_card_goes_on(tab):
     reach_the_count(tab, "a 6 s 7 d 8 e " * 5)
     for _ in range(4):
         turn_over_the_next_box(tab)
-    assert (text(tab, ".stage h2"), text(tab, ".ribbon")) == ("Mount Smug 5 seats", "Hushed up")
+    assert (tab.text(".stage h2"), tab.text(".ribbon")) == ("Mount Smug 5 seats", "Hushed up")
     tab.run(GO_TO_MOMENT, 100)
     box = tab.run("() => document.querySelector('.stage .big').getBoundingClientRect().toJSON()")
     middle = {"x": box["x"] + box["width"] / 2, "y": box["y"] + box["height"] / 2}
     for kind in ["mousePressed", "mouseReleased"]:
         tab.call("Input.dispatchMouseEvent", type=kind, button="left", clickCount=1, **middle)
     tab.settle()
-    assert text(tab, ".stage h2") == "Nether Wallow 6 seats", "the press was swallowed"
+    assert tab.text(".stage h2") == "Nether Wallow 6 seats", "the press was swallowed"
 
 
 def nothing_that_moves_takes_a_press(tab):
@@ -87,7 +83,7 @@ def nothing_that_moves_takes_a_press(tab):
             for width, height in WINDOWS:
                 tab.resize(width, height)
                 faults += [f"{width} by {height}: {thief}" for thief in tab.run(FIND_THIEVES)]
-            if text(tab, ".stage .big") == "Read the morning paper":
+            if tab.text(".stage .big") == "Read the morning paper":
                 break
             turn_over_the_next_box(tab)
     assert not faults, "\n" + "\n".join(faults)

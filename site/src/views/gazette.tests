@@ -1,6 +1,7 @@
-import test_tabs { css }
+import test_tabs { BrowserTab, css }
 import ../page_helpers {
-  forecast, lay, play_week, poll_column, polled, start_deal, start_first_deal, totals,
+  forecast, lay, play_week, poll_column, polled, press_all, roving_weeks, start_deal,
+  start_first_deal, text_of, totals,
 }
 import ../rules/rival { Mayor }
 
@@ -46,4 +47,39 @@ test "against Vane alone, every poll comes with a warning, whether or not he's h
     expect tab.is_visible(warning) == (mayor == :vane)
     expect tab.count(css(".favor-badge")) == tab.count(css(".badges .is-left"))
   }
+}
+
+test "each week has its own headline, unless the mayor hasn't been seen" {
+  tab = start_deal(13)
+  for i, expected in [
+    "Mayor sighted in Port Grumble",
+    "Bunting shortage hits Mount Smug",
+    "Has anyone seen the mayor?",
+    "Mayor in late dash for Port Grumble",
+  ] {
+    press_all(tab, roving_weeks[i])
+    expect text_of(tab, ".gazette h2") == expected
+  }
+}
+
+fn your_figures(tab: BrowserTab) -> List<Int> {
+  poll_column(tab, 2).map(figure => figure.to_int() else panic("that isn't a figure"))
+}
+
+test "a rise of just 5 doesn't make the news" {
+  tab = start_deal(13)
+  for week in roving_weeks[..2] { press_all(tab, week) }
+  before = your_figures(tab)
+  press_all(tab, roving_weeks[2])
+  after = your_figures(tab)
+  expect List.filled_by(7, i => after[i] - before[i]).max() == 5
+  expect text_of(tab, ".story") == "The challenger's movements are a mystery."
+}
+
+test "on a phone, the newspaper's corner says when there's a poll to read" {
+  tab = start_deal(4242)
+  tab.resize(390, 780)
+  expect text_of(tab, ".hint") == "The Daily Dither Read it below ↓"
+  press_all(tab, "f 6 s 7 a 8 e")
+  expect text_of(tab, ".hint") == "The Daily Dither New poll below ↓"
 }

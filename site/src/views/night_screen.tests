@@ -1,7 +1,7 @@
 import test_tabs { BrowserTab, css, wait }
 import ../page_helpers {
-  play_campaign, poll_column, press_all, reach_vanes_last_week, seat_totals, start_deal,
-  start_first_deal, text_of, verdict,
+  play_campaign, play_steadily, poll_column, press_all, reach_vanes_last_week, seat_totals,
+  start_deal, start_first_deal, text_of, verdict,
 }
 import ../rules/contest { contests }
 import ../rules/sides { Both }
@@ -164,4 +164,21 @@ test "at 1366 by 650, every note on the exit poll is in view, and so is the butt
   }
 
   expect bottom <= 650.0
+}
+
+test "a candidate's row says so if they never came" {
+  tab = start_deal(4242)
+  play_steadily(tab, 5)
+  for (district, yours, theirs) in [
+    ("The Nubbin", "Never came", "Never came"),
+    ("Soggy Bottom", "Never came", "Never came"),
+    ("Gull's End", "Never came", ""),
+    ("Mount Smug", "Never came", "Never came"),
+    ("Nether Wallow", "", ""),
+    ("Old Crumpet", "", "Never came"),
+  ] {
+    count(tab, [district])
+    expect text_of(tab, ".tally-you .absent") == yours
+    expect text_of(tab, ".tally-rival .absent") == theirs
+  }
 }

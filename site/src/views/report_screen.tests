@@ -1,7 +1,7 @@
 import test_tabs { BrowserTab, css, role, wait }
 import ../page_helpers {
-  play_campaign, press_all, reach_vanes_last_week, records, seat_totals, start_deal,
-  start_first_deal, text_of, win_campaign,
+  play_campaign, play_steadily, press_all, reach_vanes_last_week, records, roving_weeks,
+  seat_totals, start_deal, start_first_deal, text_of, win_campaign,
 }
 
 with test_tabs
@@ -175,4 +175,39 @@ test "in hindsight, a card moves with its band" {
     css("#hindsight"),
     "Had your week 5 pie contest, with the brass band, gone to Port Grumble",
   )
+}
+
+fn report_on_roving_game(deal: Int) -> BrowserTab {
+  tab = start_deal(deal)
+  for week in roving_weeks { press_all(tab, week) }
+  tab.click("Skip to the result")
+  tab
+}
+
+test "a win by 26 seats to 9 is a landslide" {
+  tab = report_on_roving_game(95)
+  expect seat_totals(tab) == ["26", "9"] and text_of(tab, ".headline") == "You win by a landslide!"
+}
+
+test "a defeat by 9 seats to 26 buries you, and the mayor has the last word" {
+  tab = report_on_roving_game(15)
+  expect seat_totals(tab) == ["9", "26"]
+  expect text_of(tab, ".headline") == "Barnaby Plumb buries the challenger"
+  expect text_of(tab, "blockquote") == "“Again? How nice. I put it all down to the pie.”"
+}
+
+test "the paper says when no baby was kissed in vain, or just one" {
+  (deal, expected) = each(
+    (17, "You wasted 10 cards, and the mayor wasted 8. Between you, no baby was kissed in vain."),
+    (20, "You wasted 11 cards, and the mayor wasted 9. Between you, one baby was kissed in vain."),
+  )
+  expect text_of(report_on_roving_game(deal), "#waste") == expected
+}
+
+test "a screen reader is given a chart's totals" {
+  tab = start_deal(4242)
+  play_steadily(tab, 5)
+  tab.click("Skip to the result")
+  expect tab.name_of(css("#race-grumble svg"))
+    == "Week by week, you had 8, 20, 26, 28, 31, and the mayor had 12, 28, 33, 35, 39."
 }

@@ -12,7 +12,9 @@ import ./rules/rival { Mayor }
 with test_tabs
 
 const will_count = "The votes are in, so its result will still count."
-const has_counted = "This deal has already counted against this mayor, so your record won't change."
+
+const already_counted =
+  "This deal has already counted against this mayor, so your record won't change."
 
 fn promise(tab: BrowserTab) -> Text { text_of(tab, "dialog p") }
 
@@ -90,7 +92,7 @@ test "leaving a replay's count says that the deal has counted already, and adds 
   count_every_box(tab)
   expect seat_totals(tab) == ["18", "17"]
   ask_to_give_up(tab)
-  expect promise(tab) == has_counted
+  expect promise(tab) == already_counted
   tab.click("Give it up")
   tab.click("Title screen")
   expect records(tab) == ["Easy · You've won 0 of 1", "Medium", "Hard"]
@@ -120,5 +122,5 @@ test "whatever has been played before, the record does what the question said th
   tab.click("Title screen")
   is_added = records(tab) != before
   expect (said == will_count) == is_added
-  expect (said == has_counted) == (scene == :night and not is_added)
+  expect (said == already_counted) == (scene == :night and not is_added)
 }

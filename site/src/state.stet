@@ -3,7 +3,7 @@ import router
 import storage
 import widgets/dialog
 import widgets/toasts
-import ./rules/career { Career, Promise, Step }
+import ./rules/career { Career, PendingResult, Step }
 import ./rules/deck { Card }
 import ./rules/favor { CardFavor, Favor }
 import ./rules/force { Move, cards_per_week }
@@ -48,7 +48,7 @@ pub fn start(mayor: Mayor) {
   if @can_resume {
     is_sure = await dialog.confirm(
       "Give up the campaign that you've started?",
-      detail: wording(seen.promise()),
+      detail: wording(seen.pending_result()),
       accept: "Give it up",
       decline: "Keep it",
       is_destructive: true,
@@ -59,10 +59,10 @@ pub fn start(mayor: Mayor) {
   begin(@linked_deal else (1 + Random.below(last_deal)), mayor, seen)
 }
 
-table wording(promise: Promise) -> Str {
-  :nothing     => ""
-  :will_count  => "The votes are in, so its result will still count."
-  :has_counted => "This deal has already counted against this mayor, so your record won't change."
+table wording(pending: PendingResult) -> Str {
+  :nothing         => ""
+  :will_count      => "The votes are in, so its result will still count."
+  :already_counted => "This deal has already counted against this mayor, so your record won't change."
 }
 
 pub fn replay() { begin(@game.deal, @game.mayor, copy @career) }

@@ -59,12 +59,13 @@ pub fn Career.load(text: Str) -> Career? {
 // Play never leaves a record without a game.
 pub fn Career.has_lost_its_game(self) -> Bool { @game is none and not @outcomes.is_empty() }
 
-// What the player is told of the record, before leaving the game for a new one.
-pub type Promise = nothing | will_count | has_counted
+// What would become of the game's result, if the player left it for a new one. There's a result
+// pending only on election night.
+pub type PendingResult = nothing | will_count | already_counted
 
-pub fn Career.promise(self) -> Promise {
+pub fn Career.pending_result(self) -> PendingResult {
   claim (result == :nothing) == (@game?.stage() != Stage.election_night)
-  claim if result == :has_counted {
+  claim if result == :already_counted {
     any outcome in @outcomes {
       outcome.deal == @game?.deal and outcome.mayor == @game?.mayor
     }
@@ -72,10 +73,10 @@ pub fn Career.promise(self) -> Promise {
 
   game = @game else return :nothing
   if game.stage() != :election_night { return :nothing }
-  if has_counted(game, @outcomes) { :has_counted } else { :will_count }
+  if is_on_record(game, @outcomes) { :already_counted } else { :will_count }
 }
 
-fn has_counted(game: Game, outcomes: [Outcome]) -> Bool {
+fn is_on_record(game: Game, outcomes: [Outcome]) -> Bool {
   outcomes.any(it => it.deal == game.deal and it.mayor == game.mayor)
 }
 
@@ -87,14 +88,17 @@ pub fn Career.begin(edit self, deal: Deal, mayor: Mayor, seen: Career) -> Bool {
   claim result == (seen == old self)
   claim if result { @game == Game(deal, mayor) } else { identical(self, old self) }
 
-  // The record gains a result if one was promised, and otherwise stays as the player saw it.
-  claim if result and seen.promise() == :will_count { @outcomes.size == seen.outcomes.size + 1 }
-  claim if result and seen.promise() != :will_count { @outcomes == seen.outcomes }
+  // The record gains a result if one was said to count, and otherwise stays as the player saw it.
+  claim if result and seen.pending_result() == :will_count {
+    @outcomes.size == seen.outcomes.size + 1
+  }
+
+  claim if result and seen.pending_result() != :will_count { @outcomes == seen.outcomes }
 
   if seen != self { return false }
 
   // Once the votes are in, the result stands, whether or not you stay to hear it.
-  _ = @finish(seen)
+  if @game?.stage() == Stage.election_night { @end_night() }
   @game = Game(deal, mayor)
   true
 }
@@ -191,15 +195,21 @@ pub fn Career.finish(edit self, seen: Career) -> Bool {
   claim @game?.briefing() == old @game?.briefing()
   claim if result { @game?.winner() == old @game?.elected() }
 
-  if seen != self { return false }
-  edit game = @game else return false
-  if not game.finish() { return false }
+  if seen != self or @game?.stage() != Stage.election_night { return false }
+  @end_night()
+  true
+}
+
+// Opens any boxes that are left, and records the result, unless the game is a replay.
+fn Career.end_night(edit self) {
+  require @game?.stage() == Stage.election_night
+
+  edit game = @game else panic("a night has a game")
+  if not game.finish() { panic("a night can always be finished") }
   winner = game.winner() else panic("every district has been counted")
-  if not has_counted(game, @outcomes) {
+  if not is_on_record(game, @outcomes) {
     @outcomes.push(Outcome { deal: game.deal, mayor: game.mayor, winner })
   }
-
-  true
 }
 
 pub fn Career.wins(self, mayor: Mayor, side: Side) -> Int {

@@ -65,11 +65,10 @@ table wording(pending: PendingResult) -> Str {
   :already_counted => "This deal has already counted against this mayor, so your record won't change."
 }
 
-pub fn replay() { begin(@game.deal, @game.mayor, copy @career) }
+pub fn replay() { begin(@game.deal, @game.mayor, @career) }
 
-fn begin(deal: Deal, mayor: Mayor, seen: Career) {
-  put_down()
-  if @saved.change(it => it.begin(deal, mayor, seen)) { resume() } else { report_refusal() }
+fn begin(deal: Deal, mayor: Mayor, take seen: Career) {
+  if change(it => it.begin(deal, mayor, seen)) { resume() }
 }
 
 // The link has done its job by now, and a reload should come back to the game.
@@ -83,17 +82,20 @@ pub fn leave() {
   @wants_title = true
 }
 
-// The page offers only what the rules allow, but it may not yet have heard of another tab's move.
-// It has caught up by now, and so may be on any screen.
-fn report_refusal() { toasts.show(out_of_date, kind: :warning) }
-
-fn play(step: Step) { play_as_seen(step, copy @career) }
-
-fn play_as_seen(step: Step, seen: Career) -> ignorable Bool {
+// Every change to the save is made here. `attempt` gets the newest save, and refuses if that isn't
+// what the player has seen. The page offers only what the rules allow, so a refusal means that
+// another tab has moved on. This one has caught up by then, and so may be on any screen.
+fn change(attempt: pure fn(edit Career) -> Bool) -> ignorable Bool {
   put_down()
-  is_played = @saved.change(it => it.play(step, seen))
-  if not is_played { report_refusal() }
-  is_played
+  is_changed = @saved.change(attempt)
+  if not is_changed { toasts.show(out_of_date, kind: :warning) }
+  is_changed
+}
+
+fn play(step: Step) -> ignorable Bool { play_as_seen(step, @career) }
+
+fn play_as_seen(step: Step, take seen: Career) -> ignorable Bool {
+  change(it => it.play(step, seen))
 }
 
 pub fn destination(card: Card) -> District? {
@@ -176,7 +178,7 @@ pub action take_private_poll() {
 // The step is played even with nothing to undo here, so that a tab that's behind finds out.
 pub fn start_week_over() {
   has_begun = not @game.plan.is_empty() or @held is not none
-  if play_as_seen(:start_week_over, copy @career) {
+  if play(:start_week_over) {
     @nudge = fresh_start(has_begun, @briefing.fresh_private_poll() is not none)
   }
 }
@@ -194,5 +196,5 @@ pub fn open_box() { play(:open_box) }
 
 pub fn finish() {
   seen = copy @career
-  if not @saved.change(it => it.finish(seen)) { report_refusal() }
+  change(it => it.finish(seen))
 }

@@ -19,7 +19,7 @@ live saved = storage.slot("career", Career(), from_text: Career.load, on.outside
 pub live career = @saved.value
 pub live is_save_refused = @saved.is_unreadable
 
-// Only the title screen is drawn until there's a game, so this stand-in is never seen.
+// Until there's a game, only the title screen is drawn, and it takes nothing from this stand-in.
 pub live game = @career.game else Game(1, :plumb)
 pub live briefing = @game.briefing()
 pub live outlooks = outlook.outlooks(@briefing, @game.plan)

@@ -12,7 +12,8 @@ const shown_cards = [
 ]
 
 pub view TitleScreen(on.ask_for_rules) {
-  var rival = state.linked_mayor else state.game.mayor
+  // A new player is offered the easiest mayor.
+  var rival = state.linked_mayor else state.career.game?.mayor else Mayor.plumb
 
   <main class="title-screen">
     <header>

@@ -230,7 +230,9 @@ wants to peek, or to cheat, can.
 | site/src/rules/proofs | Lemmas that the rules' claims need |
 | site/src/rules/referee.tests | The plain referee. Keep it apart from the code that it checks |
 | site/src/rules/saves | Two saves from the first release, which have to keep loading |
-| site/src/state.stet | The saved game, and the card that's been picked up |
+| site/src/state.stet | The saved game and record |
+| site/src/week.stet | Laying out the week's cards and favors |
+| site/src/navigation.stet, links.stet, questions.stet | Starting and leaving a game, links to a deal, and the two questions |
 | site/src/views | The screens and drawings, each with its style sheet beside it |
 | site/test | Scripts that try the built site with large fonts, and in the middle of an animation |
 | saved | The layout of a saved game, which `stet accept` records |

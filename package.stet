@@ -10,9 +10,10 @@ limits site
   only site/src/rules/campaign may use site/src/rules/deck.Deck.shuffled
   only site/src/rules/career, site/src/state may use site/src/rules/game.Game.new
   only site/src/state may use site/src/rules/career.Career.begin
+  only site/src/navigation may use site/src/state.begin_as_seen
 
-  // An answer is about the game as it stood when the question appeared. The state keeps that for
-  // each question, so a view can't ask one of its own.
-  only site/src/state may use widgets/dialog.confirm
+  // An answer is about the game as it stood when the question appeared. One module keeps that for
+  // each question, so no other can ask one of its own.
+  only site/src/questions may use widgets/dialog.confirm
 
 ui site/

@@ -2,6 +2,7 @@ import icons { Icon }
 import widgets/dialog
 import widgets/toasts
 import widgets/tooltips
+import ./navigation
 import ./state
 import ./views/campaign_screen { CampaignScreen, CampaignStatus }
 import ./views/keys
@@ -14,14 +15,14 @@ var shows_rules = false
 live stage = state.game.stage()
 
 task start_each_screen_at_the_top {
-  restart on state.is_playing, @stage
+  restart on navigation.is_playing, @stage
 
   Window.scroll_to("top")
 }
 
 view Page() {
   <div class="page light" id="top" on.keydown={keys.press(event)}>
-    if state.is_playing {
+    if navigation.is_playing {
       <Masthead/>
       match @stage {
         :campaigning => <CampaignScreen/>
@@ -55,7 +56,7 @@ view Masthead() {
         class="plain"
         aria-label="Title screen"
         data-tip="Title screen"
-        on.click={state.leave()}
+        on.click={navigation.leave()}
       >
         <Icon name={icons.house}/>
       </button>

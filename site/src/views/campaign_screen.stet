@@ -1,6 +1,7 @@
 // The screen on which the five weeks are played.
 import ../rules/briefing { campaign_weeks }
 import ../state
+import ../week
 import ./district_tag { DistrictTag }
 import ./gazette { Gazette, GazetteHint }
 import ./hand { Tray }
@@ -10,7 +11,7 @@ import ./supplies { BabyCounter, DeckPanel }
 pub view CampaignScreen() {
   <main class="campaign">
     <div class="board">
-      <IslandMap is_upright_on_phones on.choose={state.lay_in(value)}>
+      <IslandMap is_upright_on_phones on.choose={week.lay_in(value)}>
         view marker(district) { <DistrictTag outlook={state.outlooks[Int(district)]}/> }
       </IslandMap>
       <GazetteHint/>

@@ -3,6 +3,7 @@ import ../rules/deck { Card, Stunt }
 import ../rules/force { Move, Play, force, fresh_force }
 import ../rules/outlook { Outlook }
 import ../state
+import ../week
 import ./art { StuntArt }
 import ./favor_badge { FavorBadge, mention }
 import ./map { Nameplate }
@@ -17,18 +18,18 @@ pub view DistrictTag(outlook: Outlook) {
   <button
     class="plain tag"
     id="tag-{@district.name}"
-    class.open={state.held is not none}
-    class.aimed={state.aimed_at == @district}
+    class.open={week.held is not none}
+    class.aimed={week.aimed_at == @district}
     aria-label={@district.title}
     aria-describedby="about-{@district.name}"
-    on.click={state.lay_in(@district)}
+    on.click={week.lay_in(@district)}
   >
     <Nameplate district={@district}/>
     <Bars outlook={outlook} scale={max(@largest, least_scale)}/>
     <SoftSpot stunt={outlook.soft_spot}/>
-    if state.held is some(card) { <Offer move={Move { card, district: @district }}/> }
+    if week.held is some(card) { <Offer move={Move { card, district: @district }}/> }
   </button>
-  <span id="about-{@district.name}" hidden>{describe(outlook, state.held)}</span>
+  <span id="about-{@district.name}" hidden>{describe(outlook, week.held)}</span>
   <ul class="pile" id="pile-{@district.name}" aria-label="Your cards in {@district.title}">
     for play in outlook.plays key play.card.number { <li><SmallCard play={play}/></li> }
   </ul>
@@ -89,7 +90,7 @@ view SmallCard(play: Play) {
     <button
       class="plain small-card new tint-{play.card.stunt.name}"
       aria-label="Take back the {@about}"
-      on.click={state.take_back(play.card)}
+      on.click={week.take_back(play.card)}
     >
       <StuntArt stunt={play.card.stunt}/>
       {play.force}

@@ -4,6 +4,7 @@ import widgets/menus
 import ../rules/favor { CardFavor, Favor, card_favors }
 import ../rules/force { Move, force }
 import ../state
+import ../week
 import ./favor_badge { FavorBadge, effect }
 import ./private_poll { PrivatePollSlip }
 
@@ -47,7 +48,7 @@ pub view Favors() {
 
 fn ask_for_private_poll() {
   menus.close_popover()
-  state.take_private_poll()
+  week.take_private_poll()
 }
 
 // `children` has the way to use the favor, and gives way to the reason if it can't be used.
@@ -55,13 +56,13 @@ view Entry(favor: Favor, children: view()) {
   <section class="entry" id="favor-{favor.name}" aria-label={favor.title}>
     <h3><FavorBadge favor={favor}/> {favor.title}</h3>
     <p>{effect(favor)}</p>
-    if state.why_not(favor) is some(reason) { <p class="why-not">{reason}</p> } else { children() }
+    if week.why_not(favor) is some(reason) { <p class="why-not">{reason}</p> } else { children() }
   </section>
 }
 
 view CardChoices(favor: CardFavor) {
   fn choose(move: Move) {
-    state.press_favor(favor, move)
+    week.press_favor(favor, move)
     menus.close_popover()
   }
 

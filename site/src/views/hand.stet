@@ -8,6 +8,7 @@ import ../rules/deck { Card }
 import ../rules/force { cards_per_week }
 import ../rules/island { District }
 import ../state
+import ../week
 import ./cards { CardBack, CardFace }
 import ./favor_badge { FavorBadge, mention }
 import ./favors { Favors }
@@ -15,27 +16,27 @@ import ./favors { Favors }
 pub view Tray() {
   live is_last_week = state.briefing.week() == campaign_weeks
   live drag = dragging.drag<Card>(
-    on.lift: state.pick_up(value),
+    on.lift: week.pick_up(value),
     on.follow: aim(),
     on.drop: drop(),
-    on.cancel: state.put_down(),
+    on.cancel: week.put_down(),
   )
 
   // A key can put the card down in the middle of a drag.
   fn aim() {
-    if state.held is not none { state.aim_at(district_under(@drag.pointer)) }
+    if week.held is not none { week.aim_at(district_under(@drag.pointer)) }
   }
 
   fn drop() {
-    if state.held is none { return }
+    if week.held is none { return }
     if district_under(@drag.pointer) is some(district) {
-      state.lay_in(district)
+      week.lay_in(district)
     } else {
-      state.put_down()
+      week.put_down()
     }
   }
 
-  fn can_drag(card: Card) -> Bool { not state.is_week_full and state.destination(card) is none }
+  fn can_drag(card: Card) -> Bool { not week.is_full and week.destination(card) is none }
 
   <section class="tray" aria-label="Your hand">
     <ul
@@ -47,7 +48,7 @@ pub view Tray() {
       for i, card in state.briefing.hand {
         <li
           style.--place="{i}"
-          class.lifted={@drag.is_lifted and state.held == card}
+          class.lifted={@drag.is_lifted and week.held == card}
           on.pointerdown={if can_drag(card) { @drag.begin(card, event.handle) }}
         >
           <HandCard card={card}/>
@@ -55,20 +56,20 @@ pub view Tray() {
       }
     </ul>
     <div class="controls">
-      <p class="prompt" class.nudge={state.nudge is not none} role="status">
-        {state.nudge else next_step()}
+      <p class="prompt" class.nudge={week.nudge is not none} role="status">
+        {week.nudge else next_step()}
       </p>
-      <button class="plain restart" on.click={state.start_week_over()}>
+      <button class="plain restart" on.click={week.start_over()}>
         <Icon name={icons.undo_2}/>
         "Restart week"
       </button>
       <Favors/>
-      <button class="big" disabled={not state.is_week_full} on.click={end_week()}>
+      <button class="big" disabled={not week.is_full} on.click={end_week()}>
         if @is_last_week { "Go to the count" } else { "End the week" }
       </button>
     </div>
   </section>
-  if @drag.is_lifted and state.held is some(card) {
+  if @drag.is_lifted and week.held is some(card) {
     <div
       class="in-flight"
       style.left="{@drag.pointer.x}px"
@@ -93,7 +94,7 @@ pub fn end_week() {
 }
 
 fn next_step() -> Text {
-  if state.held is some(card) { return "Now choose a district for the {card.stunt.noun}." }
+  if week.held is some(card) { return "Now choose a district for the {card.stunt.noun}." }
   match cards_per_week - state.game.plan.size {
     0 => "All three are down. You can still take one back."
     1 => "Pick one more card."
@@ -103,13 +104,13 @@ fn next_step() -> Text {
 }
 
 view HandCard(card: Card) {
-  live destination = state.destination(card)
+  live destination = week.destination(card)
   live favor = state.game.plan.first_where(move => move.card == card)?.favor
 
   <button
     class="plain hand-card"
     class.laid={@destination is not none}
-    aria-pressed={state.held == card}
+    aria-pressed={week.held == card}
     aria-label={
       if @destination is some(district) {
         "Take back the {card.stunt.noun} from {district.title}{mention(@favor)}"
@@ -117,7 +118,7 @@ view HandCard(card: Card) {
         "{card.stunt.title}, force {card.stunt.force}"
       }
     }
-    on.click={state.press_card(card)}
+    on.click={week.press_card(card)}
   >
     if @destination is some(district) {
       <CardBack side={:you}/>

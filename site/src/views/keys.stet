@@ -1,8 +1,10 @@
 // The keyboard's way to play. No two districts have the same number of seats, so that's their key.
 import widgets/shortcuts
+import ../navigation
 import ../rules/favor { CardFavor }
 import ../rules/island { District }
 import ../state
+import ../week
 import ./hand
 
 type Command =
@@ -38,17 +40,17 @@ fn commands() -> List<shortcuts.Command<Command>> {
 var listener = shortcuts.Listener()
 
 pub fn press(event: KeyEvent) {
-  if not state.is_playing or state.game.stage() != :campaigning { return }
+  if not navigation.is_playing or state.game.stage() != :campaigning { return }
   pressed = @listener.press(event, commands()) else return
   match pressed {
-    :pick(place) => state.press_card(state.briefing.hand[place])
-    :send(district) => state.lay_in(district)
-    :favor(favor) => state.pass_favor_along(favor)
-    :private_poll => state.take_private_poll()
-    :undo => if state.game.plan.last() is some(move) { state.take_back(move.card) }
-    :start_week_over => state.start_week_over()
-    :put_down => state.put_down()
-    :end_week => if state.is_week_full { hand.end_week() }
+    :pick(place) => week.press_card(state.briefing.hand[place])
+    :send(district) => week.lay_in(district)
+    :favor(favor) => week.pass_favor_along(favor)
+    :private_poll => week.take_private_poll()
+    :undo => if state.game.plan.last() is some(move) { week.take_back(move.card) }
+    :start_week_over => week.start_over()
+    :put_down => week.put_down()
+    :end_week => if week.is_full { hand.end_week() }
   }
 }
 

@@ -1,6 +1,7 @@
 // The morning paper, which has the result and the story of how it came about.
-import browser
 import widgets/toasts
+import ../links
+import ../navigation
 import ../rules/contest { Contest, seats }
 import ../rules/sides { Side }
 import ../state
@@ -36,9 +37,9 @@ pub view ReportScreen() {
       <ResultMap declared={@count}/>
     </div>
     <div class="again">
-      <button class="big" on.click={await state.start(@mayor)}>"Run again"</button>
-      <button on.click={state.replay()}>"Replay this deal"</button>
-      <button on.click={state.leave()}>"Choose another mayor"</button>
+      <button class="big" on.click={await navigation.start(@mayor)}>"Run again"</button>
+      <button on.click={navigation.replay()}>"Replay this deal"</button>
+      <button on.click={navigation.leave()}>"Choose another mayor"</button>
       <button on.click={await copy_link()}>"Challenge a friend"</button>
     </div>
     <h3>"Every card " <small>"Those that were wasted are struck out"</small></h3>
@@ -50,7 +51,7 @@ pub view ReportScreen() {
 }
 
 fn copy_link() {
-  link = "{window.location.origin}/?deal={state.game.deal}&mayor={state.game.mayor.name}"
+  link = links.link_to(state.game)
   if await Clipboard.write(link) {
     toasts.show("Copied a link to this deal.", kind: :success)
   } else {

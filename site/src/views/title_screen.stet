@@ -1,4 +1,6 @@
 // The first screen, where you choose whom to run against.
+import ../links
+import ../navigation
 import ../rules/deck { Card }
 import ../rules/rival { Mayor }
 import ../state
@@ -13,7 +15,7 @@ const shown_cards = [
 
 pub view TitleScreen(on.ask_for_rules) {
   // A new player is offered the easiest mayor.
-  var rival = state.linked_mayor else state.career.game?.mayor else Mayor.plumb
+  var rival = links.mayor else state.career.game?.mayor else Mayor.plumb
 
   <main class="title-screen">
     <header>
@@ -28,7 +30,7 @@ pub view TitleScreen(on.ask_for_rules) {
         for card in shown_cards { <span><CardFace card={card}/></span> }
       </div>
     </header>
-    <form on.submit={await state.start(@rival)}>
+    <form on.submit={await navigation.start(@rival)}>
       if state.is_save_refused {
         <p class="invitation" role="alert">
           "Your saved game couldn't be read, so the game and your record start afresh."
@@ -38,7 +40,7 @@ pub view TitleScreen(on.ask_for_rules) {
           "Your saved game couldn't be read, but your record has been kept."
         </p>
       }
-      if state.linked_deal is some(deal) {
+      if links.deal is some(deal) {
         <p class="invitation">
           "You've been challenged to deal {deal}. You'll draw the same cards that your friend did."
         </p>
@@ -50,8 +52,8 @@ pub view TitleScreen(on.ask_for_rules) {
         }
       </fieldset>
       <div class="buttons">
-        if state.can_resume {
-          <button type="button" class="big" on.click={state.resume()}>
+        if navigation.can_resume {
+          <button type="button" class="big" on.click={navigation.resume()}>
             "Carry on against {mayors.full_name(state.game.mayor)}"
           </button>
           <button>"Start a new campaign"</button>

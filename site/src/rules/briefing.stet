@@ -2,7 +2,7 @@
 // the page draws from one too.
 import ./deck { Card, Stunt }
 import ./favor { Favor }
-import ./force { Move, SoftSpots, cards_per_week }
+import ./force { Move, Play, SoftSpots, score_next, week_of }
 import ./poll { Poll, PrivatePoll }
 
 pub const campaign_weeks = 5
@@ -27,6 +27,11 @@ pub fn Briefing.undrawn(self, stunt: Stunt) -> Int {
   @unplayed(stunt) - @hand.count(card => card.stunt == stunt)
 }
 
+// What a move would come to, if it followed these cards this week.
+pub fn Briefing.preview(self, move: Move, laid: [Move]) -> Play {
+  score_next(move, @moves + laid, @soft_spots)
+}
+
 // The private poll, if it was taken this week.
 pub fn Briefing.fresh_private_poll(self) -> PrivatePoll? {
   if @private_poll?.week == @week() { @private_poll } else { none }
@@ -42,7 +47,7 @@ pub fn Briefing.spent_in(self, favor: Favor) -> Int? {
   claim (result is none) == @is_unspent(favor)
 
   if favor == :private_poll { return @private_poll?.week }
-  (try @moves.find_where(move => move.favor == favor)) / cards_per_week + 1
+  week_of(try @moves.find_where(move => move.favor == favor))
 }
 
 pub type Obstacle = spent(week: Int) | one_a_week(Favor) | too_early

@@ -5,7 +5,7 @@ import random
 import ./briefing { Briefing, campaign_weeks }
 import ./contest { Contest, contests }
 import ./deck { Card, CardNumber, Deck, Stunt, deck_size, drawer, is_theirs }
-import ./force { Move, Play, SoftSpots, cards_per_week, public_support, score, support }
+import ./force { Move, Play, SoftSpots, cards_per_week, public_support, score, score_both, support }
 import ./hindsight { NearMiss }
 import ./island { District }
 import ./outlook { Outlook, outlooks }
@@ -231,10 +231,6 @@ pub fn Campaign.play_week(edit self, plans: Both<List<Move>>, edit rng: random.R
   @polls.push(Poll.take(score_both(moves, @soft_spots), edit rng))
   @moves = moves
   true
-}
-
-fn score_both(moves: Both<List<Move>>, soft_spots: SoftSpots) -> Both<List<Play>> {
-  Both { you: score(moves.you, soft_spots), rival: score(moves.rival, soft_spots) }
 }
 
 fn Campaign.plays(self) -> Both<List<Play>> { score_both(@moves, @soft_spots) }

@@ -4,6 +4,7 @@ import random
 import ./deck { Card, Stunt }
 import ./favor { CardFavor }
 import ./island { District, borders, district_count }
+import ./sides { Both }
 
 part proofs/force
 
@@ -30,6 +31,8 @@ pub fn SoftSpots.shuffled(edit rng: random.Rng) -> SoftSpots {
 
 pub fn SoftSpots.of(self, district: District) -> Stunt { @stunts[Int(district)] }
 
+fn SoftSpots.loves(self, district: District, stunt: Stunt) -> Bool { @of(district) == stunt }
+
 // A card that's been sent to a district, and any favor that went with it.
 pub data Move { card: Card, district: District, favor: CardFavor? = none }
 
@@ -43,7 +46,7 @@ pub fn fresh_force(move: Move, soft_spots: SoftSpots) -> Int {
 
   claim result == printed + 4 * Int(soft_spots.stunts[Int(move.district)] == move.card.stunt)
 
-  is_loved = soft_spots.of(move.district) == move.card.stunt
+  is_loved = soft_spots.loves(move.district, move.card.stunt)
   move.card.stunt.force + (if is_loved { soft_spot_bonus } else { 0 })
 }
 
@@ -99,6 +102,29 @@ pub data Play { card: Card, district: District, week: Int, force: Worth, favor: 
 
 pub fn Play.is_hushed(self) -> Bool { @favor is some(:hush_up) }
 
+// How a card goes down in its district. One that has lost any force is stale, even if it's loved.
+pub type Reception = plain | loved | stale
+
+pub fn Play.reception(self, soft_spots: SoftSpots) -> Reception {
+  fresh = fresh_force(Move { card: @card, district: @district }, soft_spots)
+  if @force < fresh { return :stale }
+  if soft_spots.loves(@district, @card.stunt) { :loved } else { :plain }
+}
+
+// The week of the move at this place among a candidate's moves, which count from 0.
+pub fn week_of(place: Int) -> Int { place / cards_per_week + 1 }
+
+// Scores a move that comes after these, by the same candidate.
+pub fn score_next(move: Move, earlier: [Move], soft_spots: SoftSpots) -> Play {
+  Play {
+    card: move.card,
+    district: move.district,
+    week: week_of(earlier.size),
+    force: force(move, earlier, soft_spots),
+    favor: move.favor,
+  }
+}
+
 // Scores one candidate's moves, which are in the order that they were made.
 pub fn score(moves: [Move], soft_spots: SoftSpots) -> List<Play> {
   claim result.size == moves.size
@@ -110,13 +136,11 @@ pub fn score(moves: [Move], soft_spots: SoftSpots) -> List<Play> {
       and play.force == force(moves[i], moves[..i], soft_spots)
   }
 
-  List.filled_by(moves.size, i => Play {
-    card: moves[i].card,
-    district: moves[i].district,
-    week: i / cards_per_week + 1,
-    force: force(moves[i], moves[..i], soft_spots),
-    favor: moves[i].favor,
-  })
+  List.filled_by(moves.size, i => score_next(moves[i], moves[..i], soft_spots))
+}
+
+pub fn score_both(moves: Both<List<Move>>, soft_spots: SoftSpots) -> Both<List<Play>> {
+  Both { you: score(moves.you, soft_spots), rival: score(moves.rival, soft_spots) }
 }
 
 // What one candidate's plays add up to in a district.

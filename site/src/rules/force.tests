@@ -54,3 +54,12 @@ test "a hushed card goes stale, makes others stale and counts, but the newspaper
   plays = score(moves, all_love(:handshake))
   expect (support(plays, :smug), public_support(plays, :smug)) == (14, 10)
 }
+
+test "a repeat is stale even where it's loved, unless it has the band" {
+  moves = [
+    move(:baby, :smug), move(:pie, :smug), move(:pie, :gull), move(:baby, :smug),
+    move(:pie, :smug, favor: :band), move(:baby, :smug, favor: :band),
+  ]
+  expect score(moves, all_love(:pie)).map(play => play.reception(all_love(:pie)))
+    == [:plain, :loved, :stale, :stale, :loved, :plain]
+}

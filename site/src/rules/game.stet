@@ -5,7 +5,7 @@ import random
 import ./briefing { Briefing }
 import ./campaign { Campaign, are_different }
 import ./contest { Contest, seats }
-import ./deck { Deck }
+import ./deck { Card, Deck }
 import ./favor { CardFavor }
 import ./force { Move, cards_per_week }
 import ./hindsight { NearMiss }
@@ -65,6 +65,9 @@ pub fn Game.briefing(self) -> Briefing {
 
   @campaign.briefing(:you)
 }
+
+// The move that a card is laid out in this week, if it is.
+pub fn Game.move_of(self, card: Card) -> Move? { @plan.first_where(move => move.card == card) }
 
 pub spec fn Game.may_lay(self, move: Move) -> Bool {
   is_free = every laid in @plan { laid.card != move.card }

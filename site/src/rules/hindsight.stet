@@ -1,6 +1,6 @@
 // What can be worked out once every card is face up.
 import ./contest { contests, seats }
-import ./force { Move, Play, SoftSpots, cards_per_week, score }
+import ./force { Move, Play, SoftSpots, score, score_both, week_of }
 import ./island { District, majority }
 import ./sides { Both, Side }
 
@@ -10,7 +10,7 @@ pub data NearMiss { position: Int, move: Move, better: District, seats: Int }
 pub fn NearMiss.week(self) -> Int {
   claim if @position >= 0 { 3 * (result - 1) <= @position < 3 * result }
 
-  @position / cards_per_week + 1
+  week_of(@position)
 }
 
 // Finds the latest card that the loser could have sent elsewhere and won, with all the other cards
@@ -71,8 +71,7 @@ fn seats_if_moved(
   var changed = copy moves
   edit own = if side == :you { changed.you } else { changed.rival }
   own[position].district = district
-  plays = Both { you: score(changed.you, soft_spots), rival: score(changed.rival, soft_spots) }
-  seats(contests(plays), side)
+  seats(contests(score_both(changed, soft_spots)), side)
 }
 
 // What these plays added up to at the end of a week.

@@ -18,13 +18,9 @@ pub var aimed_at: District? = none
 // What to tell someone whose last press did nothing, or started the week over.
 pub var nudge: Text? = none
 
-pub fn destination(card: Card) -> District? {
-  state.game.plan.first_where(move => move.card == card)?.district
-}
-
 // Picks a card up, puts it down again, or takes it back if it's been laid.
 pub fn press_card(card: Card) {
-  if destination(card) is not none { return take_back(card) }
+  if state.game.move_of(card) is not none { return take_back(card) }
   if @held == card { put_down() } else { pick_up(card) }
 }
 

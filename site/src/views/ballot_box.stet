@@ -1,6 +1,6 @@
 // One district's cards on election night, being turned over.
 import ../rules/contest { Contest, Fate, total_force }
-import ../rules/force { Move, Play, fresh_force }
+import ../rules/force { Play }
 import ../rules/sides { Side }
 import ../state
 import ./cards { CardBack, CardFace }
@@ -67,16 +67,14 @@ view Row(contest: Contest, side: Side, face_up: List<Play>, is_declared: Bool) {
 }
 
 view TurnedCard(play: Play, fate: Fate?) {
-  live fresh =
-    fresh_force(Move { card: play.card, district: play.district }, state.briefing.soft_spots)
   live is_wasted = fate is some(:overkill | :lost_cause)
 
   <span class="turned" class.wasted={@is_wasted} class.hushed={play.is_hushed()}>
     <CardFace card={play.card} force={play.force}/>
-    if play.force < @fresh {
-      <span class="note">"stale"</span>
-    } else if @fresh > play.card.stunt.force {
-      <span class="note loved">"♥ loved"</span>
+    match play.reception(state.briefing.soft_spots) {
+      :stale => <span class="note">"stale"</span>
+      :loved => <span class="note loved">"♥ loved"</span>
+      :plain => {}
     }
     if play.favor is some(favor) {
       <span class="ribbon">

@@ -1,6 +1,6 @@
 // The marker on a district during the campaign. It's also the button that plays a card there.
-import ../rules/deck { Card, Stunt }
-import ../rules/force { Move, Play, force, fresh_force }
+import ../rules/deck { Stunt }
+import ../rules/force { Move, Play }
 import ../rules/outlook { Outlook }
 import ../state
 import ../week
@@ -13,6 +13,10 @@ const least_scale = 32
 
 pub view DistrictTag(outlook: Outlook) {
   live district = outlook.district
+  live offer = week.held.map(card => {
+    state.briefing.preview(Move { card, district: @district }, state.game.plan)
+  })
+
   live largest = state.outlooks.flat_map(it => [it.yours, it.mayor_range().1]).max() else 0
 
   <button
@@ -27,9 +31,9 @@ pub view DistrictTag(outlook: Outlook) {
     <Nameplate district={@district}/>
     <Bars outlook={outlook} scale={max(@largest, least_scale)}/>
     <SoftSpot stunt={outlook.soft_spot}/>
-    if week.held is some(card) { <Offer move={Move { card, district: @district }}/> }
+    if @offer is some(play) { <Offer play={play}/> }
   </button>
-  <span id="about-{@district.name}" hidden>{describe(outlook, week.held)}</span>
+  <span id="about-{@district.name}" hidden>{describe(outlook, @offer)}</span>
   <ul class="pile" id="pile-{@district.name}" aria-label="Your cards in {@district.title}">
     for play in outlook.plays key play.card.number { <li><SmallCard play={play}/></li> }
   </ul>
@@ -67,18 +71,17 @@ view SoftSpot(stunt: Stunt) {
   </span>
 }
 
-fn offer(move: Move) -> Int {
-  force(move, state.briefing.moves + state.game.plan, state.briefing.soft_spots)
-}
-
 // What the card that's being held would be worth here.
-view Offer(move: Move) {
-  live is_stale = offer(move) < fresh_force(move, state.briefing.soft_spots)
-  live is_loved = state.briefing.soft_spots.of(move.district) == move.card.stunt
+view Offer(play: Play) {
+  live reception = play.reception(state.briefing.soft_spots)
 
-  <span class="offer" class.stale={@is_stale} class.loved={@is_loved and not @is_stale}>
-    <b>"+{offer(move)}"</b>
-    if @is_stale { <small>" stale"</small> } else if @is_loved { <small>" loved"</small> }
+  <span class="offer" class.stale={@reception == :stale} class.loved={@reception == :loved}>
+    <b>"+{play.force}"</b>
+    match @reception {
+      :stale => <small>" stale"</small>
+      :loved => <small>" loved"</small>
+      :plain => {}
+    }
   </span>
 }
 
@@ -106,7 +109,7 @@ view SmallCard(play: Play) {
 }
 
 // The marker in words, for a screen reader.
-fn describe(outlook: Outlook, held: Card?) -> Text {
+fn describe(outlook: Outlook, offer: Play?) -> Text {
   var words =
     "{outlook.district.seats} seats. Loves {outlook.soft_spot.plural}. You have {outlook.yours}."
   if outlook.exact is some(total) {
@@ -115,9 +118,6 @@ fn describe(outlook: Outlook, held: Card?) -> Text {
     words += " The mayor polls about {figure}."
   }
 
-  if held is some(card) {
-    words += " Your card would add {offer(Move { card, district: outlook.district })}."
-  }
-
+  if offer is some(play) { words += " Your card would add {play.force}." }
   words
 }

@@ -2,7 +2,7 @@
 import widgets/floating
 import widgets/menus
 import ../rules/favor { CardFavor, Favor, card_favors }
-import ../rules/force { Move, force }
+import ../rules/force { Move }
 import ../state
 import ../week
 import ./favor_badge { FavorBadge, effect }
@@ -84,8 +84,8 @@ view CardChoices(favor: CardFavor) {
 // What a press would do to the card at this place in the week.
 fn outcome(favor: CardFavor, place: Int, move: Move) -> Text {
   if move.favor == favor { return "Take it off" }
-  earlier = state.briefing.moves + state.game.plan[..place]
-  worth = force(move, earlier, state.briefing.soft_spots)
+  earlier = state.game.plan[..place]
+  worth = state.briefing.preview(move, earlier).force
   if favor == :hush_up { return "Hide {worth}" }
-  "{worth} → {force(Move { ..move, favor }, earlier, state.briefing.soft_spots)}"
+  "{worth} → {state.briefing.preview(Move { ..move, favor }, earlier).force}"
 }

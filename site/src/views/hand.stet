@@ -36,7 +36,7 @@ pub view Tray() {
     }
   }
 
-  fn can_drag(card: Card) -> Bool { not week.is_full and week.destination(card) is none }
+  fn can_drag(card: Card) -> Bool { not week.is_full and state.game.move_of(card) is none }
 
   <section class="tray" aria-label="Your hand">
     <ul
@@ -104,26 +104,25 @@ fn next_step() -> Text {
 }
 
 view HandCard(card: Card) {
-  live destination = week.destination(card)
-  live favor = state.game.plan.first_where(move => move.card == card)?.favor
+  live laid = state.game.move_of(card)
 
   <button
     class="plain hand-card"
-    class.laid={@destination is not none}
+    class.laid={@laid is not none}
     aria-pressed={week.held == card}
     aria-label={
-      if @destination is some(district) {
-        "Take back the {card.stunt.noun} from {district.title}{mention(@favor)}"
+      if @laid is some(move) {
+        "Take back the {card.stunt.noun} from {move.district.title}{mention(move.favor)}"
       } else {
         "{card.stunt.title}, force {card.stunt.force}"
       }
     }
     on.click={week.press_card(card)}
   >
-    if @destination is some(district) {
+    if @laid is some(move) {
       <CardBack side={:you}/>
-      <span class="address"><b>{district.title}</b><small>"Take back"</small></span>
-      if @favor is some(favor) { <FavorBadge favor={favor}/> }
+      <span class="address"><b>{move.district.title}</b><small>"Take back"</small></span>
+      if move.favor is some(favor) { <FavorBadge favor={favor}/> }
     } else {
       <CardFace card={card}/>
     }

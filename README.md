@@ -227,6 +227,7 @@ wants to peek, or to cheat, can.
 | Where | What |
 |-|-|
 | site/src/rules | The rules and the mayor, with no vars or views. Start at campaign.stet |
+| site/src/rules/theorems | What's proved of a whole campaign, such as that nobody can peek |
 | site/src/rules/proofs | Lemmas that the rules' claims need |
 | site/src/rules/referee.tests | The plain referee. Keep it apart from the code that it checks |
 | site/src/rules/saves | Two saves from the first release, which have to keep loading |

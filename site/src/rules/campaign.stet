@@ -4,11 +4,11 @@ import json { Json }
 import random
 import ./briefing { Briefing, campaign_weeks }
 import ./contest { Contest, contests }
-import ./deck { Card, CardNumber, Deck, Stunt, deck_size, drawer, is_theirs }
-import ./force { Move, Play, SoftSpots, cards_per_week, public_support, score, score_both, support }
+import ./deck { Card, CardNumber, Deck, deck_size, drawer, is_theirs }
+import ./force { Move, Play, SoftSpots, cards_per_week, score, score_both, support }
 import ./hindsight { NearMiss }
 import ./island { District }
-import ./poll { Poll, PrivatePoll, is_fair }
+import ./poll { Poll, PrivatePoll }
 import ./sides { Both, Side }
 
 part proofs/campaign, theorems/campaign
@@ -211,17 +211,6 @@ pub fn Campaign.play_week(edit self, plans: Both<List<Move>>, edit rng: random.R
 
   claim if result {
     @polls.size == old @polls.size + 1 and @polls[..old @polls.size] == old @polls
-  }
-
-  claim if result {
-    every side: Side {
-      every district: District {
-        is_fair(
-          @polls[old @polls.size].figure(side, district),
-          public_support(@plays().of(side), district),
-        )
-      }
-    }
   }
 
   if @is_over() { return false }

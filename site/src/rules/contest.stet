@@ -154,7 +154,8 @@ pub fn seats(contests: [Contest], side: Side) -> Int {
   contests.sum(contest => if contest.winner() == side { contest.district.seats } else { 0 })
 }
 
-// Every seat goes to one candidate or the other, and there's never a hung council.
+// Every seat goes to one candidate or the other, and there's never a hung council. This holds of
+// any cards, such as those of a recount in hindsight, while `Game.winner` covers only a real game.
 pub proof fn someone_wins(plays: Both<List<Play>>) {
   spec yours = seats(contests(plays), :you)
   spec theirs = seats(contests(plays), :rival)

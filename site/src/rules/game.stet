@@ -96,9 +96,6 @@ pub fn Game.lay(edit self, move: Move) -> Bool {
 pub fn Game.take_back(edit self, card_number: Int) -> Bool {
   claim result == any move in old @plan { move.card.number == card_number }
   claim identical(self, Game { ..old self, plan: @plan })
-  claim every move: Move {
-    @plan.has(move) == (old @plan.has(move) and move.card.number != card_number)
-  }
 
   // The others stay in the order that they were laid in, which settles how stale each one is.
   claim @plan == (old @plan).filter(move => move.card.number != card_number)

@@ -71,7 +71,8 @@ pub fn seats_leaning(outlooks: [Outlook], lean: Lean) -> Int {
   outlooks.filter(outlook => outlook.lean() == lean).sum(outlook => outlook.district.seats)
 }
 
-// A fair poll never misleads you into thinking that you were ahead, or behind.
+// A fair poll never misleads you into thinking that you were ahead, or behind. This holds of any
+// outlook, such as the exit poll's `in_public` ones, which `the_map_is_true` leaves out.
 pub proof fn leans_are_true(outlook: Outlook, figure: Int, truth: Int) {
   require outlook.polled == figure and truth >= 0 and is_fair(figure, truth)
   require outlook.exact is none or outlook.exact == truth

@@ -2,7 +2,10 @@
 // module because it speaks of the private deck and moves.
 part of campaign
 
+import ../deck { Stunt }
+import ../force { public_support }
 import ../outlook { Outlook, outlooks }
+import ../poll { is_fair }
 
 // No card is played twice, whether by one candidate or by both.
 pub proof fn cards_are_played_once(campaign: Campaign) {

@@ -30,6 +30,9 @@ pub spec fn Mayor.has_favors_of(self, moves: [Move]) -> Bool {
 // About what a week's three cards are worth.
 const weekly_force = 21.0
 
+// A favor, and which of the week's cards it goes on, counting from 0.
+data Placement { favor: CardFavor, place: Int }
+
 // Tries the week with each favor on each of its cards, and keeps the one that gains most over what
 // the favor is being held for. Every try has the same dice, so that a gain is the favor's own.
 pub fn Mayor.plan(self, briefing: Briefing, edit rng: random.Rng) -> List<Move> {
@@ -37,13 +40,13 @@ pub fn Mayor.plan(self, briefing: Briefing, edit rng: random.Rng) -> List<Move> 
   claim @has_favors_of(result)
 
   dice = copy rng
-  plain = @pick_cards(briefing, none, 0, edit rng)
+  plain = @pick_cards(briefing, edit rng)
   var best = copy plain, best_gain = 0.0
   for favor in card_favors {
     if not @has(favor) or briefing.obstacle(favor, []) is not none { continue }
     for place in 0..cards_per_week {
       var rolling = copy dice
-      plan = @pick_cards(briefing, favor, place, edit rolling)
+      plan = @pick_cards(briefing, edit rolling, placement: Placement { favor, place })
 
       // A band gains what it adds, and a hush-up gains what the challenger won't see coming.
       without = if favor == :band { copy plain } else { plan.filter(move => move.favor is none) }
@@ -58,14 +61,16 @@ pub fn Mayor.plan(self, briefing: Briefing, edit rng: random.Rng) -> List<Move> 
 }
 
 // How much of a chance of a majority a favor has to be worth, for a mayor to spend it in a week.
-table asking_price(favor: Favor, week: Int) -> F64 {
-  :band    | 5 => 0.0
-  :band    | 4 => 0.12
-  :band    | _ => 0.16
-  :hush_up | 4 => 0.0
-  // Only the exit poll is left to fool.
-  :hush_up | 5 => 1.0
-  _        | _ => 0.15
+// It's nothing in the favor's last useful week, since there's no later one to hold it for.
+table asking_price(favor: CardFavor, week: Int) -> F64 {
+  :band         | ..=3 => 0.16
+  :band         | 4    => 0.12
+  :band         | _    => 0.0
+  :hush_up      | ..=3 => 0.15
+  :hush_up      | 4    => 0.0
+  // In week 5 only the exit poll is left to fool, so this asks more than any card can gain.
+  :hush_up      | _    => 1.0
+  :private_poll | _    => never
 }
 
 // The chance of a majority after these cards.
@@ -74,7 +79,15 @@ fn prospects(briefing: Briefing, plan: [Move]) -> F64 {
   odds.chance_of_majority(leads.map(lead => odds.chance_to_carry(lead, doubt_in(briefing.week()))))
 }
 
-fn doubt_in(week: Int) -> F64 { 5.0 + 3.0 * F64(campaign_weeks - week) }
+// The doubt that's left in the last week. It's as much as a poll can be out.
+const least_doubt = 5.0
+
+// What each week that's still to come adds. It's about a week's force, shared among the districts.
+const doubt_per_week = 3.0
+
+// How far off a district's expected lead may turn out to be at the count, in points of force. A
+// lead of just this much counts as an 85% chance, so the same lead looks safer as the weeks go by.
+fn doubt_in(week: Int) -> F64 { least_doubt + doubt_per_week * F64(campaign_weeks - week) }
 
 spec fn is_playable(plan: [Move], briefing: Briefing) -> Bool {
   if briefing.hand.size >= 3 and briefing.hand.all_distinct(card => card.number) {
@@ -86,21 +99,22 @@ spec fn is_playable(plan: [Move], briefing: Briefing) -> Bool {
   }
 }
 
-// Picks the week's cards one at a time, each for how much it adds to the chance of a majority. The
-// one at `place` has the favor.
+// Picks the week's cards one at a time, each for how much it adds to the chance of a majority.
 fn Mayor.pick_cards(
   self,
   briefing: Briefing,
-  favor: CardFavor?,
-  place: Int,
   edit rng: random.Rng,
+  placement: Placement? = none,
 ) -> List<Move> {
   claim is_playable(result, briefing)
-  claim every i, move in result { move.favor is none or (i == place and move.favor == favor) }
+  claim every i, move in result {
+    move.favor is none or (i == placement?.place and move.favor == placement?.favor)
+  }
 
   var plan = List<Move>()
   for i in 0..cards_per_week {
-    move = @best_move(briefing, plan, if i == place { favor } else { none }, edit rng) else break
+    favor = if placement?.place == i { placement?.favor } else { none }
+    move = @best_move(briefing, plan, favor, edit rng) else break
     plan.push(move)
   }
 

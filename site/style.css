@@ -15,6 +15,14 @@
   --hush: #14665f;
   --masthead: 3rem;
   --font-heading: Rockwell, "Roboto Slab", Georgia, "Liberation Serif", serif;
+
+  /* A card's size, in ems of whatever it's drawn in. The deck, the title's fan and the ballot box
+     follow these. What doesn't, and needs another look if they change, is:
+     - the picture and the words on a card, in cards.css, and what's laid over it, in ballot_box.css;
+     - the hand's font sizes in hand.css, which are chosen so that five cards fit the tray;
+     - --tray-height in campaign_screen.css, and --least-stage-height in night_screen.css. */
+  --card-width: 6.6;
+  --card-height: 8.8;
 }
 
 h1, h2, h3 { font-family: var(--font-heading); font-weight: 700 }

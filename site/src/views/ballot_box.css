@@ -1,3 +1,4 @@
+/* The landmark sets the heading's height. If that changes, so must box_fit.css's --heading-height. */
 header { display: flex; align-items: end; gap: 1rem }
 
 header > :global(.landmark) {
@@ -11,13 +12,24 @@ header > :global(.landmark) {
 h2 { margin: 0; font-size: clamp(1.6rem, 3.2vw, 2.6rem); font-weight: 700; line-height: 1 }
 h2 small { margin-left: 0.3em; color: var(--gold); font-size: 0.55em; white-space: nowrap }
 
-.tallies { display: contents }
-
 .tally {
+  /* box_fit.css works out from these how large the cards can be. */
+  --score-width: 5.5em;
+  --score-gap: 1em;
+  --tally-padding-top: 0.9em;
+  --tally-padding-sides: 1em;
+  --tally-padding-bottom: 0.5em;
+
+  /* These shrink with the cards, so like a card's size they're counts of its ems. A slot holds a
+     card, and its week beneath it. */
+  --card-gap: 0.55;
+  --week-label-height: 1.55;
+  --slot-height: calc(var(--card-height) + var(--week-label-height));
+
   display: flex;
   align-items: center;
-  gap: 1em;
-  padding: 0.9em 1em 0.5em;
+  gap: var(--score-gap);
+  padding: var(--tally-padding-top) var(--tally-padding-sides) var(--tally-padding-bottom);
   border: 2px solid transparent;
   border-radius: 1em;
   background: #ffffff0d;
@@ -32,7 +44,7 @@ h2 small { margin-left: 0.3em; color: var(--gold); font-size: 0.55em; white-spac
 .score {
   display: grid;
   flex: none;
-  width: 5.5em;
+  width: var(--score-width);
   margin: 0;
   color: var(--side);
   font-family: var(--font-heading);
@@ -47,14 +59,22 @@ h2 small { margin-left: 0.3em; color: var(--gold); font-size: 0.55em; white-spac
 ul {
   display: flex;
   flex-wrap: wrap;
-  gap: 0.55em;
-  min-height: 10.35em;
+  gap: calc(var(--card-gap) * 1em);
+  min-height: calc(var(--slot-height) * 1em);
   margin: 0;
   padding: 0;
   list-style: none;
 }
 
-li { container-type: inline-size; width: 6.6em; height: 10.35em; margin: 0; perspective: 30em }
+li {
+  container-type: inline-size;
+  width: calc(var(--card-width) * 1em);
+  height: calc(var(--slot-height) * 1em);
+  margin: 0;
+  perspective: 30em;
+}
+
+/* With its margin, this has to fit --week-label-height. */
 .when { display: block; margin-top: 0.2em; color: #b9bccb; font-size: 0.9em; text-align: center }
 
 .turned { position: relative; display: block; animation: flip 0.35s ease-out }
@@ -125,23 +145,9 @@ li { container-type: inline-size; width: 6.6em; height: 10.35em; margin: 0; pers
 .stamp small { color: inherit; font-size: 0.85em }
 @keyframes stamp { from { scale: 2.4; opacity: 0 } }
 
-/* The cards shrink if they have to, and are as large as two, three, four or five rows allow. With
-   its gap, a card takes 7.15 of its own ems across and 10.9 down. What's taken off first is the
-   score and the tallies' padding, which keep their size. */
+/* A card that's been shrunk to under 80 pixels across gives up its ornaments, so that what matters
+   can stay large enough to read. */
 @media (min-width: 901px) {
-  ul {
-    --width: calc((100cqw - 8.5em) / 7.15);
-    --height: calc((var(--room-for-tallies) - 2.8em) / 10.9);
-    --largest: max(
-      min(var(--width) / var(--across-2-rows), var(--height) / 2),
-      min(var(--width) / var(--across-3-rows), var(--height) / 3),
-      min(var(--width) / var(--across-4-rows), var(--height) / 4),
-      min(var(--width) / var(--across-5-rows), var(--height) / 5)
-    );
-    font-size: min(1em, max(var(--largest), 0.55rem));
-  }
-
-  /* A small card gives up its ornaments, so that what matters can stay large enough to read. */
   @container (width < 80px) {
     .turned :global(:is(.caption, .favor-badge)) { display: none }
 

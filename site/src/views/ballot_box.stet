@@ -3,6 +3,7 @@ import ../rules/contest { Contest, Fate, total_force }
 import ../rules/force { Play }
 import ../rules/sides { Side }
 import ../state
+import ./box_fit { BoxFit }
 import ./cards { CardBack, CardFace }
 import ./favor_badge { FavorBadge }
 import ./landmarks { Landmark }
@@ -13,28 +14,11 @@ pub view BallotBox(contest: Contest, face_up: List<Play>, is_declared: Bool) {
     <Landmark district={contest.district}/>
     <h2>{contest.district.title} <small>" {contest.district.seats} seats"</small></h2>
   </header>
-  <div
-    class="tallies"
-    style.--across-2-rows="{fewest_across(contest, 2)}"
-    style.--across-3-rows="{fewest_across(contest, 3)}"
-    style.--across-4-rows="{fewest_across(contest, 4)}"
-    style.--across-5-rows="{fewest_across(contest, 5)}"
-  >
+  <BoxFit contest={contest}>
     for side in [Side.rival, :you] {
       <Row contest={contest} side={side} face_up={face_up} is_declared={is_declared}/>
     }
-  </div>
-}
-
-// How many cards a row has to hold, for the box to take no more than so many rows. Each side has
-// rows of its own, and takes up one even if it never came.
-fn fewest_across(contest: Contest, rows: Int) -> Int {
-  require rows >= 2
-
-  piles = Side.all.map(side => max(contest.plays.of(side).size, 1))
-  var across = 1
-  while piles.sum(pile => pile.ceil_div(across)) > rows { across += 1 }
-  across
+  </BoxFit>
 }
 
 view Row(contest: Contest, side: Side, face_up: List<Play>, is_declared: Bool) {

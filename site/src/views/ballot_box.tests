@@ -17,16 +17,3 @@ test "a tie is declared with the reason that it went the way it did" {
     == "A tie at 8! You both came in the same week, so the mayor holds Mount Smug."
   expect declare([], []) == "Nobody came, so Mount Smug stays with the mayor."
 }
-
-test "a box's rows are as short as they can be, and a side that never came still takes up one" {
-  pile = visit(1)[0]
-  for (you, rival, across) in [
-    (5, 9, [9, 5, 5, 3]),
-    (15, 15, [15, 15, 8, 8]),
-    (0, 7, [7, 4, 3, 2]),
-  ] {
-    plays = Both { you: List.filled(you, pile), rival: List.filled(rival, pile) }
-    expect [2, 3, 4, 5].map(rows => fewest_across(Contest { district: :smug, plays }, rows))
-      == across
-  }
-}

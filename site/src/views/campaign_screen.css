@@ -38,6 +38,10 @@
   .campaign { display: flex; flex-direction: column; height: auto; padding: 0; overflow-x: clip }
   .board { position: relative; container-type: normal; margin: 0.5rem 0.25rem 2rem }
 
-  /* The tray, with a card raised out of it, takes up the rest. */
-  .board > :global(.map) { --room: calc(100svh - var(--masthead) - 12rem); width: 100% }
+  /* The tray's height is measured, with a card raised out of it, and the map has room in the rest. */
+  .board > :global(.map) {
+    --tray-height: 12rem;
+    --room: calc(100svh - var(--masthead) - var(--tray-height));
+    width: 100%;
+  }
 }

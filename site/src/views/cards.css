@@ -2,8 +2,8 @@
   position: relative;
   display: grid;
   justify-items: center;
-  width: 6.6em;
-  height: 8.8em;
+  width: calc(var(--card-width) * 1em);
+  height: calc(var(--card-height) * 1em);
   border: max(0.13em, 1px) solid var(--ink);
   border-radius: 0.6em;
   color: var(--ink);

@@ -3,14 +3,13 @@
   --you: #ff8a5c;
   --rival: #ab98f5;
   --shallows: #27385a;
+
+  /* box_fit.css works out from these how much height is left for the cards. */
   --edge: 1.25rem;
   --spacing-down: 0.9rem;
   --verdict-size: clamp(1.05rem, min(1.6vw, 2.6vh), 1.35rem);
-  /* The height that's left once the district's name and three lines of verdict have theirs. */
-  --room-for-tallies: calc(
-    100dvh - var(--masthead) - 2 * var(--edge) - 3 * var(--spacing-down)
-      - 3.5rem - 3.6 * var(--verdict-size)
-  );
+  --verdict-line-height: 1.2;
+
   display: grid;
   grid-template-columns: minmax(0, 62rem) clamp(272px, 30vw, 25rem);
   place-content: center;
@@ -26,6 +25,7 @@
    the masthead, and the buttons lie above it, so that it never takes a press. */
 button { position: relative; z-index: 1 }
 
+/* It's the container that a ballot box's cards are fitted across. */
 .stage {
   container-type: inline-size;
   display: grid;
@@ -42,7 +42,12 @@ footer {
   min-height: 3.6rem;
 }
 
-footer p { flex: 1 1 12rem; margin: 0; font: 700 var(--verdict-size) / 1.2 var(--font-heading) }
+footer p {
+  flex: 1 1 12rem;
+  margin: 0;
+  font: 700 var(--verdict-size) / var(--verdict-line-height) var(--font-heading);
+}
+
 footer .big { min-width: min(15rem, 100%) }
 
 aside { display: grid; align-content: space-between; gap: 0.9rem }
@@ -80,8 +85,10 @@ aside :global(.land:not(.won-you, .won-rival)) { fill: #f4f1e4 }
 @media (min-width: 901px) and (max-width: 1200px) {
   .night { column-gap: 1.25rem; padding-inline: 1rem }
 
-  /* The map is too small here to hold the stage open, which keeps the button still between boxes. */
-  .stage { min-height: 544px }
+  /* In a wider window the council and the map hold the stage open, which keeps the button still
+     between boxes. Here they're too small, so this stands in for their height. It has to stay within
+     a button's height of the fullest box in a window 650 high, as box_fit.tests checks. */
+  .stage { --least-stage-height: 544px; min-height: var(--least-stage-height) }
 }
 
 @media (min-width: 901px) and (max-height: 720px) {

@@ -5,8 +5,8 @@ p { margin: 0; font-size: 0.9rem }
 .heap {
   display: grid;
   flex: none;
-  width: 6.6em;
-  height: 8.8em;
+  width: calc(var(--card-width) * 1em);
+  height: calc(var(--card-height) * 1em);
   margin-right: 0.8em;
   border: 2px dashed #22283f66;
   border-radius: 0.6em;

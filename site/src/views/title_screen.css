@@ -32,7 +32,10 @@ header p { max-width: 30rem; margin: 1.2rem 0 0; font-size: 1.2rem; line-height:
 
 .fan > :first-child { rotate: -8deg; translate: 0 0.5em }
 .fan > :last-child { rotate: 8deg; translate: 0 0.5em }
-@keyframes spread { from { margin-inline: -3.3em; rotate: 0deg; translate: 0 0 } }
+
+@keyframes spread {
+  from { margin-inline: calc(var(--card-width) * -0.5em); rotate: 0deg; translate: 0 0 }
+}
 
 form { display: grid; gap: 1.5rem; max-width: none }
 

@@ -1,13 +1,27 @@
-// Fitting a district's count into the window, however many cards it has.
 import random
 import test_tabs { BoundingBox, BrowserTab, css }
 import ../page_helpers {
   count_every_box, open_save, play_crowded_game, play_steadily, press_all, start_deal, verdict,
 }
+import ../rules/deck { Card }
+import ../rules/force { Play }
 import ../rules/helpers { save_with_piles }
 import ../rules/sides { Both }
 
 with test_tabs
+
+test "a box's rows are as short as they can be, and a side that never came still takes up one" {
+  pile = Play { card: Card { number: 0, stunt: :pie }, district: :smug, week: 1, force: 8 }
+  for (you, rival, across) in [
+    (5, 9, [9, 5, 5, 3]),
+    (15, 15, [15, 15, 8, 8]),
+    (0, 7, [7, 4, 3, 2]),
+  ] {
+    plays = Both { you: List.filled(you, pile), rival: List.filled(rival, pile) }
+    expect [2, 3, 4, 5].map(rows => fewest_across(Contest { district: :smug, plays }, rows))
+      == across
+  }
+}
 
 fn cards(tab: BrowserTab) -> (Int, Int) {
   (tab.count(css(".tally-rival .face")), tab.count(css(".tally-you .face")))

@@ -147,7 +147,7 @@ li {
 
 /* A card that's been shrunk to under 80 pixels across gives up its ornaments, so that what matters
    can stay large enough to read. */
-@media (min-width: 901px) {
+@media (min-width: 901px) { /* wide */
   @container (width < 80px) {
     .turned :global(:is(.caption, .favor-badge)) { display: none }
 
@@ -169,7 +169,7 @@ li {
   }
 }
 
-@media (max-width: 640px) {
+@media (max-width: 640px) { /* phone */
   .tally { gap: 0.5em; padding-inline: 0.5em; font-size: 10.5px }
   header > :global(.landmark) { font-size: 9.6px }
 }

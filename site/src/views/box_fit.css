@@ -3,7 +3,7 @@
    style.css, the tally's in ballot_box.css, and the night's in night_screen.css. */
 .tallies { display: contents }
 
-@media (min-width: 901px) {
+@media (min-width: 901px) { /* wide */
   .tallies :global(ul) {
     /* These two don't follow what they allow for. The heading is about as high as the landmark
        beside the district's name, and the longest verdict takes three lines. */

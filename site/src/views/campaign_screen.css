@@ -21,12 +21,12 @@
 
 .week { margin: 0; font: 700 1.1rem var(--font-heading); white-space: nowrap }
 
-@media (max-width: 40em) {
+@media (max-width: 40em) { /* tight bar */
   .week { font-size: 0.95rem }
 }
 
 /* With a large font, the tray needs the whole width, so the deck is a scroll away beneath it. */
-@media (min-width: 901px) and (max-width: 50em) {
+@media (min-width: 901px) and (max-width: 50em) { /* full-width tray */
   .campaign {
     grid-template-areas: "board paper" "tray tray" "deck deck";
     grid-template-rows: minmax(0, 1fr) auto 7rem;
@@ -34,7 +34,7 @@
   }
 }
 
-@media (max-width: 900px) {
+@media (max-width: 900px) { /* narrow */
   .campaign { display: flex; flex-direction: column; height: auto; padding: 0; overflow-x: clip }
   .board { position: relative; container-type: normal; margin: 0.5rem 0.25rem 2rem }
 

@@ -112,7 +112,7 @@ h3 small {
 
 .hint { display: none }
 
-@media (max-width: 900px) {
+@media (max-width: 900px) { /* narrow */
   .hint {
     position: absolute;
     right: 0.6rem;

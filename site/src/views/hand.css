@@ -113,16 +113,15 @@
 
 .restart:hover { background: #fff2 }
 
-/* With the newspaper beside it, a small window's tray has no room for three buttons across. The
-   limit is in ems, since a large font makes any window smaller. */
-@media (min-width: 901px) and (max-width: 75em) {
+/* With the newspaper beside it, a small window's tray has no room for three buttons across. */
+@media (min-width: 901px) and (max-width: 75em) { /* tight tray */
   .tray { gap: 0.75rem; padding: 0.5rem }
   .controls { grid-template-columns: auto 1fr; gap: 0.3rem; max-width: 16rem }
   .controls .big { grid-column: 1 / -1; padding-block: 0.4rem; font-size: 1rem }
   .prompt { grid-row: 2; font-size: 0.8rem }
 }
 
-@media (max-width: 900px) {
+@media (max-width: 900px) { /* narrow */
   .tray {
     position: sticky;
     bottom: 0;
@@ -156,12 +155,12 @@
 }
 
 /* A phone with a large font has no width to spare. */
-@media (max-width: 22em) {
+@media (max-width: 22em) { /* cramped */
   .restart { grid-auto-flow: row; gap: 0.1rem; padding-inline: 0.3rem }
 }
 
 /* A phone on its side has no height to spare. */
-@media (max-width: 900px) and (max-height: 500px) {
+@media (max-width: 900px) and (max-height: 500px) { /* phone on its side */
   .tray { flex-flow: row wrap; gap: 0.6rem; padding-block: 0.3rem }
   .hand { font-size: 9px }
   .controls { flex: 1 }

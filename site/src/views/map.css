@@ -56,7 +56,7 @@
 }
 
 /* On a phone, the island stands on its end. Swapping x and y keeps every border as it was. */
-@media (max-width: 640px) {
+@media (max-width: 640px) { /* phone */
   /* It's squashed a little if that's what it takes to fit the room that it's given. */
   .upright { container-type: size; aspect-ratio: auto; height: clamp(136vw, var(--room), 163vw) }
 

@@ -82,7 +82,7 @@ aside :global(.land:not(.won-you, .won-rival)) { fill: #f4f1e4 }
 
 @keyframes fan { from { rotate: 0deg } }
 
-@media (min-width: 901px) and (max-width: 1200px) {
+@media (min-width: 901px) and (max-width: 1200px) { /* barely wide */
   .night { column-gap: 1.25rem; padding-inline: 1rem }
 
   /* In a wider window the council and the map hold the stage open, which keeps the button still
@@ -91,19 +91,19 @@ aside :global(.land:not(.won-you, .won-rival)) { fill: #f4f1e4 }
   .stage { --least-stage-height: 544px; min-height: var(--least-stage-height) }
 }
 
-@media (min-width: 901px) and (max-height: 720px) {
+@media (min-width: 901px) and (max-height: 720px) { /* very short */
   .night { --edge: 0.6rem; --spacing-down: 0.5rem }
 }
 
 /* In a short window, the notes spread out and the cards shrink, to keep the button in view. */
-@media (min-width: 901px) and (max-height: 840px) {
+@media (min-width: 901px) and (max-height: 840px) { /* short */
   .exit-poll h2 { font-size: min(4.5vw, 7vh) }
   .exit-poll p { max-width: none; margin-top: 0.5rem }
   .fan { font-size: min(1.4vw, 1.6vh) }
 }
 
 /* In a smaller window the cards may scroll, beneath the verdict and the button. */
-@media (width < 64em), (height < 40.625em) {
+@media (width < 64em), (height < 40.625em) { /* scrolling count */
   footer {
     position: sticky;
     bottom: 0;
@@ -114,7 +114,7 @@ aside :global(.land:not(.won-you, .won-rival)) { fill: #f4f1e4 }
   }
 }
 
-@media (max-width: 900px) {
+@media (max-width: 900px) { /* narrow */
   .night { grid-template-columns: minmax(0, 1fr); align-content: start; padding: 1rem 0.75rem }
 
   footer { text-align: center }

@@ -47,7 +47,7 @@ circle { fill: #fbf8ef; stroke: var(--rival); stroke-width: 0.9 }
   background: none;
 }
 
-@media (max-width: 640px) {
+@media (max-width: 640px) { /* phone */
   .races { grid-template-columns: 1fr 1fr; gap: 1rem }
   text { font-size: 7.5px }
   .key { font-size: 0.9rem }

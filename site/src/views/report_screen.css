@@ -90,6 +90,6 @@ blockquote {
   font-family: var(--font-sans);
 }
 
-@media (max-width: 900px) {
+@media (max-width: 900px) { /* narrow */
   .front-page { grid-template-columns: minmax(0, 26rem); justify-content: center }
 }

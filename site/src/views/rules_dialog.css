@@ -45,7 +45,7 @@ dt { color: var(--you); font: 700 1rem / 1.3 var(--font-heading) }
 dd { margin: 0 }
 .big { display: block; margin: 0.9rem 0 0 auto }
 
-@media (max-width: 640px) {
+@media (max-width: 640px) { /* phone */
   dl { grid-template-columns: 1fr; gap: 0 }
   dd { margin-bottom: 0.6rem }
 }

@@ -35,15 +35,15 @@ li {
 .words { margin-right: 0.3rem }
 .baby { width: 1.8rem; transition: opacity 0.4s, filter 0.4s }
 
-@media (min-width: 901px) and (max-width: 50em) {
+@media (min-width: 901px) and (max-width: 50em) { /* full-width tray */
   .deck { justify-content: center }
 }
 
-@media (max-width: 900px) {
+@media (max-width: 900px) { /* narrow */
   .deck { order: 2; align-self: center }
 }
 
-@media (max-width: 40em) {
+@media (max-width: 40em) { /* tight bar */
   .words { position: absolute; clip-path: inset(50%) }
   .baby { width: 24px }
 }

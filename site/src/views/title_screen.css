@@ -97,7 +97,7 @@ legend { margin-bottom: 0.75rem; padding: 0; color: inherit; font: 700 1.35rem v
 
 .buttons .big { padding: 0.8rem 2rem; font-size: 1.3rem }
 
-@media (max-width: 900px), (max-width: 42em) {
+@media (max-width: 900px), (max-width: 42em) { /* stacked title */
   header, fieldset { grid-template-columns: 1fr; gap: 0.75rem }
   header { justify-items: center; text-align: center }
   header p { margin-top: 0.6rem; font-size: 1rem }

@@ -1,9 +1,19 @@
-// What has to be true of every screen.
+// The page as a whole: README.md's example, and what has to be true of every screen.
 import test_tabs { css, open_tab, wait }
-import ./page_helpers { open_save, play_campaign, start_first_deal }
+import ./page_helpers {
+  forecast, open_save, play_campaign, press_all, start_deal, start_first_deal, totals,
+}
 import ./rules/helpers { Scene, save_at }
 
 with test_tabs
+
+test "the README's first week goes as it says" {
+  tab = start_deal(4242, mayor: :plumb)
+  press_all(tab, "f 6 s 7 a 8 e")
+  expect tab.is_visible("Week 2 of 5") and tab.is_visible("2 babies left")
+  expect totals(tab) == "0 0 0 0 16 12 8" and tab.is_visible("Mayor sighted in Gull's End")
+  expect forecast(tab) == ["Yours 13", "Too close 18", "Mayor's 4"]
+}
 
 test "on every screen, the keyboard can reach each tooltip that says more than its picture" {
   scene = each(Scene.all)
